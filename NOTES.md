@@ -1,0 +1,19 @@
+# Notes
+
+## Open questions
+- **What does "the minimum size" limit?** Here it's the shortest side that a patch may have. So
+  cutting stops once either half would fall below it, and a patch that misses the fill target can
+  have sides of up to twice the minimum, less one. The other reading cuts on until no side is above
+  the minimum, and leaves slivers. The two agree when the minimum is 1.
+- **How many dimensions?** Two, since the spec speaks of rectangles and maps.
+- **What is a location?** A pair of whole numbers, counted in cells of the finest level that the
+  grid may have, so that no rounding decides which cell it's in.
+
+## Rules that must always hold
+1. Every cell that I flag is covered by finer cells.
+2. Patches on one level never overlap.
+3. Every patch lies within the level below.
+4. Every patch meets the fill target, or is too small to cut.
+5. With whole numbers, refining and coarsening never lose or invent anything.
+6. Reading a location gives me the finest cell there.
+7. Regridding leaves my amounts alone in every cell that's still there.
