@@ -1,0 +1,34 @@
+// Points and rectangles of cells. x grows to the right and y grows downward.
+
+// The longest side for which every area still fits in an Int.
+pub const max_side = 1 << 31
+
+pub type Edge = Int where 0 <= it <= max_side
+
+pub data Point { x: Int, y: Int }
+
+// The cells with x in left..right and y in top..bottom. There's always at least one.
+pub data Rect { left: Edge, top: Edge, right: Edge, bottom: Edge }
+  where left < right and top < bottom
+
+pub fn Rect.width(self) -> Edge { @right - @left }
+pub fn Rect.height(self) -> Edge { @bottom - @top }
+pub fn Rect.area(self) -> Int { @width() * @height() }
+
+pub fn Rect.has(self, point: Point) -> Bool {
+  @left <= point.x < @right and @top <= point.y < @bottom
+}
+
+pub fn Rect.encloses(self, inner: Rect) -> Bool {
+  @left <= inner.left and inner.right <= @right and @top <= inner.top and inner.bottom <= @bottom
+}
+
+pub fn Rect.overlaps(self, other: Rect) -> Bool {
+  @left < other.right and other.left < @right and @top < other.bottom and other.top < @bottom
+}
+
+pub spec fn are_disjoint(rects: [Rect]) -> Bool {
+  every j in 0..rects.size {
+    every i in 0..j { not rects[i].overlaps(rects[j]) }
+  }
+}
