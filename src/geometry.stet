@@ -5,11 +5,19 @@ pub const max_side = 1 << 31
 
 pub type Edge = Int where 0 <= it <= max_side
 
+// How many finer cells lie along each side of a coarser one.
+pub type Ratio = Int where 2 <= it <= max_side
+
 pub data Point { x: Int, y: Int }
 
 // The cells with x in left..right and y in top..bottom. There's always at least one.
 pub data Rect { left: Edge, top: Edge, right: Edge, bottom: Edge }
   where left < right and top < bottom
+
+// The cell of the level below that this one lies in.
+pub fn Point.coarsened(self, ratio: Ratio) -> Point {
+  Point { x: @x.floor_div(ratio), y: @y.floor_div(ratio) }
+}
 
 pub fn Rect.width(self) -> Edge { @right - @left }
 pub fn Rect.height(self) -> Edge { @bottom - @top }
@@ -25,6 +33,23 @@ pub fn Rect.encloses(self, inner: Rect) -> Bool {
 
 pub fn Rect.overlaps(self, other: Rect) -> Bool {
   @left < other.right and other.left < @right and @top < other.bottom and other.top < @bottom
+}
+
+// The same ground, in cells of the level above.
+pub fn Rect.refined(self, ratio: Ratio) -> Rect {
+  require @right * ratio <= max_side and @bottom * ratio <= max_side
+
+  Rect { left: @left * ratio, top: @top * ratio, right: @right * ratio, bottom: @bottom * ratio }
+}
+
+// The cells of the level below that this touches.
+pub fn Rect.coarsened(self, ratio: Ratio) -> Rect {
+  Rect {
+    left: @left / ratio,
+    top: @top / ratio,
+    right: @right.ceil_div(ratio),
+    bottom: @bottom.ceil_div(ratio),
+  }
 }
 
 pub spec fn are_disjoint(rects: [Rect]) -> Bool {

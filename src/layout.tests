@@ -1,0 +1,17 @@
+import ./pictures { rect }
+
+test "a cell is found in the patch that has it, across the edges of tiles" {
+  patches = [rect(0, 0, 3, 3), rect(3, 0, 8, 8), rect(7, 8, 25, 17), rect(24, 0, 25, 1)]
+  layout = Layout.new(patches.list())
+  for y in -9..30 {
+    for x in -9..30 {
+      point = Point { x, y }
+      expect layout.find(point) == patches.find_where(patch => patch.has(point))
+    }
+  }
+}
+
+test "cells that are far away are in no patch" {
+  layout = Layout.new([rect(0, 0, 3, 3)])
+  expect not layout.has(Point { x: Int.min_value(), y: Int.max_value() })
+}
