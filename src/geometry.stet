@@ -39,6 +39,9 @@ pub fn Rect.overlaps(self, other: Rect) -> Bool {
 pub fn Rect.refined(self, ratio: Ratio) -> Rect {
   require @right * ratio <= max_side and @bottom * ratio <= max_side
 
+  claim result.coarsened(ratio) == self and result.is_aligned(ratio)
+  claim every point: Point { result.has(point) == @has(point.coarsened(ratio)) }
+
   Rect { left: @left * ratio, top: @top * ratio, right: @right * ratio, bottom: @bottom * ratio }
 }
 
@@ -50,6 +53,11 @@ pub fn Rect.coarsened(self, ratio: Ratio) -> Rect {
     right: @right.ceil_div(ratio),
     bottom: @bottom.ceil_div(ratio),
   }
+}
+
+// Its edges are also edges of the coarser cells.
+pub spec fn Rect.is_aligned(self, ratio: Ratio) -> Bool {
+  @left % ratio == 0 and @top % ratio == 0 and @right % ratio == 0 and @bottom % ratio == 0
 }
 
 pub spec fn are_disjoint(rects: [Rect]) -> Bool {

@@ -1,0 +1,87 @@
+// Places patches on the level below them.
+
+import ./cluster { Fit, cover, is_well_fitted }
+import ./geometry { Point, Ratio, Rect, are_disjoint, max_side }
+import ./layout { Layout }
+
+// Lays out the next finer level, over flags that are on this one.
+pub fn layout_above(below: Layout, flags: [Point], ratio: Ratio, fit: Fit) -> Layout {
+  proved require every flag in flags { below.covers(flag) }
+
+  claim every point: Point {
+    if flags.has(point.coarsened(ratio)) { result.covers(point) }
+  }
+
+  claim is_nested(result, below, ratio)
+  claim every patch in result.patches { is_well_fitted(patch.coarsened(ratio), flags, fit) }
+
+  Layout.new(cover_each_patch(below, flags, fit).map(patch => patch.refined(ratio)))
+}
+
+// Each patch's flags are covered apart from the others, so no new patch can reach over the edge of
+// the level that it lies on.
+fn cover_each_patch(below: Layout, flags: [Point], fit: Fit) -> List<Rect> {
+  proved require every flag in flags { below.covers(flag) }
+
+  claim every flag in flags {
+    any patch in result { patch.has(flag) }
+  }
+
+  claim are_disjoint(result)
+  claim every patch in result {
+    any parent in below.patches { parent.encloses(patch) }
+  }
+
+  claim every patch in result { is_well_fitted(patch, flags, fit) }
+
+  groups = flags_by_patch(below, flags)
+  var patches = List<Rect>()
+  for index, parent in below.patches {
+    invariant every flag in flags {
+      every done in 0..index {
+        if below.patches[done].has(flag) {
+          any patch in patches { patch.has(flag) }
+        }
+      }
+    }
+
+    invariant are_disjoint(patches)
+    invariant every patch in patches {
+      any done in 0..index { below.patches[done].encloses(patch) }
+    }
+
+    invariant every patch in patches { is_well_fitted(patch, flags, fit) }
+
+    patches.append(cover(parent, groups[index], fit))
+  }
+
+  patches
+}
+
+fn flags_by_patch(layout: Layout, flags: [Point]) -> List<List<Point>> {
+  proved require every flag in flags { layout.covers(flag) }
+
+  claim result.size == layout.patches.size
+  claim every index, patch in layout.patches {
+    result[index] == flags.filter(flag => patch.has(flag))
+  }
+
+  var groups = List.filled(layout.patches.size, List<Point>())
+  for at, flag in flags {
+    invariant every index, patch in layout.patches {
+      groups[index] == flags[..at].filter(seen => patch.has(seen))
+    }
+
+    groups[layout.find(flag) else panic("every flag is in a patch")].push(flag)
+  }
+
+  groups
+}
+
+// Each patch lies within one patch of the level below, and covers whole cells of it.
+pub spec fn is_nested(above: Layout, below: Layout, ratio: Ratio) -> Bool {
+  every patch in above.patches {
+    patch.is_aligned(ratio)
+      and any parent in below.patches { parent.encloses(patch.coarsened(ratio)) }
+  }
+}
