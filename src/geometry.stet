@@ -35,6 +35,23 @@ pub fn Rect.overlaps(self, other: Rect) -> Bool {
   @left < other.right and other.left < @right and @top < other.bottom and other.top < @bottom
 }
 
+// A cell's position, counting row by row from the top left.
+internal fn Rect.offset_of(self, point: Point) -> Int {
+  require @has(point)
+
+  claim 0 <= result < @area() and @point_at(result) == point
+
+  (point.y - @top) * @width() + (point.x - @left)
+}
+
+internal fn Rect.point_at(self, offset: Int) -> Point {
+  require 0 <= offset < @area()
+
+  claim @has(result)
+
+  Point { x: @left + offset % @width(), y: @top + offset / @width() }
+}
+
 // The same ground, in cells of the level above.
 pub fn Rect.refined(self, ratio: Ratio) -> Rect {
   require @right * ratio <= max_side and @bottom * ratio <= max_side

@@ -1,0 +1,91 @@
+// One level's patches, with an amount in each of their cells.
+
+import ./amount { Amount }
+import ./geometry { Point, Rect }
+import ./layout { Layout }
+
+// `amounts` has a list for each patch, which holds its cells row by row.
+pub type Level<T: Amount> { pub readonly layout: Layout, amounts: List<List<T>> }
+  claim @amounts.size == @layout.patches.size
+  claim every index, patch in @layout.patches { @amounts[index].size == patch.area() }
+
+pub fn Level.filled_by<T: Amount, E>(
+  take layout: Layout,
+  amount_at: fn(Point) -> T fails E,
+) -> Level<T> fails E {
+  claim if succeeds { identical(result.layout, old layout) }
+  claim if succeeds {
+    every point: Point {
+      if result.layout.covers(point) {
+        amount_at(point) returns amount and identical(result.at(point), amount)
+      }
+    }
+  }
+
+  var amounts = List<List<T>>()
+  for index, patch in layout.patches {
+    invariant amounts.size == index
+    invariant every done in 0..index {
+      is_filled_by(amounts[done], layout.patches[done], amount_at)
+    }
+
+    amounts.push(fill_patch(patch, amount_at))
+  }
+
+  Level { layout, amounts }
+}
+
+fn fill_patch<T: Amount, E>(patch: Rect, amount_at: fn(Point) -> T fails E) -> List<T> fails E {
+  claim if succeeds { is_filled_by(result, patch, amount_at) }
+
+  var amounts = List<T>()
+  amounts.reserve(patch.area())
+  for offset in 0..patch.area() {
+    invariant amounts.size == offset
+    invariant every done in 0..offset {
+      amount_at(patch.point_at(done)) returns amount and identical(amounts[done], amount)
+    }
+
+    amounts.push(amount_at(patch.point_at(offset)))
+  }
+
+  amounts
+}
+
+pub fn Level.get(self, point: Point) -> read T? {
+  claim (result is not none) == @layout.covers(point)
+
+  index = try @layout.find(point)
+  @amounts[index][@layout.patches[index].offset_of(point)]
+}
+
+// The same as `get`, for a cell that's known to be there.
+pub fn Level.at(self, point: Point) -> read T {
+  proved require @layout.covers(point)
+
+  @get(point) else panic("the cell is in a patch")
+}
+
+pub fn Level.set(edit self, point: Point, take amount: T) {
+  proved require @layout.covers(point)
+
+  claim identical(@layout, old @layout) and identical(@at(point), old amount)
+  claim every other: Point {
+    other == point or identical(@get(other), (old self).get(other))
+  }
+
+  index = @layout.find(point) else panic("the cell is in a patch")
+  @amounts[index][@layout.patches[index].offset_of(point)] = amount
+}
+
+spec fn is_filled_by<T: Amount, E>(
+  amounts: [T],
+  patch: Rect,
+  amount_at: fn(Point) -> T fails E,
+) -> Bool {
+  amounts.size == patch.area() and every point: Point {
+    if patch.has(point) {
+      amount_at(point) returns amount and identical(amounts[patch.offset_of(point)], amount)
+    }
+  }
+}
