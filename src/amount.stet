@@ -5,12 +5,24 @@ pub trait Amount: Owned + Copy {
   // from 0, row by row. For totals to be kept, the shares have to add up to the whole.
   share(self, part: Int, parts: Int) -> Self uses nothing
     require 0 <= part < parts
+    claim result.units() == @unit_shares(parts)[part]
 
   // The sum, or none if this type can't hold it.
   plus(self, other: Self) -> Self? uses nothing
+    claim if result is some(sum) { sum.units() == @units() + other.units() }
 
-  // What the claims about totals count. They say nothing of a type that leaves this at 0.
+  // The whole number that a grid is proved to conserve. A type that leaves this out has nothing to
+  // prove, and is promised nothing about its totals.
   spec units(self) -> Int { 0 }
+
+  // How `share` deals those units out. Replace this if it doesn't deal them as an Int does.
+  spec unit_shares(self, parts: Int) -> [Int] {
+    require parts >= 1
+
+    claim result.size == parts and result.sum() == @units()
+
+    even_shares(@units(), parts)
+  }
 }
 
 pub Int is Amount {
@@ -18,6 +30,7 @@ pub Int is Amount {
   fn share(self, part: Int, parts: Int) -> Int { @floor_div(parts) + Int(part < @floor_mod(parts)) }
 
   fn plus(self, other: Int) -> Int? { @checked_add(other) }
+
   spec fn units(self) -> Int { self }
 }
 
@@ -26,13 +39,15 @@ pub F64 is Amount {
   fn plus(self, other: F64) -> F64? { self + other }
 }
 
-pub proof fn whole_shares_add_up(amount: Int, parts: Int) {
-  require 1 <= parts <= Int.max_value()
+spec fn even_shares(whole: Int, parts: Int) -> [Int] {
+  require parts >= 1
 
-  claim range_list(0, parts).sum(part => amount.share(part, parts)) == amount
+  claim result.size == parts and result.sum() == whole
 
+  (least, extra) = (whole.floor_div(parts), whole.floor_mod(parts))
   prove every count in 0..=parts {
-    range_list(0, count).sum(part => amount.share(part, parts))
-      == count * amount.floor_div(parts) + min(count, amount.floor_mod(parts))
+    range_list(0, count).sum(part => least + Int(part < extra)) == count * least + min(count, extra)
   }
+
+  range_list(0, parts).map(part => least + Int(part < extra))
 }

@@ -19,6 +19,25 @@ pub fn Point.coarsened(self, ratio: Ratio) -> Point {
   Point { x: @x.floor_div(ratio), y: @y.floor_div(ratio) }
 }
 
+// One of the finer cells that lie on this one. They're numbered from 0, row by row.
+internal fn Point.child(self, part: Int, ratio: Ratio) -> Point {
+  require @is_in_range() and 0 <= part < ratio * ratio
+
+  claim result.coarsened(ratio) == self and result.part(ratio) == part
+
+  Point { x: @x * ratio + part % ratio, y: @y * ratio + part / ratio }
+}
+
+// This cell's number among those that lie on the same coarser cell.
+internal fn Point.part(self, ratio: Ratio) -> Int {
+  claim 0 <= result < ratio * ratio
+
+  @y.floor_mod(ratio) * ratio + @x.floor_mod(ratio)
+}
+
+// Whether any rectangle could have this cell.
+internal fn Point.is_in_range(self) -> Bool { 0 <= @x < max_side and 0 <= @y < max_side }
+
 pub fn Rect.width(self) -> Edge { @right - @left }
 pub fn Rect.height(self) -> Edge { @bottom - @top }
 pub fn Rect.area(self) -> Int { @width() * @height() }

@@ -60,11 +60,7 @@ pub fn Level.get(self, point: Point) -> read T? {
 }
 
 // The same as `get`, for a cell that's known to be there.
-pub fn Level.at(self, point: Point) -> read T {
-  proved require @layout.covers(point)
-
-  @get(point) else panic("the cell is in a patch")
-}
+pub fn Level.at(self, point: Point) -> read T { @get(point) else panic("the cell is in a patch") }
 
 pub fn Level.set(edit self, point: Point, take amount: T) {
   proved require @layout.covers(point)
@@ -76,6 +72,19 @@ pub fn Level.set(edit self, point: Point, take amount: T) {
 
   index = @layout.find(point) else panic("the cell is in a patch")
   @amounts[index][@layout.patches[index].offset_of(point)] = amount
+}
+
+pub spec fn Level.units_at(self, point: Point) -> Int {
+  if @get(point) is some(amount) { amount.units() } else { 0 }
+}
+
+// Every cell that's in both holds the same amount in each.
+pub spec fn Level.agrees_with(self, other: Level<T>) -> Bool {
+  every point: Point {
+    if @layout.covers(point) and other.layout.covers(point) {
+      identical(@get(point), other.get(point))
+    }
+  }
 }
 
 spec fn is_filled_by<T: Amount, E>(
