@@ -1,10 +1,9 @@
 // Covers flagged cells with rectangles.
 
 import ./cut { cut_in_two }
-import ./geometry { Point, Rect, are_disjoint, max_side }
+import ./geometry { Point, Rect, Side, are_disjoint }
 
 pub type Percent = Int where 0 <= it <= 100
-pub type Side = Int where 1 <= it <= max_side
 
 // How closely patches follow their flags. Both numbers count cells of the flags' own level.
 pub data Fit {

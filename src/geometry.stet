@@ -4,6 +4,7 @@
 pub const max_side = 1 << 31
 
 pub type Edge = Int where 0 <= it <= max_side
+pub type Side = Int where 1 <= it <= max_side
 
 // How many finer cells lie along each side of a coarser one.
 pub type Ratio = Int where 2 <= it <= max_side

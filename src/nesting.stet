@@ -1,7 +1,7 @@
 // Places patches on the level below them.
 
 import ./cluster { Fit, cover, is_well_fitted }
-import ./geometry { Point, Ratio, Rect, are_disjoint, max_side }
+import ./geometry { Point, Ratio, Rect, are_disjoint }
 import ./layout { Layout }
 
 // Lays out the next finer level, over flags that are on this one.

@@ -1,0 +1,72 @@
+// A grid's coordinates: how large each level could get, and which cell a location is in. A location
+// is a cell's position on the finest level, whether or not a patch has that cell.
+
+import ./geometry { Point, Ratio, Rect, Side, max_side }
+
+// Level 0 is the coarse grid. Each level counts its own cells from the same top left corner.
+pub data Cell { level: Int, x: Int, y: Int }
+
+pub fn Cell.at(level: Int, point: Point) -> Cell { Cell { level, x: point.x, y: point.y } }
+pub fn Cell.point(self) -> Point { Point { x: @x, y: @y } }
+
+// This level would have more cells on a side than a Rect can.
+pub data TooLarge { level: Int }
+
+TooLarge is Shown {
+  fn text(self) -> Text {
+    "level {@level} would have more than {max_side} cells on a side"
+  }
+}
+
+pub type Frame {
+  pub readonly ratio: Ratio,
+  // The whole grid, in each level's cells.
+  pub readonly bounds: List<Rect>,
+  // How many locations lie along the side of a cell on each level.
+  cell_sides: List<Side>,
+}
+  claim @bounds.size >= 1 and @cell_sides.size == @bounds.size
+  claim every level in 1..@bounds.size { @bounds[level].coarsened(@ratio) == @bounds[level - 1] }
+
+pub fn Frame.new(width: Side, height: Side, levels: Int, ratio: Ratio) -> Frame fails TooLarge {
+  require levels >= 1
+
+  claim if succeeds { result.bounds.size == levels and result.ratio == ratio }
+
+  var bounds: List<Rect> = [Rect { left: 0, top: 0, right: width, bottom: height }]
+  for level in 1..levels {
+    below = bounds[level - 1]
+    if max(below.right, below.bottom) * ratio > max_side { fail TooLarge { level } }
+    bounds.push(below.refined(ratio))
+  }
+
+  cell_sides = List.filled_by(levels, level => Side(ratio.pow(levels - 1 - level)))
+  Frame { ratio, bounds, cell_sides }
+}
+
+pub fn Frame.has(self, cell: Cell) -> Bool {
+  @bounds.get(cell.level) is some(bounds) and bounds.has(cell.point())
+}
+
+// Whether the cell is in the frame, with a level above it.
+pub fn Frame.can_refine(self, cell: Cell) -> Bool { @has(cell) and cell.level < @bounds.size - 1 }
+
+pub fn Frame.cell_at(self, level: Int, location: Point) -> Cell {
+  require 0 <= level < @bounds.size
+
+  side = @cell_sides[level]
+  Cell { level, x: location.x.floor_div(side), y: location.y.floor_div(side) }
+}
+
+// The locations that are in a cell.
+pub fn Frame.footprint(self, cell: Cell) -> Rect {
+  require @has(cell)
+
+  claim every location: Point {
+    result.has(location) == (@cell_at(cell.level, location) == cell)
+  }
+
+  side = @cell_sides[cell.level]
+  (left, top) = (cell.x * side, cell.y * side)
+  Rect { left, top, right: left + side, bottom: top + side }
+}
