@@ -1,0 +1,103 @@
+// Turns flags on any levels into patches on all of them.
+
+import ./cluster { Fit, is_well_fitted }
+import ./frame { Cell, Frame }
+import ./geometry { Point, Ratio }
+import ./layout { Layout }
+import ./nesting { is_nested, layout_above }
+
+// Returns a layout for each of the frame's levels.
+pub fn plan_layouts(frame: Frame, flags: [Cell], fit: Fit) -> List<Layout> {
+  proved require every flag in flags { frame.can_refine(flag) }
+
+  claim result.size == frame.bounds.size and result[0].patches == [frame.bounds[0]]
+  claim every level in 1..result.size { is_nested(result[level], result[level - 1], frame.ratio) }
+  claim every flag in flags {
+    covers_block(result[flag.level + 1], flag.point(), frame.ratio)
+  }
+
+  claim every level in 1..result.size {
+    is_fitted_to(result[level], cells_to_refine(frame, flags)[level - 1], frame.ratio, fit)
+  }
+
+  wanted = cells_to_refine(frame, flags)
+  var layouts: List<Layout> = [Layout.new([frame.bounds[0]])]
+  for level in 1..frame.bounds.size {
+    invariant layouts.size == level and layouts[0].patches == [frame.bounds[0]]
+    invariant every point in wanted[level - 1] { layouts[level - 1].covers(point) }
+    invariant every done in 1..level { is_nested(layouts[done], layouts[done - 1], frame.ratio) }
+    invariant every done in 1..level {
+      is_fitted_to(layouts[done], wanted[done - 1], frame.ratio, fit)
+    }
+
+    invariant every done in 1..level {
+      every point in wanted[done - 1] { covers_block(layouts[done], point, frame.ratio) }
+    }
+
+    layouts.push(layout_above(layouts[level - 1], wanted[level - 1].keys(), frame.ratio, fit))
+  }
+
+  layouts
+}
+
+// The cells of each level that need finer ones. Those are the flagged cells, and the coarser cells
+// under them, since a flagged cell has to exist before it can be covered.
+pub fn cells_to_refine(frame: Frame, flags: [Cell]) -> List<Set<Point>> {
+  proved require every flag in flags { frame.can_refine(flag) }
+
+  claim result.size == frame.bounds.size
+  claim every flag in flags { result[flag.level].has(flag.point()) }
+  claim every level in 1..result.size { has_parents(result[level - 1], result[level], frame.ratio) }
+  claim are_all_needed(result, frame, flags)
+
+  var wanted = List.filled(frame.bounds.size, Set<Point>())
+  for at, flag in flags {
+    invariant every seen in flags[..at] { wanted[seen.level].has(seen.point()) }
+    invariant are_all_needed(wanted, frame, flags)
+
+    wanted[flag.level].add(flag.point())
+  }
+
+  for level in reverse 1..wanted.size {
+    invariant every flag in flags { wanted[flag.level].has(flag.point()) }
+    invariant every done in level..wanted.size {
+      has_parents(wanted[done - 1], wanted[done], frame.ratio)
+    }
+
+    invariant are_all_needed(wanted, frame, flags)
+
+    parents = wanted[level].map(point => point.coarsened(frame.ratio))
+    wanted[level - 1].extend(parents)
+  }
+
+  wanted
+}
+
+// The layout has every finer cell that lies on `parent`.
+pub spec fn covers_block(layout: Layout, parent: Point, ratio: Ratio) -> Bool {
+  every point: Point {
+    if point.coarsened(ratio) == parent { layout.covers(point) }
+  }
+}
+
+pub spec fn is_fitted_to(layout: Layout, wanted_below: Set<Point>, ratio: Ratio, fit: Fit) -> Bool {
+  every patch in layout.patches {
+    is_well_fitted(patch.coarsened(ratio), wanted_below.keys(), fit)
+  }
+}
+
+spec fn has_parents(below: Set<Point>, above: Set<Point>, ratio: Ratio) -> Bool {
+  every point in above { below.has(point.coarsened(ratio)) }
+}
+
+// Each wanted cell is in the frame, and either is flagged or lies under another that's wanted.
+spec fn are_all_needed(wanted: [Set<Point>], frame: Frame, flags: [Cell]) -> Bool {
+  every level in 0..frame.bounds.size {
+    wanted.get(level) is some(points) and every point in points {
+      frame.bounds[level].has(point)
+        and (flags.has(Cell.at(level, point))
+          or (level + 1 < wanted.size
+            and any finer in wanted[level + 1] { finer.coarsened(frame.ratio) == point }))
+    }
+  }
+}
