@@ -39,6 +39,29 @@ pub F64 is Amount {
   fn plus(self, other: F64) -> F64? { self + other }
 }
 
+// Some amounts add up to more than their type can hold.
+pub data Overflow {}
+
+Overflow is Shown {
+  fn text(self) -> Text { "a sum of amounts doesn't fit in their type" }
+}
+
+// Adds from the first to the last, and fails if any sum on the way doesn't fit.
+pub fn add_up<T: Amount>(amounts: [T]) -> T fails Overflow {
+  require not amounts.is_empty()
+
+  claim if succeeds { result.units() == amounts.sum(amount => amount.units()) }
+
+  var sum = amounts[0]
+  for next in 1..amounts.size {
+    invariant sum.units() == amounts[..next].sum(amount => amount.units())
+
+    sum = sum.plus(amounts[next]) else fail Overflow {}
+  }
+
+  sum
+}
+
 spec fn even_shares(whole: Int, parts: Int) -> [Int] {
   require parts >= 1
 

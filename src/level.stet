@@ -5,7 +5,7 @@ import ./geometry { Point, Rect }
 import ./layout { Layout }
 
 // `amounts` has a list for each patch, which holds its cells row by row.
-pub type Level<T: Amount> { pub readonly layout: Layout, amounts: List<List<T>> }
+pub type Level<T: Amount> { pub readonly layout: Layout, pub readonly amounts: List<List<T>> }
   claim @amounts.size == @layout.patches.size
   claim every index, patch in @layout.patches { @amounts[index].size == patch.area() }
 

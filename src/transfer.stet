@@ -7,13 +7,6 @@ import ./layout { Layout }
 import ./level { Level }
 import ./nesting { is_nested }
 
-// Some amounts add up to more than their type can hold.
-pub data Overflow {}
-
-Overflow is Shown {
-  fn text(self) -> Text { "a sum of amounts doesn't fit in their type" }
-}
-
 // Fills a new layout above `coarse`. A cell keeps what it had in `previous`, and one that wasn't
 // there gets its share of its parent.
 pub fn refine<T: Amount>(
@@ -80,25 +73,16 @@ fn kept_or_shared<T: Amount>(
   previous.get(point) else coarse.at(point.coarsened(ratio)).share(point.part(ratio), ratio * ratio)
 }
 
-// Adds up a block, row by row.
-pub fn block_sum<T: Amount>(parent: Point, ratio: Ratio, amount_at: fn(Point) -> T) -> T
-    fails Overflow {
-  require parent.is_in_range()
+// The amounts in a cell's block, row by row.
+pub fn block_of<T: Amount>(fine: Level<T>, parent: Point, ratio: Ratio) -> List<T> {
+  proved require every patch in fine.layout.patches { patch.is_aligned(ratio) }
+  proved require refines(fine.layout, parent, ratio)
 
-  claim if succeeds {
-    result.units()
-      == range_list(0, ratio * ratio).sum(part => amount_at(parent.child(part, ratio)).units())
-  }
+  claim result.size == ratio * ratio
+  claim every part, amount in result { amount.units() == fine.units_at(parent.child(part, ratio)) }
 
-  var sum = amount_at(parent.child(0, ratio))
-  for next in 1..ratio * ratio {
-    invariant sum.units()
-      == range_list(0, next).sum(part => amount_at(parent.child(part, ratio)).units())
-
-    sum = sum.plus(amount_at(parent.child(next, ratio))) else fail Overflow {}
-  }
-
-  sum
+  proof covers_whole_blocks(fine.layout, ratio)
+  List<T>.filled_by(ratio * ratio, part => fine.at(parent.child(part, ratio)))
 }
 
 // Every cell that has a block holds exactly what its block does.

@@ -1,3 +1,4 @@
+import ./amount { Overflow, add_up }
 import ./geometry { Rect }
 import ./pictures { rect }
 
@@ -15,9 +16,7 @@ test "cells that were there keep their amounts, and new ones share their parent'
 
 test "a block's sum has its own cells and no others" {
   fine = level_of(rect(0, 0, 4, 2), [1, 2, 4, 8, 16, 32, 64, 128])
-  expect block_sum<Int>(Point { x: 1, y: 0 }, 2, point => fine.at(point)) == 4 + 8 + 64 + 128
+  expect add_up(block_of(fine, Point { x: 1, y: 0 }, 2)) == 4 + 8 + 64 + 128
 }
 
-test "a sum that doesn't fit is refused" {
-  expect block_sum(Point { x: 0, y: 0 }, 2, _ => Int.max_value()) fails Overflow {}
-}
+test "a sum that doesn't fit is refused" { expect add_up([Int.max_value(); 4]) fails Overflow {} }

@@ -1,0 +1,49 @@
+import ./src/pictures { rect }
+
+fn cell(level: Int, x: Int, y: Int) -> Cell { Cell { level, x, y } }
+
+// 4 by 2 coarse cells of 10 each, and so 16 by 8 locations.
+fn small_grid() -> Grid<Int> {
+  Grid<Int>.new(4, 2, 10, Options { levels: 3, fit: Fit { min_side: 1 } })
+}
+
+test "a new grid has only its coarse cells" {
+  grid = small_grid()
+  expect grid.patches(0) == [rect(0, 0, 4, 2)] and grid.patches(1).is_empty()
+  expect grid.bounds(2) == rect(0, 0, 16, 8)
+  expect grid.get(cell(0, 3, 1)) == 10 and grid.total() == 80
+  expect grid.get(each(cell(0, 4, 0), cell(1, 0, 0), cell(-1, 0, 0), cell(3, 0, 0))) is none
+}
+
+test "refining shares an amount out, level by level" {
+  var grid = small_grid()
+  grid.regrid([cell(1, 2, 0)])
+  expect grid.patches(1) == [rect(2, 0, 4, 2)] and grid.patches(2) == [rect(4, 0, 6, 2)]
+  expect grid.get(cell(0, 1, 0)) == 10
+  expect grid.get(cell(1, 2, 0)) == 3 and grid.get(cell(1, 3, 1)) == 2
+  expect grid.get(cell(2, 4, 1)) == 1 and grid.get(cell(2, 5, 1)) == 0
+}
+
+test "regridding with no flags removes every patch" {
+  var grid = small_grid()
+  grid.regrid([cell(1, 2, 0)])
+  grid.regrid([])
+  expect grid == small_grid()
+}
+
+test "a flag that can't be covered is refused, and nothing changes" {
+  var grid = small_grid()
+  bad = each(
+    cell(0, 4, 0),
+    cell(1, 0, -1),
+    cell(2, 0, 0),
+    cell(-1, 0, 0),
+    cell(Int.max_value(), 0, 0),
+  )
+  expect grid.regrid([cell(0, 0, 0), bad]) fails BadFlag { cell: refused } and refused == bad
+  expect grid == small_grid()
+}
+
+test "a total that doesn't fit is refused" {
+  expect Grid<Int>.new(2, 1, Int.max_value()).total() fails Overflow {}
+}
