@@ -13,6 +13,7 @@ import ./src/hierarchy { are_balanced, are_nested, move_to_layouts }
 import ./src/layout { Layout }
 import ./src/level { Level }
 import ./src/plan { cells_to_refine, covers_block, is_fitted_to, plan_layouts }
+import ./src/transfer { has_block }
 
 pub trait Amount = amounts.Amount
 pub type Cell = frames.Cell
@@ -79,6 +80,54 @@ pub fn Grid.patches(self, level: Int) -> [Rect] {
 
 // Returns a cell's amount, or none if no patch has that cell.
 pub fn Grid.get(self, cell: Cell) -> read T? { (try @levels.get(cell.level)).get(cell.point()) }
+
+// Whether finer cells lie on this one.
+pub fn Grid.is_covered(self, cell: Cell) -> Bool {
+  @frame.can_refine(cell) and has_block(@levels[cell.level + 1].layout, cell.point(), @frame.ratio)
+}
+
+// Returns the finest cell at a location, or none if that's outside the grid. Locations are counted
+// in cells of the last level, whether or not it has any patches.
+pub fn Grid.finest_at(self, location: Point) -> Cell? {
+  claim if result is some(cell) {
+    @get(cell) is not none and cell == @cell_at(cell.level, location)
+  }
+
+  claim every level in 0..@level_count() {
+    if @get(@cell_at(level, location)) is not none { result is some(cell) and cell.level >= level }
+  }
+
+  for level in reverse 0..@level_count() {
+    cell = @cell_at(level, location)
+    if @levels[level].layout.has(cell.point()) { return cell }
+  }
+
+  none
+}
+
+// Returns the amount in the finest cell at a location. That's the whole cell's, however many
+// locations it spans.
+pub fn Grid.amount_at(self, location: Point) -> read T? {
+  claim if @finest_at(location) is some(cell) {
+    identical(result, @get(cell))
+  } else {
+    result is none
+  }
+
+  @get(try @finest_at(location))
+}
+
+// Names the cell of a level that a location falls in, whether or not a patch has that cell.
+pub fn Grid.cell_at(self, level: Int, location: Point) -> Cell {
+  require 0 <= level < @level_count()
+
+  @frame.cell_at(level, location)
+}
+
+// Returns the locations that a cell spans, or none if it's outside the grid.
+pub fn Grid.footprint(self, cell: Cell) -> Rect? {
+  if @frame.has(cell) { @frame.footprint(cell) } else { none }
+}
 
 // The sum of the coarse cells, which include everything finer.
 pub fn Grid.total(self) -> T fails Overflow {

@@ -47,3 +47,21 @@ test "a flag that can't be covered is refused, and nothing changes" {
 test "a total that doesn't fit is refused" {
   expect Grid<Int>.new(2, 1, Int.max_value()).total() fails Overflow {}
 }
+
+test "reading a location gives the finest cell there" {
+  var grid = small_grid()
+  grid.regrid([cell(1, 2, 0)])
+  (x, finest, amount) = each((3, cell(0, 0, 0), 10), (4, cell(2, 4, 1), 1), (6, cell(1, 3, 0), 3))
+  expect grid.finest_at(Point { x, y: 1 }) == finest
+  expect grid.amount_at(Point { x, y: 1 }) == amount
+  expect grid.is_covered(cell(1, 2, 0)) and not grid.is_covered(finest)
+}
+
+test "there's nothing to read outside the grid" {
+  grid = small_grid()
+  x = each(-1, 16, Int.min_value(), Int.max_value())
+  expect grid.amount_at(Point { x, y: 0 }) is none
+  expect grid.footprint(cell(2, x, 0)) is none and not grid.is_covered(cell(0, x, 0))
+}
+
+expect small_grid().footprint(cell(1, 7, 3)) == rect(14, 6, 16, 8)

@@ -73,6 +73,15 @@ fn kept_or_shared<T: Amount>(
   previous.get(point) else coarse.at(point.coarsened(ratio)).share(point.part(ratio), ratio * ratio)
 }
 
+pub fn has_block(above: Layout, parent: Point, ratio: Ratio) -> Bool {
+  proved require every patch in above.patches { patch.is_aligned(ratio) }
+
+  claim result == refines(above, parent, ratio)
+
+  proof covers_whole_blocks(above, ratio)
+  parent.is_in_range() and above.has(parent.child(0, ratio))
+}
+
 // The amounts in a cell's block, row by row.
 pub fn block_of<T: Amount>(fine: Level<T>, parent: Point, ratio: Ratio) -> List<T> {
   proved require every patch in fine.layout.patches { patch.is_aligned(ratio) }
