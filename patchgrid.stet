@@ -9,7 +9,7 @@ import ./src/amount as amounts { add_up }
 import ./src/cluster
 import ./src/frame as frames { Frame }
 import ./src/geometry { are_disjoint }
-import ./src/hierarchy { are_balanced, are_nested, move_to_layouts }
+import ./src/hierarchy { are_balanced, are_nested, has_finer, move_to_layouts, set_finest }
 import ./src/layout { Layout }
 import ./src/level { Level }
 import ./src/plan { cells_to_refine, covers_block, is_fitted_to, plan_layouts }
@@ -41,6 +41,19 @@ pub data BadFlag { cell: Cell }
 
 BadFlag is Shown {
   fn text(self) -> Text { "{@cell} is outside the grid, or on its finest level" }
+}
+
+// A cell can't be set, because no patch has it or because finer cells hold its amount.
+pub data NotFinest { cell: Cell }
+
+NotFinest is Shown {
+  fn text(self) -> Text { "{@cell} is in no patch, or is covered by finer cells" }
+}
+
+pub data Outside { location: Point }
+
+Outside is Shown {
+  fn text(self) -> Text { "{@location} is outside the grid" }
 }
 
 pub type Grid<T: Amount> { frame: Frame, fit: Fit, levels: List<Level<T>> }
@@ -83,7 +96,10 @@ pub fn Grid.get(self, cell: Cell) -> read T? { (try @levels.get(cell.level)).get
 
 // Whether finer cells lie on this one.
 pub fn Grid.is_covered(self, cell: Cell) -> Bool {
-  @frame.can_refine(cell) and has_block(@levels[cell.level + 1].layout, cell.point(), @frame.ratio)
+  claim result == has_finer(@levels, cell.level, cell.point(), @frame.ratio)
+
+  0 <= cell.level < @levels.size - 1
+    and has_block(@levels[cell.level + 1].layout, cell.point(), @frame.ratio)
 }
 
 // Returns the finest cell at a location, or none if that's outside the grid. Locations are counted
@@ -136,6 +152,29 @@ pub fn Grid.total(self) -> T fails Overflow {
   }
 
   add_up(@levels[0].amounts[0])
+}
+
+// Sets a cell that has no finer ones, and updates the sums in the cells under it.
+pub fn Grid.set(edit self, cell: Cell, take amount: T) fails NotFinest | Overflow {
+  claim (fails NotFinest) == ((old self).get(cell) is none or (old self).is_covered(cell))
+  claim if fails { identical(self, old self) } else { identical(@get(cell), some(old amount)) }
+  claim every other: Cell {
+    other == cell or @is_covered(other) or identical(@get(other), (old self).get(other))
+  }
+
+  if @get(cell) is none or @is_covered(cell) { fail NotFinest { cell } }
+
+  set_finest(edit @levels, cell.level, cell.point(), amount, @frame.ratio)
+}
+
+// Adds to the finest cell at a location.
+pub fn Grid.add_at(edit self, location: Point, amount: T) fails Outside | Overflow {
+  claim (fails Outside) == ((old self).finest_at(location) is none)
+  claim if fails { identical(self, old self) }
+
+  cell = @finest_at(location) else fail Outside { location }
+  sum = @levels[cell.level].at(cell.point()).plus(amount) else fail Overflow {}
+  @set(cell, sum) catch NotFinest(_) { panic("no cell lies on the finest one") }
 }
 
 // Replaces all the patches with ones that cover these cells with finer cells. A flagged cell

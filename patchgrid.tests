@@ -65,3 +65,45 @@ test "there's nothing to read outside the grid" {
 }
 
 expect small_grid().footprint(cell(1, 7, 3)) == rect(14, 6, 16, 8)
+
+test "a change to a fine cell reaches the cells under it, and outlasts its patch" {
+  var grid = small_grid()
+  grid.regrid([cell(1, 2, 0)])
+  grid.set(cell(2, 5, 1), 100)
+  grid.add_at(Point { x: 7, y: 3 }, 1000)
+  expect grid.get(cell(1, 2, 0)) == 103 and grid.get(cell(1, 3, 1)) == 1002
+
+  grid.regrid([])
+  expect grid.amount_at(Point { x: 5, y: 1 }) == 1110 and grid.total() == 1180
+}
+
+test "detail is kept when the patch around it changes shape" {
+  var grid = small_grid()
+  grid.regrid([cell(1, 2, 0)])
+  grid.set(cell(2, 5, 1), 100)
+  grid.regrid([cell(1, 1, 0), cell(1, 2, 0), cell(1, 2, 1)])
+  expect grid.patches(2) == [rect(2, 0, 6, 4)]
+  expect grid.get(cell(2, 5, 1)) == 100 and grid.get(cell(2, 4, 1)) == 1
+}
+
+test "only a finest cell can be set" {
+  var grid = small_grid()
+  grid.regrid([cell(0, 1, 0)])
+  before = grid
+  expect grid.set(each(cell(0, 1, 0), cell(1, 0, 0), cell(9, 0, 0)), 5) fails NotFinest { .. }
+  expect grid.add_at(Point { x: 16, y: 0 }, 5) fails Outside { .. }
+  expect grid == before
+}
+
+test "an overflow on any level changes nothing" {
+  var grid = small_grid()
+  grid.regrid([cell(1, 2, 0)])
+  before = grid
+
+  // The cells at this location hold 1, 3 and 10.
+  expect grid.add_at(Point { x: 4, y: 0 }, Int.max_value() - each(0, 2, 9)) fails Overflow {}
+  expect grid == before
+
+  grid.add_at(Point { x: 4, y: 0 }, Int.max_value() - 10)
+  expect grid.get(cell(0, 1, 0)) == Int.max_value()
+}

@@ -1,11 +1,13 @@
 // Changes that reach across a grid's levels, which are listed from the coarsest.
 
-import ./amount { Amount }
+import ./amount { Amount, Overflow, add_up }
 import ./geometry { Point, Ratio }
 import ./layout { Layout }
 import ./level { Level }
 import ./nesting { is_nested }
-import ./transfer { block_units, is_balanced, refine, refines }
+import ./transfer {
+  block_adds_up, block_of, block_units, covers_whole_blocks, is_balanced, refine, refines,
+}
 
 // Gives each level above the coarse one a new layout.
 pub fn move_to_layouts<T: Amount>(edit levels: [Level<T>], layouts: [Layout], ratio: Ratio) {
@@ -30,10 +32,124 @@ pub fn move_to_layouts<T: Amount>(edit levels: [Level<T>], layouts: [Layout], ra
   }
 }
 
+// Sets a cell on level `n`, and each cell under it to the new sum of its block.
+pub fn set_finest<T: Amount>(
+  edit levels: [Level<T>],
+  n: Int,
+  point: Point,
+  take amount: T,
+  ratio: Ratio,
+) fails Overflow {
+  require 0 <= n < levels.size
+  proved require levels[n].layout.covers(point) and not has_finer(levels, n, point, ratio)
+  proved require are_nested(levels, ratio) and are_balanced(levels, ratio)
+
+  claim if fails {
+    identical(levels, old levels)
+  } else {
+    identical(levels[n].get(point), some(old amount))
+  }
+
+  claim have_same_layouts(levels, old levels) and are_balanced(levels, ratio)
+  claim every k, level in levels {
+    every other: Point {
+      (k, other) == (n, point)
+        or has_finer(levels, k, other, ratio)
+        or identical(level.get(other), (old levels)[k].get(other))
+    }
+  }
+
+  set_and_sum(edit levels, n, point, amount, ratio)
+  prove if n + 1 < levels.size { is_balanced(levels[n + 1], levels[n], ratio) }
+}
+
+// Every sum is worked out before the first write, so an overflow changes nothing.
+fn set_and_sum<T: Amount>(
+  edit levels: [Level<T>],
+  n: Int,
+  point: Point,
+  take amount: T,
+  ratio: Ratio,
+) fails Overflow {
+  require 0 <= n < levels.size
+  proved require levels[n].layout.covers(point)
+  proved require are_nested(levels, ratio) and are_balanced(levels, ratio)
+  decreases n
+
+  claim if fails { identical(levels, old levels) }
+  claim have_same_layouts(levels, old levels)
+  claim every k in n + 1..levels.size { identical(levels[k], (old levels)[k]) }
+  claim if succeeds { identical(levels[n].get(point), some(old amount)) }
+  claim levels[n].differs_only_at(point, (old levels)[n])
+  claim every k in 0..n {
+    every other: Point {
+      refines(levels[k + 1].layout, other, ratio)
+        or identical(levels[k].get(other), (old levels)[k].get(other))
+    }
+  }
+
+  claim every k in 1..=n { is_balanced(levels[k], levels[k - 1], ratio) }
+
+  if n == 0 { return levels[0].set(point, amount) }
+
+  parent = point.coarsened(ratio)
+  proof covers_whole_blocks(levels[n].layout, ratio)
+  var block = block_of(levels[n], parent, ratio)
+  block[point.part(ratio)] = amount
+
+  // allow(deep-input): there's one call for each level, and a frame has room for 32 at most.
+  set_and_sum(edit levels, n - 1, parent, add_up(block), ratio)
+  levels[n].set(point, amount)
+
+  prove parent.child(point.part(ratio), ratio) == point
+  prove every part, each in block {
+    each.units() == levels[n].units_at(parent.child(part, ratio))
+  }
+
+  proof block_adds_up(block, levels[n], parent, ratio)
+  proof stays_balanced((old levels)[n], (old levels)[n - 1], levels[n], levels[n - 1], point, ratio)
+}
+
+pub spec fn has_finer<T: Amount>(levels: [Level<T>], n: Int, point: Point, ratio: Ratio) -> Bool {
+  0 <= n < levels.size - 1 and refines(levels[n + 1].layout, point, ratio)
+}
+
+pub spec fn have_same_layouts<T: Amount, U: Amount>(these: [Level<T>], those: [Level<U>]) -> Bool {
+  these.size == those.size and every n, level in these { identical(level.layout, those[n].layout) }
+}
+
 pub spec fn are_nested<T: Amount>(levels: [Level<T>], ratio: Ratio) -> Bool {
   every n in 1..levels.size { is_nested(levels[n].layout, levels[n - 1].layout, ratio) }
 }
 
 pub spec fn are_balanced<T: Amount>(levels: [Level<T>], ratio: Ratio) -> Bool {
   every n in 1..levels.size { is_balanced(levels[n], levels[n - 1], ratio) }
+}
+
+// A change to one cell can unbalance only its parent.
+proof fn stays_balanced<T: Amount>(
+  old_fine: Level<T>,
+  old_coarse: Level<T>,
+  fine: Level<T>,
+  coarse: Level<T>,
+  point: Point,
+  ratio: Ratio,
+) {
+  spec parent = point.coarsened(ratio)
+
+  require is_balanced(old_fine, old_coarse, ratio) and identical(fine.layout, old_fine.layout)
+  require fine.differs_only_at(point, old_fine) and coarse.differs_only_at(parent, old_coarse)
+  require parent.is_in_range() and coarse.units_at(parent) == block_units(fine, parent, ratio)
+
+  claim is_balanced(fine, coarse, ratio)
+
+  prove every other: Point {
+    if other.is_in_range() and other != parent {
+      block_units(fine, other, ratio) == block_units(old_fine, other, ratio)
+    }
+  } by {
+    prove every part in 0..ratio * ratio {
+      fine.units_at(other.child(part, ratio)) == old_fine.units_at(other.child(part, ratio))
+    }
+  }
 }

@@ -65,10 +65,8 @@ pub fn Level.at(self, point: Point) -> read T { @get(point) else panic("the cell
 pub fn Level.set(edit self, point: Point, take amount: T) {
   proved require @layout.covers(point)
 
-  claim identical(@layout, old @layout) and identical(@at(point), old amount)
-  claim every other: Point {
-    other == point or identical(@get(other), (old self).get(other))
-  }
+  claim identical(@layout, old @layout) and identical(@get(point), some(old amount))
+  claim @differs_only_at(point, old self)
 
   index = @layout.find(point) else panic("the cell is in a patch")
   @amounts[index][@layout.patches[index].offset_of(point)] = amount
@@ -85,6 +83,10 @@ pub spec fn Level.agrees_with(self, other: Level<T>) -> Bool {
       identical(@get(point), other.get(point))
     }
   }
+}
+
+pub spec fn Level.differs_only_at(self, changed: Point, other: Level<T>) -> Bool {
+  every point: Point { point == changed or identical(@get(point), other.get(point)) }
 }
 
 spec fn is_filled_by<T: Amount, E>(

@@ -120,3 +120,13 @@ pub proof fn covers_whole_blocks(layout: Layout, ratio: Ratio) {
     layout.covers(point) == refines(layout, point.coarsened(ratio), ratio)
   }
 }
+
+pub proof fn block_adds_up<T: Amount>(block: [T], fine: Level<T>, parent: Point, ratio: Ratio) {
+  require parent.is_in_range() and block.size == ratio * ratio
+  require every part, amount in block { amount.units() == fine.units_at(parent.child(part, ratio)) }
+
+  claim block.sum(amount => amount.units()) == block_units(fine, parent, ratio)
+
+  prove block.map(amount => amount.units())
+    == range_list(0, ratio * ratio).map(part => fine.units_at(parent.child(part, ratio)))
+}
