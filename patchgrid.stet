@@ -9,7 +9,9 @@ import ./src/amount as amounts { add_up }
 import ./src/cluster
 import ./src/frame as frames { Frame }
 import ./src/geometry { are_disjoint }
-import ./src/hierarchy { are_balanced, are_nested, has_finer, move_to_layouts, set_finest }
+import ./src/hierarchy {
+  are_balanced, are_nested, has_finer, have_same_layouts, map_finest, move_to_layouts, set_finest,
+}
 import ./src/layout { Layout }
 import ./src/level { Level }
 import ./src/plan { cells_to_refine, covers_block, is_fitted_to, plan_layouts }
@@ -175,6 +177,39 @@ pub fn Grid.add_at(edit self, location: Point, amount: T) fails Outside | Overfl
   cell = @finest_at(location) else fail Outside { location }
   sum = @levels[cell.level].at(cell.point()).plus(amount) else fail Overflow {}
   @set(cell, sum) catch NotFinest(_) { panic("no cell lies on the finest one") }
+}
+
+// Returns a grid with the same patches, in which each finest cell holds what `change` gives for it.
+// `change` may read this grid, as a simulation's step does to see a cell's neighbors.
+pub fn Grid.map<T: Amount, U: Amount, E>(self, change: fn(Cell, T) -> U fails E) -> Grid<U>
+    fails E | Overflow {
+  claim if succeeds { have_same_layouts(result.levels, @levels) }
+
+  Grid<U> { frame: @frame, fit: @fit, levels: map_finest(@levels, @frame.ratio, change) }
+}
+
+// Visits every cell that has no finer ones, coarsest first. Together they tile the grid.
+pub fn Grid.each_finest<T: Amount, E>(self, visit: fn(Cell, T) fails E) fails E {
+  for n, level in @levels {
+    level.each((point, amount) => {
+      cell = Cell.at(n, point)
+      if not @is_covered(cell) { visit(cell, amount) }
+    })
+  }
+}
+
+// Returns flags for `regrid`. Covered cells are asked about too, since they lose their detail
+// unless they're flagged again. Those on the last level aren't, since nothing can cover them.
+pub fn Grid.flags_where(self, needs_detail: fn(Cell, T) -> Bool) -> List<Cell> {
+  var flags = List<Cell>()
+  for n, level in @levels[..@levels.size - 1] {
+    level.each((point, amount) => {
+      cell = Cell.at(n, point)
+      if needs_detail(cell, amount) { flags.push(cell) }
+    })
+  }
+
+  flags
 }
 
 // Replaces all the patches with ones that cover these cells with finer cells. A flagged cell

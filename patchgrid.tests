@@ -107,3 +107,41 @@ test "an overflow on any level changes nothing" {
   grid.add_at(Point { x: 4, y: 0 }, Int.max_value() - 10)
   expect grid.get(cell(0, 1, 0)) == Int.max_value()
 }
+
+test "map changes each finest cell, and adds up the covered ones" {
+  var grid = small_grid()
+  grid.regrid([cell(1, 2, 0)])
+  halves = grid.map((_, amount) => F64(amount) / 2.0)
+  expect halves.get(cell(2, 4, 0)) == 0.5 and halves.get(cell(1, 2, 0)) == 1.5
+  expect halves.total() == 40.0
+  expect grid.map((_, _) => 1).total() == 7 + 3 + 4
+  expect grid.map((_, _) => Int.max_value()) fails Overflow {}
+}
+
+test "map reads its neighbors as they were" {
+  var grid = small_grid().map((at, _) => at.x)
+  grid = grid.map((at, _) => grid.get(Cell { ..at, x: at.x - 1 }) else -1)
+  expect List<Int?>.filled_by(4, x => grid.get(cell(0, x, 0))) == [-1, 0, 1, 2]
+}
+
+test "flags_where keeps the detail that's still wanted, and stops at the last level" {
+  var grid = small_grid()
+  grid.set(cell(0, 0, 0), 1600)
+  for _ in 0..3 { grid.regrid(grid.flags_where((_, amount) => amount > 50)) }
+  expect grid.patches(2) == [rect(0, 0, 4, 4)]
+}
+
+data Found { cell: Cell }
+
+test "a closure's failure reaches the caller" {
+  grid = small_grid()
+  expect grid.each_finest((at, _) => if at.x == 2 { fail Found { cell: at } }) fails Found {
+    cell: Cell { y: 0, .. },
+  }
+
+  expect grid.map((at, amount) => if at.x == 2 {
+    fail Found { cell: at }
+  } else {
+    amount
+  }) fails Found { .. }
+}

@@ -1,12 +1,14 @@
 // Changes that reach across a grid's levels, which are listed from the coarsest.
 
 import ./amount { Amount, Overflow, add_up }
+import ./frame { Cell }
 import ./geometry { Point, Ratio }
 import ./layout { Layout }
 import ./level { Level }
 import ./nesting { is_nested }
 import ./transfer {
-  block_adds_up, block_of, block_units, covers_whole_blocks, is_balanced, refine, refines,
+  block_adds_up, block_of, block_units, coarsen, covers_whole_blocks, holds_its_sum, is_balanced,
+  refine, refines, sample_of_block,
 }
 
 // Gives each level above the coarse one a new layout.
@@ -110,6 +112,38 @@ fn set_and_sum<T: Amount>(
   proof stays_balanced((old levels)[n], (old levels)[n - 1], levels[n], levels[n - 1], point, ratio)
 }
 
+// Works from the last level down, since a covered cell's new amount comes from the level above.
+pub fn map_finest<T: Amount, U: Amount, E>(
+  levels: [Level<T>],
+  ratio: Ratio,
+  change: fn(Cell, T) -> U fails E,
+) -> List<Level<U>> fails E | Overflow {
+  require levels.size >= 1
+  proved require are_nested(levels, ratio)
+
+  claim if succeeds {
+    have_same_layouts(result, levels) and are_balanced(result, ratio)
+  }
+
+  last = levels.size - 1
+  var mapped: List<Level<U>> = [
+    levels[last].map((point, amount) => change(Cell.at(last, point), amount)),
+  ]
+  for n in reverse 0..last {
+    invariant have_same_layouts(mapped, levels[n..]) and are_balanced(mapped, ratio)
+
+    // `change` mustn't see a covered cell, so that holds a stand-in until it gets its sum.
+    var level = levels[n].map((point, amount) => {
+      sample_of_block(mapped[0], point, ratio) else change(Cell.at(n, point), amount)
+    })
+
+    coarsen(edit level, mapped[0], ratio)
+    mapped.insert(0, level)
+  }
+
+  mapped
+}
+
 pub spec fn has_finer<T: Amount>(levels: [Level<T>], n: Int, point: Point, ratio: Ratio) -> Bool {
   0 <= n < levels.size - 1 and refines(levels[n + 1].layout, point, ratio)
 }
@@ -139,7 +173,7 @@ proof fn stays_balanced<T: Amount>(
 
   require is_balanced(old_fine, old_coarse, ratio) and identical(fine.layout, old_fine.layout)
   require fine.differs_only_at(point, old_fine) and coarse.differs_only_at(parent, old_coarse)
-  require parent.is_in_range() and coarse.units_at(parent) == block_units(fine, parent, ratio)
+  require holds_its_sum(parent, fine, coarse, ratio)
 
   claim is_balanced(fine, coarse, ratio)
 

@@ -1,6 +1,6 @@
 // Where one level's patches are, apart from what their cells hold.
 
-import ./geometry { Point, Rect, are_disjoint }
+import ./geometry { Point, Ratio, Rect, are_disjoint }
 
 // Smaller tiles have fewer patches to search, but take more memory.
 const tile_side = 8
@@ -68,6 +68,10 @@ pub fn Layout.has(self, point: Point) -> Bool {
 
 pub spec fn Layout.covers(self, point: Point) -> Bool {
   any patch in @patches { patch.has(point) }
+}
+
+pub spec fn Layout.is_aligned(self, ratio: Ratio) -> Bool {
+  every patch in @patches { patch.is_aligned(ratio) }
 }
 
 spec fn is_listed(tiles: Tiles, tile: Point, index: Int) -> Bool {

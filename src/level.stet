@@ -72,6 +72,28 @@ pub fn Level.set(edit self, point: Point, take amount: T) {
   @amounts[index][@layout.patches[index].offset_of(point)] = amount
 }
 
+pub fn Level.map<T: Amount, U: Amount, E>(self, change: fn(Point, T) -> U fails E) -> Level<U>
+    fails E {
+  claim if succeeds { identical(result.layout, @layout) }
+
+  var amounts = List<List<U>>()
+  for index, patch in @layout.patches {
+    before = @amounts[index]
+    amounts.push(
+      List.filled_by(before.size, offset => change(patch.point_at(offset), before[offset]))
+    )
+  }
+
+  Level<U> { layout: @layout, amounts }
+}
+
+// Visits each patch's cells, row by row.
+pub fn Level.each<T: Amount, E>(self, visit: fn(Point, T) fails E) fails E {
+  for index, patch in @layout.patches {
+    for offset, amount in @amounts[index] { visit(patch.point_at(offset), amount) }
+  }
+}
+
 pub spec fn Level.units_at(self, point: Point) -> Int {
   if @get(point) is some(amount) { amount.units() } else { 0 }
 }

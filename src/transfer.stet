@@ -1,8 +1,8 @@
 // Carries amounts between a level and the one above it. A cell's block is the finer cells that lie
 // on it, and it's their parent.
 
-import ./amount { Amount }
-import ./geometry { Point, Ratio }
+import ./amount { Amount, Overflow, add_up }
+import ./geometry { Point, Ratio, Rect }
 import ./layout { Layout }
 import ./level { Level }
 import ./nesting { is_nested }
@@ -16,10 +16,10 @@ pub fn refine<T: Amount>(
   ratio: Ratio,
 ) -> Level<T> {
   proved require is_nested(layout, coarse.layout, ratio)
-  proved require every patch in previous.layout.patches { patch.is_aligned(ratio) }
+  proved require previous.layout.is_aligned(ratio)
   proved require every parent: Point {
     if refines(layout, parent, ratio) and refines(previous.layout, parent, ratio) {
-      coarse.units_at(parent) == block_units(previous, parent, ratio)
+      holds_its_sum(parent, previous, coarse, ratio)
     }
   }
 
@@ -35,9 +35,7 @@ pub fn refine<T: Amount>(
 
   fine = Level<T>.filled_by(layout, point => kept_or_shared(point, previous, coarse, ratio))
   prove every parent: Point {
-    if refines(fine.layout, parent, ratio) {
-      coarse.units_at(parent) == block_units(fine, parent, ratio)
-    }
+    if refines(fine.layout, parent, ratio) { holds_its_sum(parent, fine, coarse, ratio) }
   } by {
     prove every part in 0..ratio * ratio { fine.layout.covers(parent.child(part, ratio)) }
     if refines(previous.layout, parent, ratio) {
@@ -46,18 +44,12 @@ pub fn refine<T: Amount>(
       }
 
       prove block_units(fine, parent, ratio) == block_units(previous, parent, ratio)
-      prove coarse.units_at(parent) == block_units(previous, parent, ratio)
+      prove holds_its_sum(parent, previous, coarse, ratio)
+      prove holds_its_sum(parent, fine, coarse, ratio)
     } else {
-      shares = coarse.at(parent).unit_shares(ratio * ratio)
-      prove every part in 0..ratio * ratio {
-        fine.units_at(parent.child(part, ratio)) == shares[part]
-      }
-
-      prove range_list(0, ratio * ratio).map(part => fine.units_at(parent.child(part, ratio)))
-        == shares
-      prove block_units(fine, parent, ratio) == shares.sum()
-      prove coarse.at(parent).units() == shares.sum()
+      shares_add_up(coarse.at(parent), fine, parent, ratio)
       prove coarse.at(parent).units() == coarse.units_at(parent)
+      prove holds_its_sum(parent, fine, coarse, ratio)
     }
   }
 
@@ -73,34 +65,87 @@ fn kept_or_shared<T: Amount>(
   previous.get(point) else coarse.at(point.coarsened(ratio)).share(point.part(ratio), ratio * ratio)
 }
 
+// Sets each cell that has a block to that block's sum.
+pub fn coarsen<T: Amount>(edit coarse: Level<T>, fine: Level<T>, ratio: Ratio) fails Overflow {
+  proved require is_nested(fine.layout, coarse.layout, ratio)
+
+  claim identical(coarse.layout, (old coarse).layout)
+  claim if succeeds { is_balanced(fine, coarse, ratio) }
+
+  for index, patch in fine.layout.patches {
+    invariant identical(coarse.layout, (old coarse).layout)
+    invariant every done in fine.layout.patches[..index] {
+      every parent: Point {
+        if done.coarsened(ratio).has(parent) { holds_its_sum(parent, fine, coarse, ratio) }
+      }
+    }
+
+    coarsen_rect(edit coarse, patch.coarsened(ratio), fine, ratio)
+  }
+}
+
+fn coarsen_rect<T: Amount>(edit coarse: Level<T>, parents: Rect, fine: Level<T>, ratio: Ratio)
+    fails Overflow {
+  proved require any patch in coarse.layout.patches { patch.encloses(parents) }
+
+  claim identical(coarse.layout, (old coarse).layout)
+  claim every parent: Point {
+    if succeeds and (parents.has(parent) or holds_its_sum(parent, fine, old coarse, ratio)) {
+      holds_its_sum(parent, fine, coarse, ratio)
+    }
+  }
+
+  for offset in 0..parents.area() {
+    invariant identical(coarse.layout, (old coarse).layout)
+    invariant every done: Point {
+      if (parents.has(done) and parents.offset_of(done) < offset)
+          or holds_its_sum(done, fine, old coarse, ratio) {
+        holds_its_sum(done, fine, coarse, ratio)
+      }
+    }
+
+    parent = parents.point_at(offset)
+    block = block_of(fine, parent, ratio)
+    proof block_adds_up(block, fine, parent, ratio)
+    coarse.set(parent, add_up(block))
+  }
+}
+
+// Any one amount from a cell's block, or none if it has no block.
+pub fn sample_of_block<T: Amount>(fine: Level<T>, parent: Point, ratio: Ratio) -> T? {
+  fine.get(parent.child(0, ratio))
+}
+
 pub fn has_block(above: Layout, parent: Point, ratio: Ratio) -> Bool {
-  proved require every patch in above.patches { patch.is_aligned(ratio) }
+  claim if above.is_aligned(ratio) { result == refines(above, parent, ratio) } by {
+    covers_whole_blocks(above, ratio)
+  }
 
-  claim result == refines(above, parent, ratio)
-
-  proof covers_whole_blocks(above, ratio)
   parent.is_in_range() and above.has(parent.child(0, ratio))
 }
 
 // The amounts in a cell's block, row by row.
 pub fn block_of<T: Amount>(fine: Level<T>, parent: Point, ratio: Ratio) -> List<T> {
-  proved require every patch in fine.layout.patches { patch.is_aligned(ratio) }
-  proved require refines(fine.layout, parent, ratio)
-
   claim result.size == ratio * ratio
   claim every part, amount in result { amount.units() == fine.units_at(parent.child(part, ratio)) }
 
-  proof covers_whole_blocks(fine.layout, ratio)
   List<T>.filled_by(ratio * ratio, part => fine.at(parent.child(part, ratio)))
 }
 
 // Every cell that has a block holds exactly what its block does.
 pub spec fn is_balanced<T: Amount>(fine: Level<T>, coarse: Level<T>, ratio: Ratio) -> Bool {
   every parent: Point {
-    if refines(fine.layout, parent, ratio) {
-      coarse.units_at(parent) == block_units(fine, parent, ratio)
-    }
+    if refines(fine.layout, parent, ratio) { holds_its_sum(parent, fine, coarse, ratio) }
   }
+}
+
+pub spec fn holds_its_sum<T: Amount>(
+  parent: Point,
+  fine: Level<T>,
+  coarse: Level<T>,
+  ratio: Ratio,
+) -> Bool {
+  parent.is_in_range() and coarse.units_at(parent) == block_units(fine, parent, ratio)
 }
 
 pub spec fn refines(above: Layout, parent: Point, ratio: Ratio) -> Bool {
@@ -114,7 +159,7 @@ pub spec fn block_units<T: Amount>(fine: Level<T>, parent: Point, ratio: Ratio) 
 }
 
 pub proof fn covers_whole_blocks(layout: Layout, ratio: Ratio) {
-  require every patch in layout.patches { patch.is_aligned(ratio) }
+  require layout.is_aligned(ratio)
 
   claim every point: Point {
     layout.covers(point) == refines(layout, point.coarsened(ratio), ratio)
@@ -129,4 +174,18 @@ pub proof fn block_adds_up<T: Amount>(block: [T], fine: Level<T>, parent: Point,
 
   prove block.map(amount => amount.units())
     == range_list(0, ratio * ratio).map(part => fine.units_at(parent.child(part, ratio)))
+}
+
+proof fn shares_add_up<T: Amount>(whole: T, fine: Level<T>, parent: Point, ratio: Ratio) {
+  spec shares = whole.unit_shares(ratio * ratio)
+
+  require parent.is_in_range()
+  require every part in 0..ratio * ratio {
+    fine.units_at(parent.child(part, ratio)) == shares[part]
+  }
+
+  claim block_units(fine, parent, ratio) == whole.units()
+
+  prove range_list(0, ratio * ratio).map(part => fine.units_at(parent.child(part, ratio))) == shares
+  prove block_units(fine, parent, ratio) == shares.sum()
 }

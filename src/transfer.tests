@@ -1,4 +1,3 @@
-import ./amount { Overflow, add_up }
 import ./geometry { Rect }
 import ./pictures { rect }
 
