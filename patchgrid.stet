@@ -15,7 +15,7 @@ import ./src/hierarchy {
 import ./src/layout { Layout }
 import ./src/level { Level }
 import ./src/plan { cells_to_refine, covers_block, is_fitted_to, plan_layouts }
-import ./src/transfer { has_block }
+import ./src/transfer { block_units, has_block }
 
 pub trait Amount = amounts.Amount
 pub type Cell = frames.Cell
@@ -78,6 +78,7 @@ pub fn Grid.new(width: Side, height: Side, amount: T, options: Options = Options
 }
 
 pub fn Grid.level_count(self) -> Int { @levels.size }
+pub fn Grid.ratio(self) -> Ratio { @frame.ratio }
 
 // The whole grid, in a level's cells.
 pub fn Grid.bounds(self, level: Int) -> Rect {
@@ -138,6 +139,12 @@ pub fn Grid.amount_at(self, location: Point) -> read T? {
 // Names the cell of a level that a location falls in, whether or not a patch has that cell.
 pub fn Grid.cell_at(self, level: Int, location: Point) -> Cell {
   require 0 <= level < @level_count()
+
+  claim if level > 0 {
+    result.point().coarsened(@ratio()) == @frame.cell_at(level - 1, location).point()
+  } by {
+    @frame.cells_are_stacked(level, location)
+  }
 
   @frame.cell_at(level, location)
 }
@@ -241,4 +248,31 @@ pub fn Grid.regrid(edit self, flags: [Cell]) fails BadFlag {
   if flags.first_where(flag => not @frame.can_refine(flag)) is some(cell) { fail BadFlag { cell } }
 
   move_to_layouts(edit @levels, plan_layouts(@frame, flags, @fit), @frame.ratio)
+}
+
+// The rest is for proofs about a grid.
+
+// A cell's amount as a whole number, or 0 if no patch has that cell.
+pub spec fn Grid.units_in(self, cell: Cell) -> Int {
+  if @get(cell) is some(amount) { amount.units() } else { 0 }
+}
+
+// One of the cells that cover this one. They're numbered from 0, row by row.
+pub spec fn Grid.child(self, cell: Cell, part: Int) -> Cell {
+  require @is_covered(cell) and 0 <= part < @ratio() * @ratio()
+
+  ratio = @ratio()
+  Cell { level: cell.level + 1, x: cell.x * ratio + part % ratio, y: cell.y * ratio + part / ratio }
+}
+
+pub proof fn Grid.covered_cell_holds_its_sum(self, cell: Cell) {
+  spec parts = range_list(0, @ratio() * @ratio())
+
+  require @is_covered(cell)
+
+  claim @units_in(cell) == parts.sum(part => @units_in(@child(cell, part)))
+
+  block = block_units(@levels[cell.level + 1], cell.point(), @ratio())
+  prove parts.map(part => @units_in(@child(cell, part))) == block
+  prove @units_in(cell) == block.sum()
 }

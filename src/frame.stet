@@ -27,6 +27,8 @@ pub type Frame {
 }
   claim @bounds.size >= 1 and @cell_sides.size == @bounds.size
   claim every level in 1..@bounds.size { @bounds[level].coarsened(@ratio) == @bounds[level - 1] }
+  claim @cell_sides.last() == 1
+  claim every level in 1..@bounds.size { @cell_sides[level - 1] == @cell_sides[level] * @ratio }
 
 pub fn Frame.new(width: Side, height: Side, levels: Int, ratio: Ratio) -> Frame fails TooLarge {
   require levels >= 1
@@ -69,4 +71,24 @@ pub fn Frame.footprint(self, cell: Cell) -> Rect {
   side = @cell_sides[cell.level]
   (left, top) = (cell.x * side, cell.y * side)
   Rect { left, top, right: left + side, bottom: top + side }
+}
+
+pub proof fn Frame.cells_are_stacked(self, level: Int, location: Point) {
+  require 1 <= level < @bounds.size
+
+  claim @cell_at(level, location).point().coarsened(@ratio) == @cell_at(level - 1, location).point()
+
+  divides_in_stages(location.x, @cell_sides[level], @ratio)
+  divides_in_stages(location.y, @cell_sides[level], @ratio)
+}
+
+proof fn divides_in_stages(n: Int, first: Int, second: Int) {
+  require first >= 1 and second >= 1
+
+  claim n.floor_div(first).floor_div(second) == n.floor_div(first * second)
+
+  quotient = n.floor_div(first).floor_div(second)
+  prove quotient * second * first <= n.floor_div(first) * first
+  prove (n.floor_div(first) + 1) * first <= (quotient + 1) * second * first
+  prove quotient * (first * second) <= n < (quotient + 1) * (first * second)
 }

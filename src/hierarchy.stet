@@ -7,8 +7,8 @@ import ./layout { Layout }
 import ./level { Level }
 import ./nesting { is_nested }
 import ./transfer {
-  block_adds_up, block_of, block_units, coarsen, covers_whole_blocks, holds_its_sum, is_balanced,
-  refine, refines, sample_of_block,
+  block_of, block_units, coarsen, covers_whole_blocks, holds_its_sum, is_balanced, refine, refines,
+  sample_of_block,
 }
 
 // Gives each level above the coarse one a new layout.
@@ -108,7 +108,7 @@ fn set_and_sum<T: Amount>(
     each.units() == levels[n].units_at(parent.child(part, ratio))
   }
 
-  proof block_adds_up(block, levels[n], parent, ratio)
+  prove block.map(each => each.units()) == block_units(levels[n], parent, ratio)
   proof stays_balanced((old levels)[n], (old levels)[n - 1], levels[n], levels[n - 1], point, ratio)
 }
 

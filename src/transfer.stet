@@ -47,7 +47,17 @@ pub fn refine<T: Amount>(
       prove holds_its_sum(parent, previous, coarse, ratio)
       prove holds_its_sum(parent, fine, coarse, ratio)
     } else {
-      shares_add_up(coarse.at(parent), fine, parent, ratio)
+      shares = coarse.at(parent).unit_shares(ratio * ratio)
+      prove every part in 0..ratio * ratio {
+        fine.units_at(parent.child(part, ratio)) == shares[part]
+      } by {
+        point = parent.child(part, ratio)
+        prove previous.get(point) is none and fine.layout.covers(point)
+        prove point.coarsened(ratio) == parent and point.part(ratio) == part
+        prove fine.units_at(point) == kept_or_shared(point, previous, coarse, ratio).units()
+      }
+
+      prove block_units(fine, parent, ratio) == shares
       prove coarse.at(parent).units() == coarse.units_at(parent)
       prove holds_its_sum(parent, fine, coarse, ratio)
     }
@@ -106,7 +116,7 @@ fn coarsen_rect<T: Amount>(edit coarse: Level<T>, parents: Rect, fine: Level<T>,
 
     parent = parents.point_at(offset)
     block = block_of(fine, parent, ratio)
-    proof block_adds_up(block, fine, parent, ratio)
+    prove block.map(amount => amount.units()) == block_units(fine, parent, ratio)
     coarse.set(parent, add_up(block))
   }
 }
@@ -145,17 +155,17 @@ pub spec fn holds_its_sum<T: Amount>(
   coarse: Level<T>,
   ratio: Ratio,
 ) -> Bool {
-  parent.is_in_range() and coarse.units_at(parent) == block_units(fine, parent, ratio)
+  parent.is_in_range() and coarse.units_at(parent) == block_units(fine, parent, ratio).sum()
 }
 
 pub spec fn refines(above: Layout, parent: Point, ratio: Ratio) -> Bool {
   parent.is_in_range() and any patch in above.patches { patch.coarsened(ratio).has(parent) }
 }
 
-pub spec fn block_units<T: Amount>(fine: Level<T>, parent: Point, ratio: Ratio) -> Int {
+pub spec fn block_units<T: Amount>(fine: Level<T>, parent: Point, ratio: Ratio) -> [Int] {
   require parent.is_in_range()
 
-  range_list(0, ratio * ratio).sum(part => fine.units_at(parent.child(part, ratio)))
+  range_list(0, ratio * ratio).map(part => fine.units_at(parent.child(part, ratio)))
 }
 
 pub proof fn covers_whole_blocks(layout: Layout, ratio: Ratio) {
@@ -164,28 +174,4 @@ pub proof fn covers_whole_blocks(layout: Layout, ratio: Ratio) {
   claim every point: Point {
     layout.covers(point) == refines(layout, point.coarsened(ratio), ratio)
   }
-}
-
-pub proof fn block_adds_up<T: Amount>(block: [T], fine: Level<T>, parent: Point, ratio: Ratio) {
-  require parent.is_in_range() and block.size == ratio * ratio
-  require every part, amount in block { amount.units() == fine.units_at(parent.child(part, ratio)) }
-
-  claim block.sum(amount => amount.units()) == block_units(fine, parent, ratio)
-
-  prove block.map(amount => amount.units())
-    == range_list(0, ratio * ratio).map(part => fine.units_at(parent.child(part, ratio)))
-}
-
-proof fn shares_add_up<T: Amount>(whole: T, fine: Level<T>, parent: Point, ratio: Ratio) {
-  spec shares = whole.unit_shares(ratio * ratio)
-
-  require parent.is_in_range()
-  require every part in 0..ratio * ratio {
-    fine.units_at(parent.child(part, ratio)) == shares[part]
-  }
-
-  claim block_units(fine, parent, ratio) == whole.units()
-
-  prove range_list(0, ratio * ratio).map(part => fine.units_at(parent.child(part, ratio))) == shares
-  prove block_units(fine, parent, ratio) == shares.sum()
 }

@@ -1,0 +1,103 @@
+// The harms that must never happen, worded by what a user can ask a grid and not by how it works.
+// This file is only here for its proofs.
+import ./patchgrid { Cell, Grid, Point }
+
+// What the finest cells on a cell hold between them.
+spec fn finest_sum(grid: Grid<Int>, cell: Cell) -> Int {
+  decreases (levels_above(grid, cell), grid.ratio() * grid.ratio() + 1)
+
+  if grid.is_covered(cell) {
+    children_sum(grid, cell, grid.ratio() * grid.ratio())
+  } else {
+    grid.units_in(cell)
+  }
+}
+
+// The same, for the first few cells of the next level that lie on it.
+spec fn children_sum(grid: Grid<Int>, cell: Cell, count: Int) -> Int {
+  require grid.is_covered(cell) and 0 <= count <= grid.ratio() * grid.ratio()
+  decreases (levels_above(grid, cell), count)
+
+  if count == 0 { return 0 }
+  children_sum(grid, cell, count - 1) + finest_sum(grid, grid.child(cell, count - 1))
+}
+
+spec fn levels_above(grid: Grid<Int>, cell: Cell) -> Int {
+  max(0, grid.level_count() - 1 - cell.level)
+}
+
+// No level ever shows more or less than the finest cells hold.
+pub proof fn levels_agree(grid: Grid<Int>, cell: Cell) {
+  decreases levels_above(grid, cell)
+
+  claim finest_sum(grid, cell) == grid.units_in(cell)
+
+  if grid.is_covered(cell) {
+    parts = grid.ratio() * grid.ratio()
+    prove every part in 0..parts {
+      finest_sum(grid, grid.child(cell, part)) == grid.units_in(grid.child(cell, part))
+    } by {
+      levels_agree(grid, grid.child(cell, part))
+    }
+
+    prove every count in 0..=parts {
+      children_sum(grid, cell, count)
+        == range_list(0, count).sum(part => grid.units_in(grid.child(cell, part)))
+    }
+
+    grid.covered_cell_holds_its_sum(cell)
+    prove grid.units_in(cell)
+      == range_list(0, parts).sum(part => grid.units_in(grid.child(cell, part)))
+  }
+}
+
+// Regridding never makes or loses a unit, or moves one to another coarse cell.
+pub fn regrid_conserves(edit grid: Grid<Int>, flags: [Cell], x: Int, y: Int) {
+  spec coarse = Cell { level: 0, x, y }
+
+  claim finest_sum(grid, coarse) == finest_sum(old grid, coarse)
+
+  proof levels_agree(grid, coarse)
+  grid.regrid(flags)
+  proof levels_agree(grid, coarse)
+}
+
+// Regridding never changes a cell that's there both before and after.
+pub fn regrid_keeps_detail(edit grid: Grid<Int>, flags: [Cell], cell: Cell) {
+  claim if (old grid).get(cell) is some(before) and grid.get(cell) is some(after) {
+    after == before
+  }
+
+  grid.regrid(flags)
+}
+
+// No location in a flagged cell is left at that cell's detail, or less.
+pub fn regrid_leaves_no_flag_coarse(
+  edit grid: Grid<Int>,
+  flags: [Cell],
+  flag: Cell,
+  location: Point,
+) {
+  claim if succeeds
+      and flags.has(flag)
+      and grid.footprint(flag) is some(ground)
+      and ground.has(location) {
+    grid.finest_at(location) is some(finest) and finest.level > flag.level
+  }
+
+  grid.regrid(flags)
+}
+
+// No fine cell hangs over a hole in the level below.
+pub proof fn every_cell_has_one_under_it(grid: Grid<Int>, level: Int, location: Point) {
+  require 1 <= level < grid.level_count() and grid.get(grid.cell_at(level, location)) is not none
+
+  claim grid.get(grid.cell_at(level - 1, location)) is not none
+}
+
+// No cell is in two patches.
+pub proof fn no_cell_is_shared(grid: Grid<Int>, level: Int, point: Point, first: Int, second: Int) {
+  require 0 <= level < grid.level_count() and 0 <= first < second < grid.patches(level).size
+
+  claim not (grid.patches(level)[first].has(point) and grid.patches(level)[second].has(point))
+}
