@@ -145,3 +145,15 @@ test "a closure's failure reaches the caller" {
     amount
   }) fails Found { .. }
 }
+
+test "the deepest grid can be refined, read and coarsened in its far corner" {
+  var grid = Grid<Int>.new(1, 1, Int.min_value(), Options { levels: 32 })
+  last = (1 << 31) - 1
+  grid.regrid([cell(30, last / 2, last / 2)])
+  expect grid.finest_at(Point { x: last, y: last }) == cell(31, last, last)
+
+  grid.add_at(Point { x: last, y: last }, 5)
+  grid = grid.map((_, amount) => amount)
+  grid.regrid([])
+  expect grid.total() == Int.min_value() + 5
+}
