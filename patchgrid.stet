@@ -15,7 +15,7 @@ import ./src/hierarchy {
 import ./src/layout { Layout }
 import ./src/level { Level }
 import ./src/plan { cells_to_refine, covers_block, is_fitted_to, plan_layouts }
-import ./src/transfer { block_units, has_block }
+import ./src/transfer { block_units, has_block, is_balanced }
 
 pub trait Amount = amounts.Amount
 pub type Cell = frames.Cell
@@ -71,9 +71,9 @@ pub type Grid<T: Amount> { frame: Frame, fit: Fit, levels: List<Level<T>> }
 pub fn Grid.new(width: Side, height: Side, amount: T, options: Options = Options {}) -> Grid<T>
     fails TooLarge {
   frame = Frame.new(width, height, options.levels, options.ratio)
-  layouts =
-    List.filled_by(options.levels, n => Layout.new(if n == 0 { [frame.bounds[0]] } else { [] }))
-  levels = layouts.map(layout => Level<T>.filled_by(layout, _ => amount))
+  var levels = List<Level<T>>()
+  levels.push(Level<T>.filled_by(Layout.new([frame.bounds[0]]), _ => amount))
+  levels.grow_to(options.levels, Level<T>.empty())
   Grid { frame, fit: options.fit, levels }
 }
 
@@ -192,7 +192,7 @@ pub fn Grid.map<T: Amount, U: Amount, E>(self, change: fn(Cell, T) -> U fails E)
     fails E | Overflow {
   claim if succeeds { have_same_layouts(result.levels, @levels) }
 
-  Grid<U> { frame: @frame, fit: @fit, levels: map_finest(@levels, @frame.ratio, change) }
+  Grid<U> { frame: copy @frame, fit: @fit, levels: map_finest(@levels, @frame.ratio, change) }
 }
 
 // Visits every cell that has no finer ones, coarsest first. Together they tile the grid.
@@ -274,5 +274,7 @@ pub proof fn Grid.covered_cell_holds_its_sum(self, cell: Cell) {
 
   block = block_units(@levels[cell.level + 1], cell.point(), @ratio())
   prove parts.map(part => @units_in(@child(cell, part))) == block
+  prove is_balanced(@levels[cell.level + 1], @levels[cell.level], @ratio())
+  prove @levels[cell.level].units_at(cell.point()) == block.sum()
   prove @units_in(cell) == block.sum()
 }

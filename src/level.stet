@@ -9,6 +9,12 @@ pub type Level<T: Amount> { pub readonly layout: Layout, pub readonly amounts: L
   claim @amounts.size == @layout.patches.size
   claim every index, patch in @layout.patches { @amounts[index].size == patch.area() }
 
+pub fn Level.empty() -> Level<T> {
+  claim result.layout.patches.is_empty()
+
+  Level { layout: Layout.new([]), amounts: [] }
+}
+
 pub fn Level.filled_by<T: Amount, E>(
   take layout: Layout,
   amount_at: fn(Point) -> T fails E,

@@ -34,6 +34,10 @@ pub fn refine<T: Amount>(
   }
 
   fine = Level<T>.filled_by(layout, point => kept_or_shared(point, previous, coarse, ratio))
+  prove fine.agrees_with(previous)
+
+  // A block is either kept whole or shared out whole. The steps are small so that this proof also
+  // goes through for an importer's own amounts.
   prove every parent: Point {
     if refines(fine.layout, parent, ratio) { holds_its_sum(parent, fine, coarse, ratio) }
   } by {
@@ -41,6 +45,10 @@ pub fn refine<T: Amount>(
     if refines(previous.layout, parent, ratio) {
       prove every part in 0..ratio * ratio {
         fine.units_at(parent.child(part, ratio)) == previous.units_at(parent.child(part, ratio))
+      } by {
+        point = parent.child(part, ratio)
+        prove previous.layout.covers(point) and fine.layout.covers(point)
+        prove identical(fine.get(point), previous.get(point))
       }
 
       prove block_units(fine, parent, ratio) == block_units(previous, parent, ratio)

@@ -1,19 +1,3 @@
-import patchgrid { Amount, Cell, Grid, Options }
-
-data Flood { liters: Int, silt: F64 }
-
-Flood is Amount {
-  fn share(self, part: Int, parts: Int) -> Flood {
-    Flood { liters: @liters.share(part, parts), silt: @silt.share(part, parts) }
-  }
-
-  fn plus(self, other: Flood) -> Flood? {
-    Flood { liters: try @liters.plus(other.liters), silt: @silt + other.silt }
-  }
-
-  spec fn units(self) -> Int { @liters }
-}
-
 test "a record's fields are divided and added by its own functions" {
   var grid = Grid<Flood>.new(2, 1, Flood { liters: 10, silt: 4.5 }, Options { ratio: 3 })
   grid.regrid([Cell { level: 0, x: 1, y: 0 }])
@@ -21,17 +5,6 @@ test "a record's fields are divided and added by its own functions" {
 
   grid.set(Cell { level: 1, x: 5, y: 2 }, Flood { liters: 0, silt: 0.0 })
   expect grid.total() == Flood { liters: 19, silt: 8.5 }
-}
-
-// This owns memory, isn't divided evenly, and depends on the order in which it's added.
-data Letters { text: Text }
-
-Letters is Amount {
-  fn share(self, part: Int, parts: Int) -> Letters {
-    Letters { text: @text[@text.size * part / parts..@text.size * (part + 1) / parts] }
-  }
-
-  fn plus(self, other: Letters) -> Letters? { Letters { text: @text + other.text } }
 }
 
 test "shares are dealt and added row by row" {

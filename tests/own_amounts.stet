@@ -1,0 +1,43 @@
+// Amounts such as a user might write. A program that has its own proves the package's claims again
+// for that type, so this does too, and a proof that wouldn't carry over fails here first.
+import patchgrid { Amount, Cell, Grid, Options, Point }
+
+data Flood { liters: Int, silt: F64 }
+
+Flood is Amount {
+  fn share(self, part: Int, parts: Int) -> Flood {
+    Flood { liters: @liters.share(part, parts), silt: @silt.share(part, parts) }
+  }
+
+  fn plus(self, other: Flood) -> Flood? {
+    Flood { liters: try @liters.plus(other.liters), silt: @silt + other.silt }
+  }
+
+  spec fn units(self) -> Int { @liters }
+}
+
+// This owns memory, isn't divided evenly, and depends on the order in which it's added.
+data Letters { text: Text }
+
+Letters is Amount {
+  fn share(self, part: Int, parts: Int) -> Letters {
+    Letters { text: @text[@text.size * part / parts..@text.size * (part + 1) / parts] }
+  }
+
+  fn plus(self, other: Letters) -> Letters? { Letters { text: @text + other.text } }
+}
+
+fn use_everything<T: Amount>(amount: T, options: Options, flag: Cell, location: Point) -> Bool {
+  var grid = Grid<T>.new(4, 4, amount, options)
+  grid.set(flag, amount)
+  grid.regrid(grid.flags_where((cell, _) => cell == flag))
+  grid.add_at(location, grid.total())
+  grid.map((_, held) => held.share(0, 2)).amount_at(location) is not none
+}
+
+pub fn use_every_amount(options: Options, flag: Cell, location: Point) -> Bool {
+  use_everything(1, options, flag, location)
+    and use_everything(1.0, options, flag, location)
+    and use_everything(Flood { liters: 1, silt: 1.0 }, options, flag, location)
+    and use_everything(Letters { text: "a" }, options, flag, location)
+}
