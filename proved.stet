@@ -46,8 +46,6 @@ pub proof fn levels_agree(grid: Grid<Int>, cell: Cell) {
     }
 
     grid.covered_cell_holds_its_sum(cell)
-    prove grid.units_in(cell)
-      == range_list(0, parts).sum(part => grid.units_in(grid.child(cell, part)))
   }
 }
 
@@ -59,6 +57,8 @@ pub fn regrid_conserves(edit grid: Grid<Int>, flags: [Cell], x: Int, y: Int) {
 
   proof levels_agree(grid, coarse)
   grid.regrid(flags)
+
+  // Both sums equal the coarse cell, which a regrid leaves alone.
   proof levels_agree(grid, coarse)
 }
 

@@ -53,11 +53,7 @@ pub fn add_up<T: Amount>(amounts: [T]) -> T fails Overflow {
   claim if succeeds { result.units() == amounts.sum(amount => amount.units()) }
 
   var sum = amounts[0]
-  for next in 1..amounts.size {
-    invariant sum.units() == amounts[..next].sum(amount => amount.units())
-
-    sum = sum.plus(amounts[next]) else fail Overflow {}
-  }
+  for next in 1..amounts.size { sum = sum.plus(amounts[next]) else fail Overflow {} }
 
   sum
 }

@@ -52,7 +52,6 @@ fn patch_around(flags: [Point], region: Rect, fit: Fit) -> Rect {
 
   var low = flags[0], high = flags[0]
   for at, flag in flags {
-    invariant region.has(low) and region.has(high) and low.x <= high.x and low.y <= high.y
     invariant every seen in flags[..at] { low.x <= seen.x <= high.x and low.y <= seen.y <= high.y }
 
     low = Point { x: min(low.x, flag.x), y: min(low.y, flag.y) }

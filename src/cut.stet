@@ -47,9 +47,6 @@ fn best_cut(counts: [Int], min_side: Int) -> Cut? {
   margin = max(min_side, counts.size / 8)
   var best: Cut? = none
   for offset in margin..counts.size - margin + 1 {
-    invariant (best is none) == (offset == margin)
-    invariant if best is some(cut) { margin <= cut.offset <= counts.size - margin }
-
     cut = Cut { offset, merit: merit_at(counts, offset) }
     if not beats(best, cut) { best = cut }
   }

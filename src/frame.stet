@@ -89,6 +89,4 @@ proof fn divides_in_stages(n: Int, first: Int, second: Int) {
 
   quotient = n.floor_div(first).floor_div(second)
   prove quotient * second * first <= n.floor_div(first) * first
-  prove (n.floor_div(first) + 1) * first <= (quotient + 1) * second * first
-  prove quotient * (first * second) <= n < (quotient + 1) * (first * second)
 }

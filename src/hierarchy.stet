@@ -28,7 +28,6 @@ pub fn move_to_layouts<T: Amount>(edit levels: [Level<T>], layouts: [Layout], ra
     invariant every later in n..levels.size { identical(levels[later], (old levels)[later]) }
     invariant every done in 1..n { identical(levels[done].layout, layouts[done]) }
     invariant every done in 0..n { levels[done].agrees_with((old levels)[done]) }
-    invariant every done in 1..n { is_balanced(levels[done], levels[done - 1], ratio) }
 
     levels[n] = refine(levels[n - 1], layouts[n], levels[n], ratio)
   }
@@ -62,6 +61,8 @@ pub fn set_finest<T: Amount>(
   }
 
   set_and_sum(edit levels, n, point, amount, ratio)
+
+  // The cell has no block, so the level above can't disagree with it.
   prove if n + 1 < levels.size { is_balanced(levels[n + 1], levels[n], ratio) }
 }
 
@@ -180,10 +181,6 @@ proof fn stays_balanced<T: Amount>(
   prove every other: Point {
     if other.is_in_range() and other != parent {
       block_units(fine, other, ratio) == block_units(old_fine, other, ratio)
-    }
-  } by {
-    prove every part in 0..ratio * ratio {
-      fine.units_at(other.child(part, ratio)) == old_fine.units_at(other.child(part, ratio))
     }
   }
 }

@@ -34,8 +34,6 @@ fn list_patch(edit tiles: Tiles, touched: Rect, index: Size) {
   claim is_added_where(old tiles, tiles, index, tile => touched.has(tile))
 
   for y in touched.top..touched.bottom {
-    invariant is_added_where(old tiles, tiles, index, tile => touched.has(tile) and tile.y < y)
-
     for x in touched.left..touched.right {
       invariant is_added_where(
         old tiles,

@@ -45,12 +45,9 @@ fn cover_each_patch(below: Layout, flags: [Point], fit: Fit) -> List<Rect> {
       }
     }
 
-    invariant are_disjoint(patches)
     invariant every patch in patches {
       any done in 0..index { below.patches[done].encloses(patch) }
     }
-
-    invariant every patch in patches { is_well_fitted(patch, flags, fit) }
 
     patches.append(cover(parent, groups[index], fit))
   }

@@ -35,6 +35,12 @@ pub fn plan_layouts(frame: Frame, flags: [Cell], fit: Fit) -> List<Layout> {
     }
 
     layouts.push(layout_above(layouts[level - 1], wanted[level - 1].keys(), frame.ratio, fit))
+
+    // Each wanted cell is now in a patch, because the cell under it was wanted too.
+    prove every point in wanted[level] { layouts[level].covers(point) } by {
+      prove wanted[level - 1].has(point.coarsened(frame.ratio))
+      prove wanted[level - 1].keys().has(point.coarsened(frame.ratio))
+    }
   }
 
   layouts
@@ -59,7 +65,6 @@ pub fn cells_to_refine(frame: Frame, flags: [Cell]) -> List<Set<Point>> {
   }
 
   for level in reverse 1..wanted.size {
-    invariant every flag in flags { wanted[flag.level].has(flag.point()) }
     invariant every done in level..wanted.size {
       has_parents(wanted[done - 1], wanted[done], frame.ratio)
     }

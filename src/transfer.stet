@@ -92,6 +92,8 @@ pub fn coarsen<T: Amount>(edit coarse: Level<T>, fine: Level<T>, ratio: Ratio) f
 
   for index, patch in fine.layout.patches {
     invariant identical(coarse.layout, (old coarse).layout)
+
+    // The patches that are done stay summed.
     invariant every done in fine.layout.patches[..index] {
       every parent: Point {
         if done.coarsened(ratio).has(parent) { holds_its_sum(parent, fine, coarse, ratio) }
@@ -135,9 +137,7 @@ pub fn sample_of_block<T: Amount>(fine: Level<T>, parent: Point, ratio: Ratio) -
 }
 
 pub fn has_block(above: Layout, parent: Point, ratio: Ratio) -> Bool {
-  claim if above.is_aligned(ratio) { result == refines(above, parent, ratio) } by {
-    covers_whole_blocks(above, ratio)
-  }
+  claim if above.is_aligned(ratio) { result == refines(above, parent, ratio) }
 
   parent.is_in_range() and above.has(parent.child(0, ratio))
 }
