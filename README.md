@@ -18,11 +18,11 @@ fn main() {
   pipe = Point { x: 13, y: 6 }
   water.regrid([water.cell_at(1, pipe)])
   water.add_at(pipe, 500)
-  report(water, pipe)  // 500 liters on level 2, of 1140
+  report(water, pipe)  // 501 liters on level 2, of 1140
 
   // Keep detail wherever it's deep. Cells that stay keep what they held.
   water.regrid(water.flags_where((_, liters) => liters > 100))
-  report(water, pipe)  // 500 liters on level 2, of 1140
+  report(water, pipe)  // 501 liters on level 2, of 1140
 
   // With no flags, the finer cells are added back together.
   water.regrid([])
