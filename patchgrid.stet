@@ -167,6 +167,7 @@ pub fn Grid.total(self) -> T fails Overflow {
 pub fn Grid.set(edit self, cell: Cell, take amount: T) fails NotFinest | Overflow {
   claim (fails NotFinest) == ((old self).get(cell) is none or (old self).is_covered(cell))
   claim if fails { identical(self, old self) } else { identical(@get(cell), some(old amount)) }
+  claim have_same_layouts(@levels, old @levels)
   claim every other: Cell {
     other == cell or @is_covered(other) or identical(@get(other), (old self).get(other))
   }
