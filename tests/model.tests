@@ -1,21 +1,39 @@
 // Runs a grid beside a model that keeps only its finest cells, and checks the spec's rules after
 // every step. The grid chooses the patches, and the model does all of its own arithmetic.
-import patchgrid { Cell, Fit, Grid, Options, Point, Rect }
+import patchgrid { BadFlag, Cell, Fit, Grid, NotFinest, Options, Outside, Overflow, Point, Rect }
 import random
 
 type Few = Int where 1 <= it <= 4
 type Percent = Int where 0 <= it <= 100
+type SmallRatio = Int where 2 <= it <= 3
+type LargeRatio = Int where 4 <= it <= 17
 
-data Setup {
-  width: Few,
-  height: Few,
-  levels: Few,
-  is_tripled: Bool,
-  fill_percent: Percent,
-  min_side: Few,
+data Setup { width: Few, height: Few, fill_percent: Percent, min_side: Few }
+
+type Step =
+  | flag_afresh(Few)
+  | flag_more(Few)
+  | drop_some_flags
+  | keep_flags
+  | add(Quantity)
+  | set(Quantity)
+  | scramble
+  | level_out(Quantity)
+  | flag_badly(Edge?)
+  | add_outside(Edge)
+  | set_other_level
+
+// The last two are about a half, a third or some such part of the most that a cell can hold.
+type Quantity = small(i16) | near_max(Few, Few) | near_min(Few, Few)
+type Edge = left | top | right | bottom
+
+fn Quantity.amount(self) -> Int {
+  match self {
+    :small(amount) => amount
+    :near_max(parts, gap) => Int.max_value() / parts - (gap - 1)
+    :near_min(parts, gap) => Int.min_value() / parts + (gap - 1)
+  }
 }
-
-type Step = flag_afresh(Few) | flag_more(Few) | drop_some_flags | add(i16) | set(i16) | scramble
 
 type Model { ratio: Int, finest: Map<Cell, Int> }
 
@@ -35,13 +53,25 @@ fn Model.lineage(self, cell: Cell) -> List<Cell> {
   cells
 }
 
-fn Model.sums(self) -> Map<Cell, Int> {
-  var sums = Map<Cell, Int>()
-  for finest, amount in @finest {
-    for cell in @lineage(finest) { sums.get_or_insert(cell, 0) += amount }
-  }
+// What a cell holds, or none if that or a sum on the way to it doesn't fit in an Int.
+fn Model.sum_in(self, cell: Cell) -> Int? { @finest.get(cell) else @sum_of(@children(cell)) }
 
-  sums
+fn Model.sum_of(self, cells: [Cell]) -> Int? {
+  var sum = 0
+  for cell in cells { sum = try Int.of(i128(sum) + try @sum_in(cell)) }
+  sum
+}
+
+// Makes all of these changes, or none if they would overflow a cell. Returns whether it made them.
+fn Model.write(edit self, changes: [(Cell, i128)]) -> Bool {
+  var changed = copy self
+  for (cell, amount) in changes { changed.finest[cell] = Int.of(amount) else return false }
+
+  coarse = Set.of(changes.map(((cell, _)) => @lineage(cell)[cell.level]))
+  if coarse.any(cell => changed.sum_in(cell) is none) { return false }
+
+  self = changed
+  true
 }
 
 fn Model.finest_at(self, location: Cell) -> Cell {
@@ -114,12 +144,20 @@ fn check_amounts(grid: Grid<Int>, model: Model) {
   var visited = Map<Cell, Int>()
   grid.each_finest((cell, amount) => { expect visited.put(cell, amount) is none })
   expect visited == model.finest
-  expect grid.total() == model.finest.values().sum()
 
-  sums = model.sums()
-  expect sums.all((cell, sum) => grid.get(cell) == sum)
-  expect Set.of(grid.flags_where((_, amount) => amount > 0))
-    == Set.of(sums.keys().filter(cell => sums[cell] > 0 and cell.level < grid.level_count() - 1))
+  match model.sum_of(cells_in(0, grid.bounds(0))) {
+    some(total) => expect grid.total() == total
+    none => expect grid.total() fails Overflow {}
+  }
+
+  var positive = List<Cell>()
+  for cell in all_cells(grid) {
+    sum = model.sum_in(cell) else panic("the model refuses a change that doesn't fit")
+    expect grid.get(cell) == sum and grid.is_covered(cell) != model.finest.has(cell)
+    if sum > 0 and cell.level < grid.level_count() - 1 { positive.push(cell) }
+  }
+
+  expect grid.flags_where((_, amount) => amount > 0) == positive
 }
 
 fn any_cell(grid: Grid<Int>, level: Int, edit rng: random.Rng) -> Cell {
@@ -142,44 +180,122 @@ fn clumps(grid: Grid<Int>, count: Int, edit rng: random.Rng) -> List<Cell> {
   flags
 }
 
+// The first cell beyond an edge of the grid, in line with this one.
+fn beyond(edge: Edge, grid: Grid<Int>, cell: Cell) -> Cell {
+  match edge {
+    :left => Cell { ..cell, x: -1 }
+    :top => Cell { ..cell, y: -1 }
+    :right => Cell { ..cell, x: grid.bounds(cell.level).right }
+    :bottom => Cell { ..cell, y: grid.bounds(cell.level).bottom }
+  }
+}
+
+type Run { grid: Grid<Int>, model: Model, fit: Fit, flags: List<Cell>, rng: random.Rng }
+
+fn Run.regrid(edit self, take flags: List<Cell>) {
+  @grid.regrid(flags)
+  check_patches(@grid, @model, flags, @fit)
+  @model.move_to(Set.of(all_cells(@grid)))
+  @flags = flags
+}
+
+fn Run.add_at(edit self, location: Cell, amount: Int) {
+  finest = @model.finest_at(location)
+  if @model.write([(finest, i128(@model.finest[finest]) + amount)]) {
+    @grid.add_at(location.point(), amount)
+  } else {
+    expect @grid.add_at(location.point(), amount) fails Overflow {}
+  }
+}
+
+fn Run.set(edit self, cell: Cell, amount: Int) {
+  if not @model.finest.has(cell) {
+    expect @grid.set(cell, amount) fails NotFinest { cell: refused } and refused == cell
+  } else if @model.write([(cell, i128(amount))]) {
+    @grid.set(cell, amount)
+  } else {
+    expect @grid.set(cell, amount) fails Overflow {}
+  }
+}
+
+fn Run.map(edit self, change: fn(Cell, Int) -> Int) {
+  if @model.write(@model.finest.map((cell, amount) => (cell, i128(change(cell, amount))))) {
+    @grid = @grid.map(change)
+  } else {
+    expect @grid.map(change) fails Overflow {}
+  }
+}
+
+fn Run.take_step(edit self, step: Step) {
+  location = any_cell(@grid, @grid.level_count() - 1, edit @rng)
+  finest = @model.finest_at(location)
+  expect @grid.finest_at(location.point()) == finest
+  expect @grid.amount_at(location.point()) == @model.finest[finest]
+
+  match step {
+    :flag_afresh(count) => @regrid(clumps(@grid, count, edit @rng))
+    :flag_more(count) => @regrid(@flags + clumps(@grid, count, edit @rng))
+    :drop_some_flags => @regrid(@flags.filter(_ => @rng.below(2) == 0))
+    :keep_flags => @regrid(@flags)
+    :add(quantity) => @add_at(location, quantity.amount())
+    :set(quantity) => @set(finest, quantity.amount())
+    :scramble => @map((cell, amount) => (7 * cell.x + cell.y) -% amount)
+    :level_out(quantity) => @map((_, _) => quantity.amount())
+    :flag_badly(edge) => {
+      cell = any_cell(@grid, @rng.below(@grid.level_count()), edit @rng)
+      bad = edge.map(crossed => beyond(crossed, @grid, cell)) else location
+      flags = clumps(@grid, 1, edit @rng) + [bad] + @flags
+      expect @grid.regrid(flags) fails BadFlag { cell: refused } and refused == bad
+    }
+    :add_outside(edge) => {
+      outside = beyond(edge, @grid, location).point()
+      expect @grid.finest_at(outside) is none and @grid.amount_at(outside) is none
+      expect @grid.add_at(outside, 1) fails Outside { location: refused } and refused == outside
+    }
+    :set_other_level => for cell in @model.lineage(location) {
+      if cell != finest { @set(cell, 1) }
+    }
+  }
+}
+
+fn compare(width: Int, height: Int, options: Options, seed: u32, steps: [Step]) {
+  grid = Grid<Int>.new(width, height, 77, options)
+  coarse = cells_in(0, Rect { left: 0, top: 0, right: width, bottom: height })
+  model = Model { ratio: options.ratio, finest: Map.of(coarse, cell => (cell, 77)) }
+  var run = Run { grid, model, fit: options.fit, flags: [], rng: random.new(seed) }
+  check_amounts(run.grid, run.model)
+
+  // Only a step's own call comes before its check, since a regrid could hide a wrong write.
+  for step in steps {
+    before = all_cells(run.grid)
+    run.take_step(step)
+    check_amounts(run.grid, run.model)
+    if step is not :flag_afresh(_) | :flag_more(_) | :drop_some_flags {
+      expect all_cells(run.grid) == before
+    }
+  }
+}
+
+fn Setup.fit(self) -> Fit { Fit { fill_percent: @fill_percent, min_side: @min_side } }
+
 test "a grid keeps the rules, and agrees with the model" (
   setup: Setup,
+  levels: Few,
+  ratio: SmallRatio,
   seed: u32,
-  steps: [Step; 12],
+  steps: [Step; 24],
 ) {
-  fit = Fit { fill_percent: setup.fill_percent, min_side: setup.min_side }
-  options = Options { levels: setup.levels, ratio: if setup.is_tripled { 3 } else { 2 }, fit }
-  var grid = Grid<Int>.new(3 * setup.width - 2, 2 * setup.height, 77, options)
-  var model = Model { ratio: options.ratio, finest: Map.of(all_cells(grid), cell => (cell, 77)) }
-  var rng = random.new(seed), flags = List<Cell>()
-  for step in steps {
-    location = any_cell(grid, setup.levels - 1, edit rng)
-    finest = model.finest_at(location)
-    expect grid.finest_at(location.point()) == finest
-    expect grid.amount_at(location.point()) == model.finest[finest]
+  options = Options { levels, ratio, fit: setup.fit() }
+  compare(3 * setup.width - 2, 2 * setup.height, options, seed, steps)
+}
 
-    match step {
-      :flag_afresh(count) => flags = clumps(grid, count, edit rng)
-      :flag_more(count) => flags.append(clumps(grid, count, edit rng))
-      :drop_some_flags => flags.retain(_ => rng.below(2) == 0)
-      :add(amount) => {
-        grid.add_at(location.point(), amount)
-        model.finest[finest] += amount
-      }
-      :set(amount) => {
-        grid.set(finest, amount)
-        model.finest[finest] = amount
-      }
-      :scramble => {
-        grid = grid.map((cell, amount) => 7 * cell.x + cell.y - amount)
-        model.finest =
-          Map.of_pairs(model.finest.map((cell, amount) => (cell, 7 * cell.x + cell.y - amount)))
-      }
-    }
-
-    grid.regrid(flags)
-    check_patches(grid, model, flags, fit)
-    model.move_to(Set.of(all_cells(grid)))
-    check_amounts(grid, model)
-  }
+// These have fewer levels and coarse cells, since the model lists every finest cell.
+test "a grid with a large ratio agrees with the model" (
+  setup: Setup,
+  ratio: LargeRatio,
+  seed: u32,
+  steps: [Step; 24],
+) {
+  options = Options { levels: if ratio <= 9 { 3 } else { 2 }, ratio, fit: setup.fit() }
+  compare(setup.width, setup.height.ceil_div(2), options, seed, steps)
 }
