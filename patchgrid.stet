@@ -8,7 +8,7 @@ pub module
 import ./src/amount as amounts { add_up }
 import ./src/cluster
 import ./src/frame as frames { Frame }
-import ./src/geometry { are_disjoint }
+import ./src/geometry { are_disjoint, max_side }
 import ./src/hierarchy {
   are_balanced, are_nested, has_finer, have_same_layouts, map_finest, move_to_layouts, set_finest,
 }
@@ -66,10 +66,28 @@ pub type Grid<T: Amount> { frame: Frame, fit: Fit, levels: List<Level<T>> }
   claim are_nested(@levels, @frame.ratio)
   // With whole numbers, a covered cell holds exactly what its finer cells do.
   claim are_balanced(@levels, @frame.ratio)
+  // Its size and options are always those that it was made with.
+  claim every method { identical(@frame, old @frame) and @fit == old @fit }
 
 // Makes a grid of `width` by `height` coarse cells that each hold `amount`, with no finer ones yet.
 pub fn Grid.new(width: Side, height: Side, amount: T, options: Options = Options {}) -> Grid<T>
     fails TooLarge {
+  claim fails == (max(width, height) * options.ratio.power(options.levels - 1) > max_side)
+  claim if succeeds {
+    result.options() == options
+      and result.bounds(0) == Rect { left: 0, top: 0, right: width, bottom: height }
+  }
+
+  claim if succeeds {
+    every cell: Cell {
+      if cell.level == 0 and 0 <= cell.x < width and 0 <= cell.y < height {
+        identical(result.get(cell), some(amount))
+      } else {
+        result.get(cell) is none
+      }
+    }
+  }
+
   frame = Frame.new(width, height, options.levels, options.ratio)
   var levels = List<Level<T>>()
   levels.push(Level<T>.filled_by(Layout.new([frame.bounds[0]]), _ => amount))
@@ -156,9 +174,7 @@ pub fn Grid.footprint(self, cell: Cell) -> Rect? {
 
 // The sum of the coarse cells, which include everything finer.
 pub fn Grid.total(self) -> T fails Overflow {
-  claim if succeeds {
-    result.units() == @levels[0].amounts[0].sum(amount => amount.units())
-  }
+  claim if succeeds { result.units() == @total_units() }
 
   add_up(@levels[0].amounts[0])
 }
@@ -167,9 +183,9 @@ pub fn Grid.total(self) -> T fails Overflow {
 pub fn Grid.set(edit self, cell: Cell, take amount: T) fails NotFinest | Overflow {
   claim (fails NotFinest) == ((old self).get(cell) is none or (old self).is_covered(cell))
   claim if fails { identical(self, old self) } else { identical(@get(cell), some(old amount)) }
-  claim have_same_layouts(@levels, old @levels)
-  claim every other: Cell {
-    other == cell or @is_covered(other) or identical(@get(other), (old self).get(other))
+  claim @has_same_shape(old self) and @differs_only_at(cell, old self)
+  claim if succeeds {
+    @total_units() == (old self).total_units() - (old self).units_in(cell) + amount.units()
   }
 
   if @get(cell) is none or @is_covered(cell) { fail NotFinest { cell } }
@@ -181,6 +197,17 @@ pub fn Grid.set(edit self, cell: Cell, take amount: T) fails NotFinest | Overflo
 pub fn Grid.add_at(edit self, location: Point, amount: T) fails Outside | Overflow {
   claim (fails Outside) == ((old self).finest_at(location) is none)
   claim if fails { identical(self, old self) }
+  claim @has_same_shape(old self)
+
+  // That cell and the total gain exactly the amount, and no other finest cell changes.
+  claim if succeeds and (old self).finest_at(location) is some(cell) {
+    (old self).get(cell) is some(held)
+      and identical(@get(cell), held.plus(amount))
+      and @units_in(cell) == held.units() + amount.units()
+      and @differs_only_at(cell, old self)
+  }
+
+  claim if succeeds { @total_units() == (old self).total_units() + amount.units() }
 
   cell = @finest_at(location) else fail Outside { location }
   sum = @levels[cell.level].at(cell.point()).plus(amount) else fail Overflow {}
@@ -191,7 +218,7 @@ pub fn Grid.add_at(edit self, location: Point, amount: T) fails Outside | Overfl
 // `change` may read this grid, as a simulation's step does to see a cell's neighbors.
 pub fn Grid.map<T: Amount, U: Amount, E>(self, change: fn(Cell, T) -> U fails E) -> Grid<U>
     fails E | Overflow {
-  claim if succeeds { have_same_layouts(result.levels, @levels) }
+  claim if succeeds { result.has_same_shape(self) }
 
   Grid<U> { frame: copy @frame, fit: @fit, levels: map_finest(@levels, @frame.ratio, change) }
 }
@@ -226,7 +253,6 @@ pub fn Grid.flags_where(self, needs_detail: fn(Cell, T) -> Bool) -> List<Cell> {
 pub fn Grid.regrid(edit self, flags: [Cell]) fails BadFlag {
   claim fails == flags.any(flag => not @frame.can_refine(flag))
   claim if fails { identical(self, old self) }
-  claim identical(@frame, old @frame) and @fit == old @fit
 
   // Every flagged cell is covered.
   claim if succeeds {
@@ -253,9 +279,28 @@ pub fn Grid.regrid(edit self, flags: [Cell]) fails BadFlag {
 
 // The rest is for proofs about a grid.
 
+pub spec fn Grid.options(self) -> Options {
+  Options { levels: @level_count(), ratio: @ratio(), fit: @fit }
+}
+
+// The two have the same size, options and patches.
+pub spec fn Grid.has_same_shape<T: Amount, U: Amount>(self, other: Grid<U>) -> Bool {
+  identical(@frame, other.frame) and @fit == other.fit and have_same_layouts(@levels, other.levels)
+}
+
 // A cell's amount as a whole number, or 0 if no patch has that cell.
 pub spec fn Grid.units_in(self, cell: Cell) -> Int {
   if @get(cell) is some(amount) { amount.units() } else { 0 }
+}
+
+// What `total` gives as a whole number, though this can't overflow.
+pub spec fn Grid.total_units(self) -> Int { @levels[0].total_units() }
+
+// Every finest cell but this one holds the same amount in both grids.
+pub spec fn Grid.differs_only_at(self, changed: Cell, other: Grid<T>) -> Bool {
+  every cell: Cell {
+    cell == changed or @is_covered(cell) or identical(@get(cell), other.get(cell))
+  }
 }
 
 // One of the cells that cover this one. They're numbered from 0, row by row.

@@ -86,6 +86,27 @@ pub fn regrid_leaves_no_flag_coarse(
   }
 
   grid.regrid(flags)
+
+  // The location's cell on the next level lies on the flag, and so is in a patch.
+  proof if flags.has(flag) and grid.footprint(flag) is some(ground) and ground.has(location) {
+    prove 0 <= flag.level < grid.level_count() - 1 and grid.cell_at(flag.level, location) == flag
+    prove grid.get(grid.cell_at(flag.level + 1, location)) is not none
+  }
+}
+
+// Whatever is added at a location can be read there, and shows in the total.
+pub fn add_at_loses_nothing(edit grid: Grid<Int>, location: Point, amount: Int) {
+  claim if succeeds {
+    (old grid).amount_at(location) is some(before)
+      and grid.amount_at(location) is some(after)
+      and after == before + amount
+  }
+
+  claim if succeeds and (old grid).total() returns before and grid.total() returns after {
+    after == before + amount
+  }
+
+  grid.add_at(location, amount)
 }
 
 // No fine cell hangs over a hole in the level below.

@@ -27,16 +27,26 @@ pub type Frame {
 }
   claim @bounds.size >= 1 and @cell_sides.size == @bounds.size
   claim every level in 1..@bounds.size { @bounds[level].coarsened(@ratio) == @bounds[level - 1] }
+  claim every level in 1..@bounds.size { @bounds[level].is_aligned(@ratio) }
   claim @cell_sides.last() == 1
   claim every level in 1..@bounds.size { @cell_sides[level - 1] == @cell_sides[level] * @ratio }
 
 pub fn Frame.new(width: Side, height: Side, levels: Int, ratio: Ratio) -> Frame fails TooLarge {
   require levels >= 1
 
+  claim fails == (max(width, height) * ratio.power(levels - 1) > max_side)
   claim if succeeds { result.bounds.size == levels and result.ratio == ratio }
+  claim if succeeds {
+    result.bounds[0] == Rect { left: 0, top: 0, right: width, bottom: height }
+  }
 
   var bounds: List<Rect> = [Rect { left: 0, top: 0, right: width, bottom: height }]
   for level in 1..levels {
+    invariant bounds.size == level
+    invariant max(bounds[level - 1].right, bounds[level - 1].bottom)
+      == max(width, height) * ratio.power(level - 1)
+
+    prove ratio.power(level) <= ratio.power(levels - 1)
     below = bounds[level - 1]
     if max(below.right, below.bottom) * ratio > max_side { fail TooLarge { level } }
     bounds.push(below.refined(ratio))

@@ -60,6 +60,11 @@ pub fn set_finest<T: Amount>(
     }
   }
 
+  claim if succeeds {
+    levels[0].total_units()
+      == (old levels)[0].total_units() - (old levels)[n].units_at(point) + amount.units()
+  }
+
   set_and_sum(edit levels, n, point, amount, ratio)
 
   // The cell has no block, so the level above can't disagree with it.
@@ -92,6 +97,10 @@ fn set_and_sum<T: Amount>(
   }
 
   claim every k in 1..=n { is_balanced(levels[k], levels[k - 1], ratio) }
+  claim if succeeds {
+    levels[0].total_units()
+      == (old levels)[0].total_units() - (old levels)[n].units_at(point) + amount.units()
+  }
 
   if n == 0 { return levels[0].set(point, amount) }
 
@@ -111,6 +120,15 @@ fn set_and_sum<T: Amount>(
 
   prove block.map(each => each.units()) == block_units(levels[n], parent, ratio)
   proof stays_balanced((old levels)[n], (old levels)[n - 1], levels[n], levels[n - 1], point, ratio)
+
+  // The parent gains just what this cell does.
+  spec before = block_units((old levels)[n], parent, ratio)
+  prove block_units(levels[n], parent, ratio)
+    == before.with_item_at(point.part(ratio), (old amount).units())
+  prove before.sum() == (old levels)[n - 1].units_at(parent)
+  prove before[point.part(ratio)] == (old levels)[n].units_at(point)
+  prove block.sum(each => each.units())
+    == before.sum() - (old levels)[n].units_at(point) + (old amount).units()
 }
 
 // Works from the last level down, since a covered cell's new amount comes from the level above.

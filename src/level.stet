@@ -73,6 +73,7 @@ pub fn Level.set(edit self, point: Point, take amount: T) {
 
   claim identical(@layout, old @layout) and identical(@get(point), some(old amount))
   claim @differs_only_at(point, old self)
+  claim @total_units() == (old self).total_units() - (old self).units_at(point) + amount.units()
 
   index = @layout.find(point) else panic("the cell is in a patch")
   @amounts[index][@layout.patches[index].offset_of(point)] = amount
@@ -102,6 +103,10 @@ pub fn Level.each<T: Amount, E>(self, visit: fn(Point, T) fails E) fails E {
 
 pub spec fn Level.units_at(self, point: Point) -> Int {
   if @get(point) is some(amount) { amount.units() } else { 0 }
+}
+
+pub spec fn Level.total_units(self) -> Int {
+  @amounts.sum(patch => patch.sum(amount => amount.units()))
 }
 
 // Every cell that's in both holds the same amount in each.
