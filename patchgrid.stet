@@ -15,7 +15,7 @@ import ./src/hierarchy {
 import ./src/layout { Layout }
 import ./src/level { Level }
 import ./src/plan { cells_to_refine, covers_block, is_fitted_to, plan_layouts }
-import ./src/transfer { block_units, has_block, is_balanced }
+import ./src/transfer { block_units, covers_whole_blocks, has_block, is_balanced }
 
 pub trait Amount = amounts.Amount
 pub type Cell = frames.Cell
@@ -130,6 +130,14 @@ pub fn Grid.finest_at(self, location: Point) -> Cell? {
     @get(cell) is not none and cell == @cell_at(cell.level, location)
   }
 
+  claim if result is some(cell) { not @is_covered(cell) } by {
+    if result is some(found) and found.level + 1 < @level_count() {
+      @frame.cells_are_stacked(found.level + 1, location)
+      covers_whole_blocks(@levels[found.level + 1].layout, @ratio())
+      prove not @levels[found.level + 1].layout.covers(@cell_at(found.level + 1, location).point())
+    }
+  }
+
   claim every level in 0..@level_count() {
     if @get(@cell_at(level, location)) is not none { result is some(cell) and cell.level >= level }
   }
@@ -219,6 +227,11 @@ pub fn Grid.add_at(edit self, location: Point, amount: T) fails Outside | Overfl
 pub fn Grid.map<T: Amount, U: Amount, E>(self, change: fn(Cell, T) -> U fails E) -> Grid<U>
     fails E | Overflow {
   claim if succeeds { result.has_same_shape(self) }
+  claim every cell: Cell {
+    if succeeds and @get(cell) is some(amount) and not @is_covered(cell) {
+      change(cell, amount) returns changed and identical(result.get(cell), some(changed))
+    }
+  }
 
   Grid<U> { frame: copy @frame, fit: @fit, levels: map_finest(@levels, @frame.ratio, change) }
 }

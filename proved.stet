@@ -109,6 +109,28 @@ pub fn add_at_loses_nothing(edit grid: Grid<Int>, location: Point, amount: Int) 
   grid.add_at(location, amount)
 }
 
+// A map never gives one location the result for another, or leaves it as it was.
+pub fn map_reaches_every_location(grid: Grid<Int>, location: Point) -> Grid<Int> {
+  claim if succeeds and grid.amount_at(location) is some(before) {
+    result.amount_at(location) == before / 2
+  }
+
+  halves = grid.map((_, amount) => amount / 2)
+
+  // The patches are the same, so each grid has the other's finest cell.
+  prove if grid.finest_at(location) is some(cell) {
+    halves.get(halves.cell_at(cell.level, location)) is not none
+  }
+
+  prove if halves.finest_at(location) is some(cell) {
+    grid.get(grid.cell_at(cell.level, location)) is not none
+  }
+
+  prove halves.finest_at(location) == grid.finest_at(location)
+
+  halves
+}
+
 // No fine cell hangs over a hole in the level below.
 pub proof fn every_cell_has_one_under_it(grid: Grid<Int>, level: Int, location: Point) {
   require 1 <= level < grid.level_count() and grid.get(grid.cell_at(level, location)) is not none

@@ -7,8 +7,8 @@ import ./layout { Layout }
 import ./level { Level }
 import ./nesting { is_nested }
 import ./transfer {
-  block_of, block_units, coarsen, covers_whole_blocks, holds_its_sum, is_balanced, refine, refines,
-  sample_of_block,
+  block_of, block_units, coarsen, covers_whole_blocks, differs_only_under, holds_its_sum,
+  is_balanced, refine, refines, sample_of_block,
 }
 
 // Gives each level above the coarse one a new layout.
@@ -90,10 +90,7 @@ fn set_and_sum<T: Amount>(
   claim if succeeds { identical(levels[n].get(point), some(old amount)) }
   claim levels[n].differs_only_at(point, (old levels)[n])
   claim every k in 0..n {
-    every other: Point {
-      refines(levels[k + 1].layout, other, ratio)
-        or identical(levels[k].get(other), (old levels)[k].get(other))
-    }
+    differs_only_under(levels[k + 1].layout, levels[k], (old levels)[k], ratio)
   }
 
   claim every k in 1..=n { is_balanced(levels[k], levels[k - 1], ratio) }
@@ -144,12 +141,29 @@ pub fn map_finest<T: Amount, U: Amount, E>(
     have_same_layouts(result, levels) and are_balanced(result, ratio)
   }
 
+  claim every n, level in levels {
+    every point: Point {
+      if succeeds and level.get(point) is some(amount) and not has_finer(levels, n, point, ratio) {
+        change(Cell.at(n, point), amount) returns changed
+          and identical(result[n].get(point), some(changed))
+      }
+    }
+  }
+
   last = levels.size - 1
   var mapped: List<Level<U>> = [
     levels[last].map((point, amount) => change(Cell.at(last, point), amount)),
   ]
   for n in reverse 0..last {
     invariant have_same_layouts(mapped, levels[n..]) and are_balanced(mapped, ratio)
+    invariant every done in n..levels.size {
+      every point: Point {
+        if levels[done].get(point) is some(amount) and not has_finer(levels, done, point, ratio) {
+          change(Cell.at(done, point), amount) returns changed
+            and identical(mapped[done - n].get(point), some(changed))
+        }
+      }
+    }
 
     // `change` mustn't see a covered cell, so that holds a stand-in until it gets its sum.
     var level = levels[n].map((point, amount) => {

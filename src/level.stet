@@ -82,9 +82,23 @@ pub fn Level.set(edit self, point: Point, take amount: T) {
 pub fn Level.map<T: Amount, U: Amount, E>(self, change: fn(Point, T) -> U fails E) -> Level<U>
     fails E {
   claim if succeeds { identical(result.layout, @layout) }
+  claim every point: Point {
+    if succeeds and @get(point) is some(amount) {
+      change(point, amount) returns changed and identical(result.get(point), some(changed))
+    }
+  }
 
   var amounts = List<List<U>>()
   for index, patch in @layout.patches {
+    invariant amounts.size == index
+    invariant every done in 0..index { amounts[done].size == @amounts[done].size }
+    invariant every done in 0..index {
+      every offset, amount in @amounts[done] {
+        change(@layout.patches[done].point_at(offset), amount) returns changed
+          and identical(amounts[done][offset], changed)
+      }
+    }
+
     before = @amounts[index]
     amounts.push(
       List.filled_by(before.size, offset => change(patch.point_at(offset), before[offset]))

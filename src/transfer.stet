@@ -89,9 +89,11 @@ pub fn coarsen<T: Amount>(edit coarse: Level<T>, fine: Level<T>, ratio: Ratio) f
 
   claim identical(coarse.layout, (old coarse).layout)
   claim if succeeds { is_balanced(fine, coarse, ratio) }
+  claim differs_only_under(fine.layout, coarse, old coarse, ratio)
 
   for index, patch in fine.layout.patches {
     invariant identical(coarse.layout, (old coarse).layout)
+    invariant differs_only_under(fine.layout, coarse, old coarse, ratio)
 
     // The patches that are done stay summed.
     invariant every done in fine.layout.patches[..index] {
@@ -115,8 +117,16 @@ fn coarsen_rect<T: Amount>(edit coarse: Level<T>, parents: Rect, fine: Level<T>,
     }
   }
 
+  claim every point: Point {
+    parents.has(point) or identical(coarse.get(point), (old coarse).get(point))
+  }
+
   for offset in 0..parents.area() {
     invariant identical(coarse.layout, (old coarse).layout)
+    invariant every point: Point {
+      parents.has(point) or identical(coarse.get(point), (old coarse).get(point))
+    }
+
     invariant every done: Point {
       if (parents.has(done) and parents.offset_of(done) < offset)
           or holds_its_sum(done, fine, old coarse, ratio) {
@@ -133,6 +143,10 @@ fn coarsen_rect<T: Amount>(edit coarse: Level<T>, parents: Rect, fine: Level<T>,
 
 // Any one amount from a cell's block, or none if it has no block.
 pub fn sample_of_block<T: Amount>(fine: Level<T>, parent: Point, ratio: Ratio) -> T? {
+  claim if fine.layout.is_aligned(ratio) {
+    (result is not none) == refines(fine.layout, parent, ratio)
+  }
+
   fine.get(parent.child(0, ratio))
 }
 
@@ -168,6 +182,18 @@ pub spec fn holds_its_sum<T: Amount>(
 
 pub spec fn refines(above: Layout, parent: Point, ratio: Ratio) -> Bool {
   parent.is_in_range() and any patch in above.patches { patch.coarsened(ratio).has(parent) }
+}
+
+// The two levels hold the same amount in every cell that has no block.
+pub spec fn differs_only_under<T: Amount>(
+  above: Layout,
+  level: Level<T>,
+  other: Level<T>,
+  ratio: Ratio,
+) -> Bool {
+  every point: Point {
+    refines(above, point, ratio) or identical(level.get(point), other.get(point))
+  }
 }
 
 pub spec fn block_units<T: Amount>(fine: Level<T>, parent: Point, ratio: Ratio) -> [Int] {

@@ -41,3 +41,21 @@ pub fn use_every_amount(options: Options, flag: Cell, location: Point) -> Bool {
     and use_everything(Flood { liters: 1, silt: 1.0 }, options, flag, location)
     and use_everything(Letters { text: "a" }, options, flag, location)
 }
+
+data Dry { cell: Cell }
+
+// The same goes for closures, which may change the type, fail, read the grid or edit a variable.
+pub fn use_every_closure(grid: Grid<Int>) -> Int {
+  floods = grid.map((cell, liters) => {
+    if liters == 0 { fail Dry { cell } }
+    Flood { liters: grid.get(Cell { ..cell, x: 0 }) else liters, silt: 0.0 }
+  })
+
+  var count = 0
+  numbered = floods.map((_, _) => {
+    count += 1
+    count
+  })
+
+  numbered.total()
+}
