@@ -16,6 +16,7 @@ import ./src/layout { Layout }
 import ./src/level { Level }
 import ./src/plan { cells_to_refine, covers_block, is_fitted_to, plan_layouts }
 import ./src/transfer { block_units, covers_whole_blocks, has_block, is_balanced }
+import ./src/visiting { show, visit_finest }
 
 pub trait Amount = amounts.Amount
 pub type Cell = frames.Cell
@@ -238,12 +239,12 @@ pub fn Grid.map<T: Amount, U: Amount, E>(self, change: fn(Cell, T) -> U fails E)
 
 // Visits every cell that has no finer ones, coarsest first. Together they tile the grid.
 pub fn Grid.each_finest<T: Amount, E>(self, visit: fn(Cell, T) fails E) fails E {
-  for n, level in @levels {
-    level.each((point, amount) => {
-      cell = Cell.at(n, point)
-      if not @is_covered(cell) { visit(cell, amount) }
-    })
+  claim before show<T>(cell, amount, _) { @is_finest(cell) and identical(@get(cell), some(amount)) }
+  claim if succeeds {
+    every cell: Cell { show<T>(cell).calls.size == Int(@is_finest(cell)) }
   }
+
+  visit_finest(@levels, @frame.ratio, visit)
 }
 
 // Returns flags for `regrid`. Covered cells are asked about too, since they lose their detail
@@ -299,6 +300,10 @@ pub spec fn Grid.options(self) -> Options {
 // The two have the same size, options and patches.
 pub spec fn Grid.has_same_shape<T: Amount, U: Amount>(self, other: Grid<U>) -> Bool {
   identical(@frame, other.frame) and @fit == other.fit and have_same_layouts(@levels, other.levels)
+}
+
+pub spec fn Grid.is_finest(self, cell: Cell) -> Bool {
+  @get(cell) is not none and not @is_covered(cell)
 }
 
 // A cell's amount as a whole number, or 0 if no patch has that cell.

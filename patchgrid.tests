@@ -131,6 +131,21 @@ test "flags_where keeps the detail that's still wanted, and stops at the last le
   expect grid.patches(2) == [rect(0, 0, 4, 4)]
 }
 
+test "each_finest goes from the coarsest level to the last, and row by row in a patch" {
+  var grid = Grid<Int>.new(2, 1, 10, Options { fit: Fit { min_side: 1 } })
+  grid.regrid([cell(0, 0, 0)])
+
+  var shown = List<(Cell, Int)>()
+  grid.each_finest((at, amount) => shown.push((at, amount)))
+  expect shown == [
+    (cell(0, 1, 0), 10),
+    (cell(1, 0, 0), 3),
+    (cell(1, 1, 0), 3),
+    (cell(1, 0, 1), 2),
+    (cell(1, 1, 1), 2),
+  ]
+}
+
 data Found { cell: Cell }
 
 test "a closure's failure reaches the caller" {

@@ -181,6 +181,12 @@ pub spec fn has_finer<T: Amount>(levels: [Level<T>], n: Int, point: Point, ratio
   0 <= n < levels.size - 1 and refines(levels[n + 1].layout, point, ratio)
 }
 
+pub spec fn is_finest<T: Amount>(levels: [Level<T>], cell: Cell, ratio: Ratio) -> Bool {
+  levels.get(cell.level) is some(level)
+    and level.layout.covers(cell.point())
+    and not has_finer(levels, cell.level, cell.point(), ratio)
+}
+
 pub spec fn have_same_layouts<T: Amount, U: Amount>(these: [Level<T>], those: [Level<U>]) -> Bool {
   these.size == those.size and every n, level in these { identical(level.layout, those[n].layout) }
 }

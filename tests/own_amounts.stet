@@ -32,6 +32,10 @@ fn use_everything<T: Amount>(amount: T, options: Options, flag: Cell, location: 
   grid.set(flag, amount)
   grid.regrid(grid.flags_where((cell, _) => cell == flag))
   grid.add_at(location, grid.total())
+
+  var shown = List<T>()
+  grid.each_finest((_, held) => shown.push(held))
+  grid.add_at(location, shown[0])
   grid.map((_, held) => held.share(0, 2)).amount_at(location) is not none
 }
 
@@ -57,5 +61,6 @@ pub fn use_every_closure(grid: Grid<Int>) -> Int {
     count
   })
 
+  numbered.each_finest((cell, number) => if number == 0 { fail Dry { cell } })
   numbered.total()
 }
