@@ -15,6 +15,7 @@ import ./src/hierarchy {
 import ./src/layout { Layout }
 import ./src/level { Level }
 import ./src/plan { cells_to_refine, covers_block, is_fitted_to, plan_layouts }
+import ./src/totals
 import ./src/transfer { block_units, covers_whole_blocks, has_block, is_balanced }
 import ./src/visiting { show, visit_finest }
 
@@ -341,4 +342,14 @@ pub proof fn Grid.covered_cell_holds_its_sum(self, cell: Cell) {
   prove is_balanced(@levels[cell.level + 1], @levels[cell.level], @ratio())
   prove @levels[cell.level].units_at(cell.point()) == block.sum()
   prove @units_in(cell) == block.sum()
+}
+
+// What `each_finest` shows adds up to the total, since it claims these same counts of its visits.
+pub proof fn Grid.finest_cells_add_up(self, shown: [Cell]) {
+  require every cell: Cell { shown.count_of(cell) == Int(@is_finest(cell)) }
+
+  claim shown.sum(cell => @units_in(cell)) == @total_units()
+
+  totals.finest_add_up(@levels, @ratio(), shown)
+  prove every cell: Cell { @units_in(cell) == totals.units_in(@levels, cell) }
 }
