@@ -22,7 +22,7 @@
 - A flag that's given twice counts once.
 - A patch lies within a single patch of the level below, so a cluster that spans two gets two.
 - A patch is trimmed to its flags, and then grown back around them to the minimum size. It's thinner
-  only if the coarse grid is.
+  only if the whole grid is, in cells of the level below.
 - A cut goes through a gap in the flags if there is one, or else along their sharpest edge, or else
   through the middle. It stays out of the outer eighth of a side.
 - Sums are taken row by row, and `Overflow` is reported if any sum on the way doesn't fit, even when

@@ -14,7 +14,7 @@ import ./src/hierarchy {
 }
 import ./src/layout { Layout }
 import ./src/level { Level }
-import ./src/plan { cells_to_refine, covers_block, is_fitted_to, plan_layouts }
+import ./src/plan { cells_to_refine, covers_block, has_no_slivers, is_fitted_to, plan_layouts }
 import ./src/totals
 import ./src/transfer { block_units, covers_whole_blocks, has_block, is_balanced }
 import ./src/visiting { show, visit_finest }
@@ -280,6 +280,13 @@ pub fn Grid.regrid(edit self, flags: [Cell]) fails BadFlag {
   claim if succeeds {
     every n in 1..@levels.size {
       is_fitted_to(@levels[n].layout, cells_to_refine(@frame, flags)[n - 1], @frame.ratio, @fit)
+    }
+  }
+
+  // No patch is below the minimum size, unless the whole grid is.
+  claim if succeeds {
+    every n in 1..@levels.size {
+      has_no_slivers(@levels[n].layout, @frame.bounds[n - 1], @frame.ratio, @fit)
     }
   }
 

@@ -1,6 +1,6 @@
 // Places patches on the level below them.
 
-import ./cluster { Fit, cover, is_well_fitted }
+import ./cluster { Fit, cover, is_no_sliver, is_well_fitted }
 import ./geometry { Point, Ratio, Rect, are_disjoint }
 import ./layout { Layout }
 
@@ -14,6 +14,9 @@ pub fn layout_above(below: Layout, flags: [Point], ratio: Ratio, fit: Fit) -> La
 
   claim is_nested(result, below, ratio)
   claim every patch in result.patches { is_well_fitted(patch.coarsened(ratio), flags, fit) }
+  claim every patch in result.patches {
+    any parent in below.patches { is_no_sliver(patch.coarsened(ratio), parent, fit) }
+  }
 
   Layout.new(cover_each_patch(below, flags, fit).map(patch => patch.refined(ratio)))
 }
@@ -29,7 +32,7 @@ fn cover_each_patch(below: Layout, flags: [Point], fit: Fit) -> List<Rect> {
 
   claim are_disjoint(result)
   claim every patch in result {
-    any parent in below.patches { parent.encloses(patch) }
+    any parent in below.patches { parent.encloses(patch) and is_no_sliver(patch, parent, fit) }
   }
 
   claim every patch in result { is_well_fitted(patch, flags, fit) }
@@ -46,7 +49,9 @@ fn cover_each_patch(below: Layout, flags: [Point], fit: Fit) -> List<Rect> {
     }
 
     invariant every patch in patches {
-      any done in 0..index { below.patches[done].encloses(patch) }
+      any done in 0..index {
+        below.patches[done].encloses(patch) and is_no_sliver(patch, below.patches[done], fit)
+      }
     }
 
     patches.append(cover(parent, groups[index], fit))

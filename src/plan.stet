@@ -1,8 +1,8 @@
 // Turns flags on any levels into patches on all of them.
 
-import ./cluster { Fit, is_well_fitted }
+import ./cluster { Fit, is_no_sliver, is_well_fitted }
 import ./frame { Cell, Frame }
-import ./geometry { Point, Ratio }
+import ./geometry { Point, Ratio, Rect }
 import ./layout { Layout }
 import ./nesting { is_nested, layout_above }
 
@@ -20,6 +20,10 @@ pub fn plan_layouts(frame: Frame, flags: [Cell], fit: Fit) -> List<Layout> {
     is_fitted_to(result[level], cells_to_refine(frame, flags)[level - 1], frame.ratio, fit)
   }
 
+  claim every level in 1..result.size {
+    has_no_slivers(result[level], frame.bounds[level - 1], frame.ratio, fit)
+  }
+
   wanted = cells_to_refine(frame, flags)
   var layouts: List<Layout> = [Layout.new([frame.bounds[0]])]
   for level in 1..frame.bounds.size {
@@ -34,12 +38,28 @@ pub fn plan_layouts(frame: Frame, flags: [Cell], fit: Fit) -> List<Layout> {
       every point in wanted[done - 1] { covers_block(layouts[done], point, frame.ratio) }
     }
 
+    invariant every done in 1..level {
+      has_no_slivers(layouts[done], frame.bounds[done - 1], frame.ratio, fit)
+    }
+
+    // So a patch of the minimum size has room on each patch below.
+    invariant every patch in layouts[level - 1].patches {
+      is_no_sliver(patch, frame.bounds[level - 1], fit)
+    }
+
     layouts.push(layout_above(layouts[level - 1], wanted[level - 1].keys(), frame.ratio, fit))
 
     // Each wanted cell is now in a patch, because the cell under it was wanted too.
     prove every point in wanted[level] { layouts[level].covers(point) } by {
       prove wanted[level - 1].has(point.coarsened(frame.ratio))
       prove wanted[level - 1].keys().has(point.coarsened(frame.ratio))
+    }
+
+    prove has_no_slivers(layouts[level], frame.bounds[level - 1], frame.ratio, fit)
+    prove every patch in layouts[level].patches {
+      is_no_sliver(patch, frame.bounds[level], fit)
+    } by {
+      is_no_sliver_when_refined(patch, frame.bounds[level], frame.ratio, fit)
     }
   }
 
@@ -89,6 +109,18 @@ pub spec fn is_fitted_to(layout: Layout, wanted_below: Set<Point>, ratio: Ratio,
   every patch in layout.patches {
     is_well_fitted(patch.coarsened(ratio), wanted_below.keys(), fit)
   }
+}
+
+// No patch is below the minimum size, unless the whole grid is on the level below.
+pub spec fn has_no_slivers(layout: Layout, bounds_below: Rect, ratio: Ratio, fit: Fit) -> Bool {
+  every patch in layout.patches { is_no_sliver(patch.coarsened(ratio), bounds_below, fit) }
+}
+
+proof fn is_no_sliver_when_refined(patch: Rect, bounds: Rect, ratio: Ratio, fit: Fit) {
+  require patch.is_aligned(ratio) and bounds.is_aligned(ratio)
+  require is_no_sliver(patch.coarsened(ratio), bounds.coarsened(ratio), fit)
+
+  claim is_no_sliver(patch, bounds, fit)
 }
 
 spec fn has_parents(below: Set<Point>, above: Set<Point>, ratio: Ratio) -> Bool {

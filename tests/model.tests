@@ -125,12 +125,12 @@ fn check_patches(grid: Grid<Int>, model: Model, flags: [Cell], fit: Fit) {
   expect cells.all(cell => cell.level == 0 or cells.has(model.parent(cell)))
 
   flagged = Set.of(flags.flat_map(flag => model.lineage(flag)))
-  coarse = grid.bounds(0)
   for level in 1..grid.level_count() {
+    below = grid.bounds(level - 1)
     for patch in grid.patches(level) {
       width = (patch.right - patch.left) / model.ratio
       height = (patch.bottom - patch.top) / model.ratio
-      expect width >= min(fit.min_side, coarse.right) and height >= min(fit.min_side, coarse.bottom)
+      expect width >= min(fit.min_side, below.right) and height >= min(fit.min_side, below.bottom)
 
       inside = cells_in(level, patch)
       wanted = inside.count(cell => flagged.has(model.parent(cell)))
