@@ -14,6 +14,7 @@ import ./src/hierarchy {
 }
 import ./src/layout { Layout }
 import ./src/level { Level }
+import ./src/nesting { has_no_needless_cuts }
 import ./src/plan { cells_to_refine, covers_block, has_no_slivers, is_fitted_to, plan_layouts }
 import ./src/totals
 import ./src/transfer { block_units, covers_whole_blocks, has_block, is_balanced }
@@ -280,6 +281,18 @@ pub fn Grid.regrid(edit self, flags: [Cell]) fails BadFlag {
   claim if succeeds {
     every n in 1..@levels.size {
       is_fitted_to(@levels[n].layout, cells_to_refine(@frame, flags)[n - 1], @frame.ratio, @fit)
+    }
+  }
+
+  // Patches are trimmed to their flags, and one that meets the fill target isn't cut.
+  claim if succeeds {
+    every n in 1..@levels.size {
+      has_no_needless_cuts(
+        @levels[n].layout.coarsened(@frame.ratio),
+        @levels[n - 1].layout,
+        cells_to_refine(@frame, flags)[n - 1].keys(),
+        @fit,
+      )
     }
   }
 

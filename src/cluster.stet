@@ -1,6 +1,6 @@
 // Covers flagged cells with rectangles.
 
-import ./cut { cut_in_two }
+import ./cut { are_halves, cut_in_two }
 import ./geometry { Point, Rect, Side, are_disjoint }
 
 pub type Percent = Int where 0 <= it <= 100
@@ -25,6 +25,7 @@ pub fn cover(region: Rect, flags: [Point], fit: Fit) -> List<Rect> {
   claim are_disjoint(result)
   claim every patch in result { region.encloses(patch) and is_no_sliver(patch, region, fit) }
   claim every patch in result { is_well_fitted(patch, flags, fit) }
+  claim is_cut_only_as_needed(result, region, flags, fit)
 
   if flags.is_empty() { return [] }
 
@@ -34,8 +35,14 @@ pub fn cover(region: Rect, flags: [Point], fit: Fit) -> List<Rect> {
   (first, second) = cut_in_two(patch, flags, fit.min_side) else return [patch]
 
   // allow(deep-input): each cut takes an eighth off a side, so the depth is logarithmic.
-  cover(first, flags.filter(flag => first.has(flag)), fit)
-    + cover(second, flags.filter(flag => second.has(flag)), fit)
+  in_first = cover(first, flags.filter(flag => first.has(flag)), fit)
+  in_second = cover(second, flags.filter(flag => second.has(flag)), fit)
+  prove is_cut_into(in_first + in_second, in_first.size, patch, first, second, flags, fit) by {
+    prove (in_first + in_second)[..in_first.size] == in_first
+    prove (in_first + in_second)[in_first.size..] == in_second
+  }
+
+  in_first + in_second
 }
 
 fn is_full_enough(patch: Rect, flag_count: Size, fit: Fit) -> Bool {
@@ -47,12 +54,13 @@ fn patch_around(flags: [Point], region: Rect, fit: Fit) -> Rect {
   require not flags.is_empty()
   proved require every flag in flags { region.has(flag) }
 
-  claim every flag in flags { result.has(flag) }
-  claim region.encloses(result) and is_no_sliver(result, region, fit)
+  claim is_trimmed(result, region, flags, fit)
 
   var low = flags[0], high = flags[0]
   for at, flag in flags {
     invariant every seen in flags[..at] { low.x <= seen.x <= high.x and low.y <= seen.y <= high.y }
+    invariant flags.any(seen => seen.x == low.x) and flags.any(seen => seen.x == high.x)
+    invariant flags.any(seen => seen.y == low.y) and flags.any(seen => seen.y == high.y)
 
     low = Point { x: min(low.x, flag.x), y: min(low.y, flag.y) }
     high = Point { x: max(high.x, flag.x), y: max(high.y, flag.y) }
@@ -81,4 +89,84 @@ pub spec fn is_well_fitted(patch: Rect, flags: [Point], fit: Fit) -> Bool {
 pub spec fn is_no_sliver(patch: Rect, region: Rect, fit: Fit) -> Bool {
   patch.width() >= min(fit.min_side, region.width())
     and patch.height() >= min(fit.min_side, region.height())
+}
+
+// The patches are one that's trimmed to the flags. Or else that one misses the fill target, and
+// they come from its two halves in the same way. This leaves open where a cut falls.
+pub spec fn is_cut_only_as_needed(patches: [Rect], region: Rect, flags: [Point], fit: Fit) -> Bool {
+  opaque
+
+  decreases (region.width() + region.height(), 1)
+
+  if flags.is_empty() { return patches.is_empty() }
+
+  any whole: Rect {
+    is_trimmed(whole, region, flags, fit)
+      and (patches == [whole]
+        or (100 * flags.size < fit.fill_percent * whole.area() and any first: Rect {
+          any second: Rect {
+            any count in 0..=patches.size {
+              is_cut_into(patches, count, whole, first, second, flags, fit)
+            }
+          }
+        }))
+  }
+}
+
+// The first `count` patches come from one half of `whole`, and the rest from the other.
+spec fn is_cut_into(
+  patches: [Rect],
+  count: Int,
+  whole: Rect,
+  first: Rect,
+  second: Rect,
+  flags: [Point],
+  fit: Fit,
+) -> Bool {
+  require 0 <= count <= patches.size
+  decreases (whole.width() + whole.height(), 0)
+
+  are_halves(whole, first, second, fit.min_side)
+    and is_cut_only_as_needed(patches[..count], first, flags.filter(flag => first.has(flag)), fit)
+    and is_cut_only_as_needed(patches[count..], second, flags.filter(flag => second.has(flag)), fit)
+}
+
+// One patch here would hold all the flags, and be within its region and the minimum size.
+pub spec fn could_hold(patch: Rect, region: Rect, flags: [Point], fit: Fit) -> Bool {
+  region.encloses(patch)
+    and is_no_sliver(patch, region, fit)
+    and every flag in flags { patch.has(flag) }
+}
+
+// It's no wider or taller than its flags or the minimum size make it.
+spec fn is_trimmed(patch: Rect, region: Rect, flags: [Point], fit: Fit) -> Bool {
+  reach_across =
+    flags.any(flag => flag.x == patch.left) and flags.any(flag => flag.x == patch.right - 1)
+  reach_down =
+    flags.any(flag => flag.y == patch.top) and flags.any(flag => flag.y == patch.bottom - 1)
+  could_hold(patch, region, flags, fit)
+    and (reach_across or patch.width() <= fit.min_side)
+    and (reach_down or patch.height() <= fit.min_side)
+}
+
+// Flags that fill enough of some rectangle are never split between patches.
+pub proof fn full_cluster_stays_whole(
+  patches: [Rect],
+  region: Rect,
+  flags: [Point],
+  fit: Fit,
+  around: Rect,
+) {
+  require is_cut_only_as_needed(patches, region, flags, fit)
+  require could_hold(around, region, flags, fit)
+    and 100 * flags.size >= fit.fill_percent * around.area()
+
+  claim patches.size <= 1
+
+  prove every whole: Rect {
+    if is_trimmed(whole, region, flags, fit) { 100 * flags.size >= fit.fill_percent * whole.area() }
+  } by {
+    prove whole.width() <= around.width() and whole.height() <= around.height()
+    prove whole.area() <= around.area()
+  }
 }

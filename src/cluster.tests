@@ -16,6 +16,10 @@ test "a patch that exactly meets the target stays whole" {
   expect patches_for(["##.#"], 76) == [rect(0, 0, 2, 1), rect(3, 0, 4, 1)]
 }
 
+test "a half that meets the target isn't cut again" {
+  expect patches_for(["##.#....#.##"], 75) == [rect(0, 0, 4, 1), rect(8, 0, 12, 1)]
+}
+
 test "a patch that's too small to cut may miss the target" {
   expect patches_for(["#..", "...", "..#"], 100, min_side: 2) == [rect(0, 0, 3, 3)]
 }

@@ -72,6 +72,11 @@ pub spec fn Layout.is_aligned(self, ratio: Ratio) -> Bool {
   every patch in @patches { patch.is_aligned(ratio) }
 }
 
+// The patches, in cells of the level below.
+pub spec fn Layout.coarsened(self, ratio: Ratio) -> [Rect] {
+  @patches.map(patch => patch.coarsened(ratio))
+}
+
 spec fn is_listed(tiles: Tiles, tile: Point, index: Int) -> Bool {
   tiles.get(tile) is some(listed) and any other in listed { other == index }
 }

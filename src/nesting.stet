@@ -1,6 +1,6 @@
 // Places patches on the level below them.
 
-import ./cluster { Fit, cover, is_no_sliver, is_well_fitted }
+import ./cluster { Fit, cover, is_cut_only_as_needed, is_no_sliver, is_well_fitted }
 import ./geometry { Point, Ratio, Rect, are_disjoint }
 import ./layout { Layout }
 
@@ -18,7 +18,13 @@ pub fn layout_above(below: Layout, flags: [Point], ratio: Ratio, fit: Fit) -> La
     any parent in below.patches { is_no_sliver(patch.coarsened(ratio), parent, fit) }
   }
 
-  Layout.new(cover_each_patch(below, flags, fit).map(patch => patch.refined(ratio)))
+  claim has_no_needless_cuts(result.coarsened(ratio), below, flags, fit)
+
+  patches = cover_each_patch(below, flags, fit)
+  above = Layout.new(patches.map(patch => patch.refined(ratio)))
+  prove above.coarsened(ratio) == patches
+
+  above
 }
 
 // Each patch's flags are covered apart from the others, so no new patch can reach over the edge of
@@ -36,6 +42,7 @@ fn cover_each_patch(below: Layout, flags: [Point], fit: Fit) -> List<Rect> {
   }
 
   claim every patch in result { is_well_fitted(patch, flags, fit) }
+  claim has_no_needless_cuts(result, below, flags, fit)
 
   groups = flags_by_patch(below, flags)
   var patches = List<Rect>()
@@ -54,7 +61,18 @@ fn cover_each_patch(below: Layout, flags: [Point], fit: Fit) -> List<Rect> {
       }
     }
 
-    patches.append(cover(parent, groups[index], fit))
+    invariant every done in 0..index {
+      is_cut_only_as_needed(
+        patches_on(below.patches[done], patches),
+        below.patches[done],
+        groups[done],
+        fit,
+      )
+    }
+
+    added = cover(parent, groups[index], fit)
+    proof only_one_parent_gains(below.patches, index, patches, added)
+    patches.append(added)
   }
 
   patches
@@ -86,4 +104,40 @@ pub spec fn is_nested(above: Layout, below: Layout, ratio: Ratio) -> Bool {
     patch.is_aligned(ratio)
       and any parent in below.patches { parent.encloses(patch.coarsened(ratio)) }
   }
+}
+
+// On each patch of the level below, the flags there are covered with only the cuts that they need.
+pub spec fn has_no_needless_cuts(patches: [Rect], below: Layout, flags: [Point], fit: Fit) -> Bool {
+  opaque
+
+  every parent in below.patches {
+    is_cut_only_as_needed(
+      patches_on(parent, patches),
+      parent,
+      flags.filter(flag => parent.has(flag)),
+      fit,
+    )
+  }
+}
+
+pub spec fn patches_on(parent: Rect, patches: [Rect]) -> [Rect] {
+  patches.filter(patch => parent.encloses(patch))
+}
+
+proof fn only_one_parent_gains(parents: [Rect], index: Int, earlier: [Rect], added: [Rect]) {
+  require 0 <= index < parents.size and are_disjoint(parents)
+  require every patch in earlier {
+    any done in 0..index { parents[done].encloses(patch) }
+  }
+
+  require every patch in added { parents[index].encloses(patch) }
+
+  claim patches_on(parents[index], earlier + added) == added
+  claim every done in 0..index {
+    patches_on(parents[done], earlier + added) == patches_on(parents[done], earlier)
+  } by {
+    prove every patch in added { not parents[done].encloses(patch) }
+  }
+
+  prove every patch in earlier { not parents[index].encloses(patch) }
 }

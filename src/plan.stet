@@ -4,7 +4,7 @@ import ./cluster { Fit, is_no_sliver, is_well_fitted }
 import ./frame { Cell, Frame }
 import ./geometry { Point, Ratio, Rect }
 import ./layout { Layout }
-import ./nesting { is_nested, layout_above }
+import ./nesting { has_no_needless_cuts, is_nested, layout_above }
 
 // Returns a layout for each of the frame's levels.
 pub fn plan_layouts(frame: Frame, flags: [Cell], fit: Fit) -> List<Layout> {
@@ -22,6 +22,15 @@ pub fn plan_layouts(frame: Frame, flags: [Cell], fit: Fit) -> List<Layout> {
 
   claim every level in 1..result.size {
     has_no_slivers(result[level], frame.bounds[level - 1], frame.ratio, fit)
+  }
+
+  claim every level in 1..result.size {
+    has_no_needless_cuts(
+      result[level].coarsened(frame.ratio),
+      result[level - 1],
+      cells_to_refine(frame, flags)[level - 1].keys(),
+      fit,
+    )
   }
 
   wanted = cells_to_refine(frame, flags)
@@ -42,7 +51,16 @@ pub fn plan_layouts(frame: Frame, flags: [Cell], fit: Fit) -> List<Layout> {
       has_no_slivers(layouts[done], frame.bounds[done - 1], frame.ratio, fit)
     }
 
-    // So a patch of the minimum size has room on each patch below.
+    invariant every done in 1..level {
+      has_no_needless_cuts(
+        layouts[done].coarsened(frame.ratio),
+        layouts[done - 1],
+        wanted[done - 1].keys(),
+        fit,
+      )
+    }
+
+    // A patch of the minimum size has room on each patch below.
     invariant every patch in layouts[level - 1].patches {
       is_no_sliver(patch, frame.bounds[level - 1], fit)
     }

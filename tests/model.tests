@@ -137,7 +137,30 @@ fn check_patches(grid: Grid<Int>, model: Model, flags: [Cell], fit: Fit) {
       expect wanted > 0
       expect 100 * wanted >= fit.fill_percent * inside.size or max(width, height) < 2 * fit.min_side
     }
+
+    for parent in grid.patches(level - 1) {
+      cluster = cells_in(level - 1, parent).filter(cell => flagged.has(cell))
+      if cluster.is_empty() { continue }
+
+      width = max(span(cluster.map(cell => cell.x)), min(fit.min_side, below.right))
+      height = max(span(cluster.map(cell => cell.y)), min(fit.min_side, below.bottom))
+      if 100 * cluster.size < fit.fill_percent * width * height { continue }
+
+      // These flags fill enough of the rectangle around them, so it's their only patch.
+      on_parent = grid.patches(level).filter(patch => parent.has(Point {
+        x: patch.left / model.ratio,
+        y: patch.top / model.ratio,
+      }))
+
+      expect on_parent.map(patch => (patch.right - patch.left, patch.bottom - patch.top))
+        == [(width * model.ratio, height * model.ratio)]
+    }
   }
+}
+
+fn span(places: [Int]) -> Int {
+  sorted = places.sorted()
+  sorted[sorted.size - 1] - sorted[0] + 1
 }
 
 fn check_amounts(grid: Grid<Int>, model: Model) {
