@@ -373,3 +373,27 @@ pub proof fn Grid.finest_cells_add_up(self, shown: [Cell]) {
   totals.finest_add_up(@levels, @ratio(), shown)
   prove every cell: Cell { @units_in(cell) == totals.units_in(@levels, cell) }
 }
+
+// A grid has no holes, and nothing beyond its edges. So `add_at` refuses only what's really
+// outside.
+pub proof fn Grid.reads_just_its_locations(self, location: Point) {
+  claim (@finest_at(location) is not none) == @bounds(@level_count() - 1).has(location)
+
+  @frame.spans_its_locations(0, location)
+  prove (@get(@cell_at(0, location)) is not none) == @bounds(@level_count() - 1).has(location)
+  if @finest_at(location) is some(cell) { @rests_on_a_coarse_cell(cell.level, location) }
+}
+
+proof fn Grid.rests_on_a_coarse_cell(self, level: Int, location: Point) {
+  require 0 <= level < @level_count()
+    and @levels[level].layout.covers(@frame.cell_at(level, location).point())
+  decreases level
+
+  claim @frame.has(@frame.cell_at(0, location))
+
+  if level > 0 {
+    @frame.cells_are_stacked(level, location)
+    covers_whole_blocks(@levels[level].layout, @ratio())
+    @rests_on_a_coarse_cell(level - 1, location)
+  }
+}

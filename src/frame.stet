@@ -30,6 +30,7 @@ pub type Frame {
   claim every level in 1..@bounds.size { @bounds[level].is_aligned(@ratio) }
   claim @cell_sides.last() == 1
   claim every level in 1..@bounds.size { @cell_sides[level - 1] == @cell_sides[level] * @ratio }
+  claim every bounds in @bounds { bounds.left == 0 and bounds.top == 0 }
 
 pub fn Frame.new(width: Side, height: Side, levels: Int, ratio: Ratio) -> Frame fails TooLarge {
   require levels >= 1
@@ -90,6 +91,19 @@ pub proof fn Frame.cells_are_stacked(self, level: Int, location: Point) {
 
   divides_in_stages(location.x, @cell_sides[level], @ratio)
   divides_in_stages(location.y, @cell_sides[level], @ratio)
+}
+
+// Every level spans the same locations.
+pub proof fn Frame.spans_its_locations(self, level: Int, location: Point) {
+  require 0 <= level < @bounds.size
+  decreases @bounds.size - level
+
+  claim @has(@cell_at(level, location)) == @bounds[@bounds.size - 1].has(location)
+
+  if level + 1 < @bounds.size {
+    @spans_its_locations(level + 1, location)
+    @cells_are_stacked(level + 1, location)
+  }
 }
 
 proof fn divides_in_stages(n: Int, first: Int, second: Int) {
