@@ -33,6 +33,8 @@ pub fn Layout.new(take patches: List<Rect>) -> Layout {
 fn list_patch(edit tiles: Tiles, touched: Rect, index: Size) {
   claim is_added_where(old tiles, tiles, index, tile => touched.has(tile))
 
+  // A patch that's far too large panics here at once. Without this it would slowly fill the memory.
+  tiles.reserve(touched.area())
   for y in touched.top..touched.bottom {
     for x in touched.left..touched.right {
       invariant is_added_where(
