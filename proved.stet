@@ -1,6 +1,6 @@
 // The harms that must never happen, worded by what a user can ask a grid and not by how it works.
 // This file is only here for its proofs.
-import ./patchgrid { Cell, Grid, Point }
+import ./patchgrid { Cell, Grid, Options, Point, Side }
 
 // What the finest cells on a cell hold between them.
 spec fn finest_sum(grid: Grid<Int>, cell: Cell) -> Int {
@@ -143,4 +143,49 @@ pub proof fn no_cell_is_shared(grid: Grid<Int>, level: Int, point: Point, first:
   require 0 <= level < grid.level_count() and 0 <= first < second < grid.patches(level).size
 
   claim not (grid.patches(level)[first].has(point) and grid.patches(level)[second].has(point))
+}
+
+// No argument, however odd, makes a call panic. Running out of memory or stack is left out.
+
+pub fn new_never_panics(width: Side, height: Side, amount: Int, options: Options) -> Grid<Int> {
+  claim never panics
+
+  Grid<Int>.new(width, height, amount, options)
+}
+
+pub fn reads_never_panic(grid: Grid<Int>, cell: Cell, location: Point) {
+  claim never panics
+
+  _ = (grid.get(cell), grid.is_covered(cell), grid.footprint(cell), grid.amount_at(location))
+  if 0 <= cell.level < grid.level_count() {
+    _ = (grid.bounds(cell.level), grid.patches(cell.level), grid.cell_at(cell.level, location))
+  }
+
+  _ = grid.total()
+}
+
+pub fn walks_never_panic(grid: Grid<Int>) -> Grid<Int> {
+  claim never panics
+
+  grid.each_finest((_, _) => {})
+  _ = grid.flags_where((_, amount) => amount > 0)
+  grid.map((cell, amount) => amount +% cell.x)
+}
+
+pub fn set_never_panics(edit grid: Grid<Int>, cell: Cell, amount: Int) {
+  claim never panics except ["deep recursion"]
+
+  grid.set(cell, amount)
+}
+
+pub fn add_at_never_panics(edit grid: Grid<Int>, location: Point, amount: Int) {
+  claim never panics except ["deep recursion"]
+
+  grid.add_at(location, amount)
+}
+
+pub fn regrid_never_panics(edit grid: Grid<Int>, flags: [Cell]) {
+  claim never panics except ["deep recursion"]
+
+  grid.regrid(flags)
 }

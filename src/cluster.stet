@@ -1,7 +1,7 @@
 // Covers flagged cells with rectangles.
 
 import ./cut { are_halves, cut_in_two }
-import ./geometry { Point, Rect, Side, are_disjoint }
+import ./geometry { Edge, Point, Rect, Side, are_disjoint }
 
 pub type Percent = Int where 0 <= it <= 100
 
@@ -72,7 +72,9 @@ fn patch_around(flags: [Point], region: Rect, fit: Fit) -> Rect {
 }
 
 // Grows start..end at both ends until it's `min_side` long, as far as lowest..highest has room.
-fn widened(start: Int, end: Int, lowest: Int, highest: Int, min_side: Side) -> (Int, Int) {
+fn widened(start: Edge, end: Edge, lowest: Edge, highest: Edge, min_side: Side) -> (Int, Int) {
+  require lowest <= start < end <= highest
+
   length = max(end - start, min(min_side, highest - lowest))
   centered = start - (length - (end - start)) / 2
   new_start = centered.clamp(lowest, highest - length)

@@ -15,12 +15,15 @@ Merit is Ordered
 // than `min_side`.
 pub fn cut_in_two(patch: Rect, flags: [Point], min_side: Int) -> (Rect, Rect)? {
   require min_side >= 1
+  proved require every flag in flags { patch.has(flag) }
 
   claim (result is none) == (patch.width() < 2 * min_side and patch.height() < 2 * min_side)
   claim if result is some((first, second)) { are_halves(patch, first, second, min_side) }
 
-  var columns = List.filled(patch.width(), 0), rows = List.filled(patch.height(), 0)
-  for flag in flags {
+  var columns = List<Size>.filled(patch.width(), 0), rows = List<Size>.filled(patch.height(), 0)
+  for at, flag in flags {
+    invariant columns.all(count => count <= at) and rows.all(count => count <= at)
+
     columns[flag.x - patch.left] += 1
     rows[flag.y - patch.top] += 1
   }
@@ -36,7 +39,7 @@ pub fn cut_in_two(patch: Rect, flags: [Point], min_side: Int) -> (Rect, Rect)? {
 }
 
 // `counts` has the number of flags in each row, or in each column.
-fn best_cut(counts: [Int], min_side: Int) -> Cut? {
+fn best_cut(counts: [Size], min_side: Int) -> Cut? {
   require min_side >= 1
 
   claim (result is none) == (counts.size < 2 * min_side)
@@ -56,7 +59,7 @@ fn best_cut(counts: [Int], min_side: Int) -> Cut? {
 
 fn beats(rival: Cut?, cut: Cut) -> Bool { rival is some(other) and other.merit > cut.merit }
 
-fn merit_at(counts: [Int], offset: Int) -> Merit {
+fn merit_at(counts: [Size], offset: Int) -> Merit {
   require 0 < offset < counts.size
 
   // A cluster has an edge where the counts change from curving one way to curving the other.
@@ -72,7 +75,7 @@ fn merit_at(counts: [Int], offset: Int) -> Merit {
 }
 
 // The second difference. The two ends lack a neighbor, and count as straight.
-fn curvature(counts: [Int], at: Int) -> Int {
+fn curvature(counts: [Size], at: Int) -> Int {
   if 0 < at < counts.size - 1 { counts[at - 1] - 2 * counts[at] + counts[at + 1] } else { 0 }
 }
 

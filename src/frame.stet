@@ -31,6 +31,9 @@ pub type Frame {
   claim @cell_sides.last() == 1
   claim every level in 1..@bounds.size { @cell_sides[level - 1] == @cell_sides[level] * @ratio }
   claim every bounds in @bounds { bounds.left == 0 and bounds.top == 0 }
+  claim every level, bounds in @bounds {
+    max(bounds.right, bounds.bottom) * @cell_sides[level] <= max_side
+  }
 
 pub fn Frame.new(width: Side, height: Side, levels: Int, ratio: Ratio) -> Frame fails TooLarge {
   require levels >= 1
@@ -44,13 +47,22 @@ pub fn Frame.new(width: Side, height: Side, levels: Int, ratio: Ratio) -> Frame 
   var bounds: List<Rect> = [Rect { left: 0, top: 0, right: width, bottom: height }]
   for level in 1..levels {
     invariant bounds.size == level
-    invariant max(bounds[level - 1].right, bounds[level - 1].bottom)
-      == max(width, height) * ratio.power(level - 1)
+    invariant every done in 0..level {
+      max(bounds[done].right, bounds[done].bottom) == max(width, height) * ratio.power(done)
+    }
 
     prove ratio.power(level) <= ratio.power(levels - 1)
     below = bounds[level - 1]
     if max(below.right, below.bottom) * ratio > max_side { fail TooLarge { level } }
     bounds.push(below.refined(ratio))
+  }
+
+  prove every level in 0..levels {
+    1 <= ratio.power(levels - 1 - level) <= max_side
+      and max(bounds[level].right, bounds[level].bottom) * ratio.power(levels - 1 - level)
+        <= max_side
+  } by {
+    power_of_sum(ratio, level, levels - 1 - level)
   }
 
   cell_sides = List.filled_by(levels, level => Side(ratio.pow(levels - 1 - level)))

@@ -1,12 +1,13 @@
 // Places patches on the level below them.
 
 import ./cluster { Fit, cover, is_cut_only_as_needed, is_no_sliver, is_well_fitted }
-import ./geometry { Point, Ratio, Rect, are_disjoint }
+import ./geometry { Point, Ratio, Rect, are_disjoint, max_side }
 import ./layout { Layout }
 
 // Lays out the next finer level, over flags that are on this one.
 pub fn layout_above(below: Layout, flags: [Point], ratio: Ratio, fit: Fit) -> Layout {
   proved require every flag in flags { below.covers(flag) }
+  proved require every patch in below.patches { max(patch.right, patch.bottom) * ratio <= max_side }
 
   claim every point: Point {
     if flags.has(point.coarsened(ratio)) { result.covers(point) }

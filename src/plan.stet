@@ -2,7 +2,7 @@
 
 import ./cluster { Fit, is_no_sliver, is_well_fitted }
 import ./frame { Cell, Frame }
-import ./geometry { Point, Ratio, Rect }
+import ./geometry { Point, Ratio, Rect, max_side }
 import ./layout { Layout }
 import ./nesting { has_no_needless_cuts, is_nested, layout_above }
 
@@ -60,12 +60,16 @@ pub fn plan_layouts(frame: Frame, flags: [Cell], fit: Fit) -> List<Layout> {
       )
     }
 
+    invariant every patch in layouts[level - 1].patches { frame.bounds[level - 1].encloses(patch) }
+
     // A patch of the minimum size has room on each patch below.
     invariant every patch in layouts[level - 1].patches {
       is_no_sliver(patch, frame.bounds[level - 1], fit)
     }
 
+    proof has_room_to_refine(layouts[level - 1], frame.bounds[level], frame.ratio)
     layouts.push(layout_above(layouts[level - 1], wanted[level - 1].keys(), frame.ratio, fit))
+    proof stays_in_bounds(layouts[level], layouts[level - 1], frame.bounds[level], frame.ratio)
 
     // Each wanted cell is now in a patch, because the cell under it was wanted too.
     prove every point in wanted[level] { layouts[level].covers(point) } by {
@@ -134,13 +138,6 @@ pub spec fn has_no_slivers(layout: Layout, bounds_below: Rect, ratio: Ratio, fit
   every patch in layout.patches { is_no_sliver(patch.coarsened(ratio), bounds_below, fit) }
 }
 
-proof fn is_no_sliver_when_refined(patch: Rect, bounds: Rect, ratio: Ratio, fit: Fit) {
-  require patch.is_aligned(ratio) and bounds.is_aligned(ratio)
-  require is_no_sliver(patch.coarsened(ratio), bounds.coarsened(ratio), fit)
-
-  claim is_no_sliver(patch, bounds, fit)
-}
-
 spec fn has_parents(below: Set<Point>, above: Set<Point>, ratio: Ratio) -> Bool {
   every point in above { below.has(point.coarsened(ratio)) }
 }
@@ -155,4 +152,25 @@ spec fn are_all_needed(wanted: [Set<Point>], frame: Frame, flags: [Cell]) -> Boo
             and any finer in wanted[level + 1] { finer.coarsened(frame.ratio) == point }))
     }
   }
+}
+
+proof fn is_no_sliver_when_refined(patch: Rect, bounds: Rect, ratio: Ratio, fit: Fit) {
+  require patch.is_aligned(ratio) and bounds.is_aligned(ratio)
+  require is_no_sliver(patch.coarsened(ratio), bounds.coarsened(ratio), fit)
+
+  claim is_no_sliver(patch, bounds, fit)
+}
+
+proof fn has_room_to_refine(below: Layout, bounds: Rect, ratio: Ratio) {
+  require bounds.is_aligned(ratio)
+  require every patch in below.patches { bounds.coarsened(ratio).encloses(patch) }
+
+  claim every patch in below.patches { max(patch.right, patch.bottom) * ratio <= max_side }
+}
+
+proof fn stays_in_bounds(above: Layout, below: Layout, bounds: Rect, ratio: Ratio) {
+  require bounds.is_aligned(ratio) and is_nested(above, below, ratio)
+  require every patch in below.patches { bounds.coarsened(ratio).encloses(patch) }
+
+  claim every patch in above.patches { bounds.encloses(patch) }
 }

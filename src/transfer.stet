@@ -158,6 +158,8 @@ pub fn has_block(above: Layout, parent: Point, ratio: Ratio) -> Bool {
 
 // The amounts in a cell's block, row by row.
 pub fn block_of<T: Amount>(fine: Level<T>, parent: Point, ratio: Ratio) -> List<T> {
+  require parent.is_in_range()
+
   claim result.size == ratio * ratio
   claim every part, amount in result { amount.units() == fine.units_at(parent.child(part, ratio)) }
 
