@@ -115,6 +115,7 @@ pub proof fn Frame.spans_its_locations(self, level: Int, location: Point) {
   if level + 1 < @bounds.size {
     @spans_its_locations(level + 1, location)
     @cells_are_stacked(level + 1, location)
+    @bounds[level + 1].covers_the_same_ground(@ratio, @cell_at(level + 1, location).point())
   }
 }
 

@@ -97,6 +97,12 @@ pub spec fn Rect.is_aligned(self, ratio: Ratio) -> Bool {
   @left % ratio == 0 and @top % ratio == 0 and @right % ratio == 0 and @bottom % ratio == 0
 }
 
+internal proof fn Rect.covers_the_same_ground(self, ratio: Ratio, point: Point) {
+  require @is_aligned(ratio)
+
+  claim @has(point) == @coarsened(ratio).has(point.coarsened(ratio))
+}
+
 pub spec fn are_disjoint(rects: [Rect]) -> Bool {
   every j in 0..rects.size {
     every i in 0..j { not rects[i].overlaps(rects[j]) }
