@@ -361,7 +361,6 @@ pub proof fn Grid.covered_cell_holds_its_sum(self, cell: Cell) {
   prove parts.map(part => @units_in(@child(cell, part))) == block
   prove is_balanced(@levels[cell.level + 1], @levels[cell.level], @ratio())
   prove @levels[cell.level].units_at(cell.point()) == block.sum()
-  prove @units_in(cell) == block.sum()
 }
 
 // What `each_finest` shows adds up to the total, since it claims these same counts of its visits.
@@ -371,7 +370,6 @@ pub proof fn Grid.finest_cells_add_up(self, shown: [Cell]) {
   claim shown.sum(cell => @units_in(cell)) == @total_units()
 
   totals.finest_add_up(@levels, @ratio(), shown)
-  prove every cell: Cell { @units_in(cell) == totals.units_in(@levels, cell) }
 }
 
 // A grid has no holes, and nothing beyond its edges. So `add_at` refuses only what's really

@@ -126,8 +126,6 @@ pub fn map_reaches_every_location(grid: Grid<Int>, location: Point) -> Grid<Int>
     grid.get(grid.cell_at(cell.level, location)) is not none
   }
 
-  prove halves.finest_at(location) == grid.finest_at(location)
-
   halves
 }
 

@@ -37,6 +37,8 @@ pub fn cover(region: Rect, flags: [Point], fit: Fit) -> List<Rect> {
   // allow(deep-input): each cut takes an eighth off a side, so the depth is logarithmic.
   in_first = cover(first, flags.filter(flag => first.has(flag)), fit)
   in_second = cover(second, flags.filter(flag => second.has(flag)), fit)
+
+  // This names the cut that the claim says exists.
   prove is_cut_into(in_first + in_second, in_first.size, patch, first, second, flags, fit) by {
     prove (in_first + in_second)[..in_first.size] == in_first
     prove (in_first + in_second)[in_first.size..] == in_second
@@ -169,6 +171,5 @@ pub proof fn full_cluster_stays_whole(
     if is_trimmed(whole, region, flags, fit) { 100 * flags.size >= fit.fill_percent * whole.area() }
   } by {
     prove whole.width() <= around.width() and whole.height() <= around.height()
-    prove whole.area() <= around.area()
   }
 }

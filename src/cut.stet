@@ -21,9 +21,7 @@ pub fn cut_in_two(patch: Rect, flags: [Point], min_side: Int) -> (Rect, Rect)? {
   claim if result is some((first, second)) { are_halves(patch, first, second, min_side) }
 
   var columns = List<Size>.filled(patch.width(), 0), rows = List<Size>.filled(patch.height(), 0)
-  for at, flag in flags {
-    invariant columns.all(count => count <= at) and rows.all(count => count <= at)
-
+  for flag in flags {
     columns[flag.x - patch.left] += 1
     rows[flag.y - patch.top] += 1
   }

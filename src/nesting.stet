@@ -21,11 +21,7 @@ pub fn layout_above(below: Layout, flags: [Point], ratio: Ratio, fit: Fit) -> La
 
   claim has_no_needless_cuts(result.coarsened(ratio), below, flags, fit)
 
-  patches = cover_each_patch(below, flags, fit)
-  above = Layout.new(patches.map(patch => patch.refined(ratio)))
-  prove above.coarsened(ratio) == patches
-
-  above
+  Layout.new(cover_each_patch(below, flags, fit).map(patch => patch.refined(ratio)))
 }
 
 // Each patch's flags are covered apart from the others, so no new patch can reach over the edge of
@@ -56,19 +52,11 @@ fn cover_each_patch(below: Layout, flags: [Point], fit: Fit) -> List<Rect> {
       }
     }
 
+    // The patches so far lie on earlier parents, so the new ones can't overlap them.
     invariant every patch in patches {
       any done in 0..index {
         below.patches[done].encloses(patch) and is_no_sliver(patch, below.patches[done], fit)
       }
-    }
-
-    invariant every done in 0..index {
-      is_cut_only_as_needed(
-        patches_on(below.patches[done], patches),
-        below.patches[done],
-        groups[done],
-        fit,
-      )
     }
 
     added = cover(parent, groups[index], fit)
@@ -136,9 +124,5 @@ proof fn only_one_parent_gains(parents: [Rect], index: Int, earlier: [Rect], add
   claim patches_on(parents[index], earlier + added) == added
   claim every done in 0..index {
     patches_on(parents[done], earlier + added) == patches_on(parents[done], earlier)
-  } by {
-    prove every patch in added { not parents[done].encloses(patch) }
   }
-
-  prove every patch in earlier { not parents[index].encloses(patch) }
 }

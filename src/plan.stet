@@ -37,30 +37,13 @@ pub fn plan_layouts(frame: Frame, flags: [Cell], fit: Fit) -> List<Layout> {
   var layouts: List<Layout> = [Layout.new([frame.bounds[0]])]
   for level in 1..frame.bounds.size {
     invariant layouts.size == level and layouts[0].patches == [frame.bounds[0]]
-    invariant every point in wanted[level - 1] { layouts[level - 1].covers(point) }
-    invariant every done in 1..level { is_nested(layouts[done], layouts[done - 1], frame.ratio) }
-    invariant every done in 1..level {
-      is_fitted_to(layouts[done], wanted[done - 1], frame.ratio, fit)
-    }
 
     invariant every done in 1..level {
       every point in wanted[done - 1] { covers_block(layouts[done], point, frame.ratio) }
     }
 
-    invariant every done in 1..level {
-      has_no_slivers(layouts[done], frame.bounds[done - 1], frame.ratio, fit)
-    }
-
-    invariant every done in 1..level {
-      has_no_needless_cuts(
-        layouts[done].coarsened(frame.ratio),
-        layouts[done - 1],
-        wanted[done - 1].keys(),
-        fit,
-      )
-    }
-
-    invariant every patch in layouts[level - 1].patches { frame.bounds[level - 1].encloses(patch) }
+    // The level below has every cell that's to be covered.
+    invariant every point in wanted[level - 1] { layouts[level - 1].covers(point) }
 
     // A patch of the minimum size has room on each patch below.
     invariant every patch in layouts[level - 1].patches {

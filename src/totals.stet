@@ -25,6 +25,7 @@ pub proof fn finest_add_up<T: Amount>(levels: [Level<T>], ratio: Ratio, cells: [
     finest_are_listed_once(levels, levels.size, ratio, cell)
   }
 
+  // The caller's list is only ours in another order, so it has the same sum.
   prove is_permutation(cells, listed)
   permutation_sum(cells, listed, cell => units_in(levels, cell))
   splits_below(levels, levels.size, ratio)
@@ -123,11 +124,11 @@ proof fn level_splits<T: Amount>(levels: [Level<T>], n: Int, ratio: Ratio) {
     blocks = blocks_on(points, fine.layout, ratio)
     blocks_add_up(points, fine, levels[n], ratio)
     prove covered == units_over(fine, blocks)
+
+    // The blocks are the next level's cells in another order.
     blocks_fill_the_level(fine.layout, levels[n].layout, ratio)
     permutation_sum(blocks, all_points(fine.layout.patches), point => fine.units_at(point))
   }
-
-  prove covered == units_on(levels, n + 1)
 }
 
 proof fn points_split<T: Amount>(points: [Point], levels: [Level<T>], n: Int, ratio: Ratio) {
@@ -172,9 +173,7 @@ proof fn one_patch_adds_up<T: Amount>(level: Level<T>) {
   claim units_over(level, all_points(level.layout.patches)) == level.total_units()
 
   points = points_in(level.layout.patches[0])
-  prove all_points(level.layout.patches) == points
   prove every offset, point in points { level.units_at(point) == level.amounts[0][offset].units() }
-  prove points.map(point => level.units_at(point)) == level.amounts[0].map(amount => amount.units())
 }
 
 // How often a cell is in each list.
@@ -221,6 +220,8 @@ proof fn blocks_fill_the_level(above: Layout, below: Layout, ratio: Ratio) {
     blocks.count_of(point) == all_points(above.patches).count_of(point)
   } by {
     blocks_list_it_once_per_parent(all_points(below.patches), above, ratio, point)
+
+    // The cell is on its level once, and so is its parent.
     patches_list_it_once(above.patches, point)
     patches_list_it_once(below.patches, point.coarsened(ratio))
   }
@@ -243,8 +244,6 @@ proof fn blocks_list_it_once_per_parent(
     rest = parents[..parents.size - 1]
     blocks_list_it_once_per_parent(rest, above, ratio, point)
     block_lists_it_once(last, above, ratio, point)
-    prove blocks_on(parents, above, ratio)
-      == blocks_on(rest, above, ratio) + block_on(last, above, ratio)
   }
 }
 
@@ -270,7 +269,6 @@ proof fn patches_list_it_once(patches: [Rect], point: Point) {
     rest = patches[..patches.size - 1]
     patches_list_it_once(rest, point)
     is_only_at(points_in(last), point, if last.has(point) { last.offset_of(point) } else { -1 })
-    prove all_points(patches) == all_points(rest) + points_in(last)
   }
 }
 

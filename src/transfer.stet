@@ -92,9 +92,6 @@ pub fn coarsen<T: Amount>(edit coarse: Level<T>, fine: Level<T>, ratio: Ratio) f
   claim differs_only_under(fine.layout, coarse, old coarse, ratio)
 
   for index, patch in fine.layout.patches {
-    invariant identical(coarse.layout, (old coarse).layout)
-    invariant differs_only_under(fine.layout, coarse, old coarse, ratio)
-
     // The patches that are done stay summed.
     invariant every done in fine.layout.patches[..index] {
       every parent: Point {

@@ -22,11 +22,7 @@ pub fn visit_finest<T: Amount, E>(levels: [Level<T>], ratio: Ratio, visit: fn(Ce
   }
 
   for n, level in levels {
-    invariant has_shown_up_to(levels, ratio, n, 0, 0)
-
     for index, patch in level.layout.patches {
-      invariant has_shown_up_to(levels, ratio, n, index, 0)
-
       for offset, amount in level.amounts[index] {
         invariant has_shown_up_to(levels, ratio, n, index, offset)
 
