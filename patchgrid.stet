@@ -241,10 +241,14 @@ pub fn Grid.map<T: Amount, U: Amount, E>(self, change: fn(Cell, T) -> U fails E)
 
 // Visits every cell that has no finer ones, coarsest first. Together they tile the grid.
 pub fn Grid.each_finest<T: Amount, E>(self, visit: fn(Cell, T) fails E) fails E {
-  claim before show<T>(cell, amount, _) { @is_finest(cell) and identical(@get(cell), some(amount)) }
+  // If `visit` starts a walk of its own, the cells which that shows aren't counted here.
+  claim before show<T>(cell, amount, _) {
+    @is_finest(cell) and identical(@get(cell), some(amount))
+  } except [visit]
+
   claim if succeeds {
     every cell: Cell { show<T>(cell).calls.size == Int(@is_finest(cell)) }
-  }
+  } except [visit]
 
   visit_finest(@levels, @frame.ratio, visit)
 }

@@ -13,13 +13,13 @@ pub fn visit_finest<T: Amount, E>(levels: [Level<T>], ratio: Ratio, visit: fn(Ce
 
   claim before show<T>(cell, amount, _) {
     is_finest(levels, cell, ratio) and identical(levels[cell.level].get(cell.point()), some(amount))
-  }
+  } except [visit]
 
   claim if succeeds {
     every cell: Cell {
       show<T>(cell).calls.size == Int(is_finest(levels, cell, ratio))
     }
-  }
+  } except [visit]
 
   for n, level in levels {
     for index, patch in level.layout.patches {

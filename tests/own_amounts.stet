@@ -62,5 +62,8 @@ pub fn use_every_closure(grid: Grid<Int>) -> Int {
   })
 
   numbered.each_finest((cell, number) => if number == 0 { fail Dry { cell } })
-  numbered.total()
+
+  // A visit may start another one.
+  grid.each_finest((_, _) => numbered.each_finest((_, _) => count += 1))
+  count
 }
