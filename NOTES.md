@@ -8,6 +8,8 @@
 - **How many dimensions?** Two, since the spec speaks of rectangles and maps.
 - **What is a location?** A pair of whole numbers, counted in cells of the finest level that the
   grid may have, so that no rounding decides which cell it's in.
+- **Should a grid that's too large for memory be refused?** The spec gives no limit, so there's none,
+  and such a call runs out of memory. An option for the most cells would make that a failure.
 
 ## Rules that must always hold
 1. Every cell that I flag is covered by finer cells.
@@ -17,6 +19,12 @@
 5. With whole numbers, refining and coarsening never lose or invent anything.
 6. Reading a location gives me the finest cell there.
 7. Regridding leaves my amounts alone in every cell that's still there.
+8. A patch that meets the fill target is never cut, and none is below the minimum size if the grid
+   has room for it.
+9. My grid keeps the size and options that I gave it.
+10. What I add at a location goes to the finest cell there and to the total, and to no other finest
+    cell.
+11. With whole numbers, the finest cells that I'm shown add up to the total.
 
 ## Other rules
 - A flag that's given twice counts once.

@@ -67,6 +67,24 @@ A call that fails changes nothing. The failures are `BadFlag` (outside the grid,
 level), `NotFinest`, `Outside`, `Overflow`, and `TooLarge` (over 2^31 locations on a side). Giving
 `patches`, `bounds` or `cell_at` a level that the grid doesn't have is a panic.
 
+## How large a grid can be
+**Memory runs out long before `TooLarge`, and no call checks for that.** 2^31 on a side only limits
+how locations are numbered. Every coarse cell is stored, and so is every cell of every patch. An
+`Int` cell takes about 10 bytes, so 8,192 by 8,192 took 600 MiB. Small or thin patches take more.
+`map` makes a second grid, and `regrid` keeps each old level while it fills the new one.
+
+A few flags can ask for a great many cells:
+- One flag gets up to `(min_side * ratio)^2` cells on each level that it needs. At a ratio of 8,192
+  that's at least 67 million.
+- With a low `fill_percent`, flags that are far apart share a patch, which stores all that lies
+  between them. At 0, flags in two opposite corners refine the whole grid.
+
+Running out is a panic, and not a failure that you can catch. A patch that no machine could store,
+such as one of 2^31 by 2^31, stops the program at once with "The program ran out of memory". One
+that's merely too large for yours, such as 100,000 by 100,000, may fill its memory first, and the
+system may then kill the program with no message. So limit any size or option that comes from
+outside.
+
 ## Your own amounts
 `Int` and `F64` are built in. An `Int` is shared evenly, and its remainder goes to the first cells,
 so 10 becomes 3, 3, 2 and 2. For any other type or rule, write the two functions:
@@ -97,26 +115,60 @@ also give `unit_shares`, which src/amount.stet describes.
 
 ## What's proved
 These hold for every call that returns. The claims are in patchgrid.stet and proved.stet.
+
+**Patches**
+- Patches on one level never overlap, and each lies within a patch of the level below.
 - After a regrid, every flagged cell is covered by finer cells. It refuses only a flag that's
   outside the grid or on the last level.
-- Patches on one level never overlap, and each lies within a patch of the level below.
 - After a regrid, every patch above the coarse grid has a flagged cell under it, and meets the fill
   target or is too small to cut. The cells under a finer flag count as flagged.
+- No such patch has a side below the minimum, unless the whole grid does on the level below. Nor is
+  it wider or taller than its flags or that minimum make it.
+- A patch that meets the fill target is never cut, whether it's the first or came from an earlier
+  cut. The flags on each patch of the level below are covered apart from the others.
+- A grid keeps the size and options that `new` was given, and only `regrid` changes its patches.
+
+**Amounts**
+- `new` puts its amount in every coarse cell, and makes no finer ones. It fails just when there
+  would be over 2^31 locations on a side.
+- Reading a location gives the finest cell there, and gives none just when it's outside the grid.
 - With whole numbers, every covered cell holds exactly the sum of the finest cells on it. Regridding
   never makes or loses a unit, or moves one to another coarse cell.
 - A cell that's there before and after a regrid keeps its amount.
-- Reading a location gives the finest cell there.
-- `set` changes no other finest cell, and a `set`, `add_at` or `regrid` that fails changes nothing.
+- `set` puts its amount in the cell, and `add_at` adds to the finest cell at the location. Neither
+  changes another finest cell. With whole numbers, the total changes by exactly what that cell does.
+- A `set`, `add_at` or `regrid` that fails changes nothing.
+- `map` puts in each finest cell what your closure gives for that cell and its amount.
+- `each_finest` visits each finest cell once, with its amount, and no other cell, unless your closure
+  fails first. With whole numbers, those cells add up to the total.
+
+**Panics**
+- No call on a `Grid<Int>` panics, unless it runs out of memory or stack, or it's `patches`, `bounds`
+  or `cell_at` with a level that the grid doesn't have.
+
+## Where the proofs stop
+- Nothing is proved about memory or time.
+- What `map` writes is proved only for a closure that edits no variable and uses no port.
+- A claim can't name a closure's calls. So those of `each_finest` are about `show`, a one-line helper
+  in src/visiting.stet. That your closure gets just what `show` does is only tested.
+- The proofs are for the amounts and closures in this package, which include those in
+  tests/own_amounts.stet. To have one proved for yours, put a claim on your function that calls it.
+- "Whole numbers" are `Int`s, or a type that gives `units`. Totals of floats are kept only up to
+  rounding, and nothing is proved about them.
+- The claims share a few small helpers with the code, such as `Rect.has`, `Rect.area`,
+  `Rect.coarsened` and `Frame.can_refine`. A slip in one could change both.
 
 ## What's only tested
-- Where cuts fall, that a full enough patch isn't cut, and that no patch is below the minimum size.
-- What `new`, `add_at` and `map` put in the cells, which finer cell gets which share, and which cells
-  `each_finest` and `flags_where` visit.
-- That `Overflow` and `TooLarge` come only when something doesn't fit.
-- That no valid call panics. Indexes and arithmetic that aren't proved are checked at run time.
+- Where cuts fall, and which way a small patch grows.
+- Which finer cell gets which share, which cells `flags_where` lists, and the order of visits.
+- That `Overflow` comes only when a sum doesn't fit.
+- That calls on other amounts than `Int` don't panic. Their indexes and arithmetic are checked at run
+  time.
+- That a patch which no machine could store stops the program at once.
 
-tests/model.tests runs random steps against a plain model. Totals of floats are kept only up to
-rounding, and nothing is proved about them.
+tests/model.tests runs random steps against a plain model, and compares every cell after each call.
+It draws refused calls, amounts near both ends of an `Int`, and ratios from 2 to 17.
+tests/limits.tests tries the largest sizes and options.
 
 ## Speed
 Each patch is one dense list, and a read takes one hash lookup for each level. bench/main.stet times
