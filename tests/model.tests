@@ -82,11 +82,13 @@ fn Model.finest_at(self, location: Cell) -> Cell {
 fn Model.move_to(edit self, cells: Set<Cell>) {
   var waiting =
     @finest.map((cell, amount) => (@lineage(cell).filter(under => cells.has(under))[0], amount))
-  @finest.clear()
+
+  // These are added in no particular order, so a sum on the way may not fit in an Int.
+  var sums = Map<Cell, i128>()
   while waiting.pop() is some((cell, amount)) {
     children = @children(cell)
     if not cells.has(children[0]) {
-      @finest.get_or_insert(cell, 0) += amount
+      sums.get_or_insert(cell, 0) += amount
       continue
     }
 
@@ -97,6 +99,8 @@ fn Model.move_to(edit self, cells: Set<Cell>) {
       rest -= share
     }
   }
+
+  @finest = Map.of_pairs(sums.map((cell, sum) => (cell, Int(sum))))
 }
 
 fn cells_in(level: Int, rect: Rect) -> List<Cell> {
@@ -321,4 +325,28 @@ test "a grid with a large ratio agrees with the model" (
 ) {
   options = Options { levels: if ratio <= 9 { 3 } else { 2 }, ratio, fit: setup.fit() }
   compare(setup.width, setup.height.ceil_div(2), options, seed, steps)
+}
+
+test "huge amounts of both signs can be coarsened" {
+  lowest = Quantity.near_min(1, 1)
+  steps: List<Step> = [
+    :flag_afresh(1),
+    :level_out(:near_max(1, 1)),
+    :keep_flags,
+    :set_other_level,
+    :set(lowest),
+    :scramble,
+    :scramble,
+    :level_out(:small(75)),
+    :flag_badly(none),
+    :set(lowest),
+    :flag_more(1),
+    :keep_flags,
+    :flag_more(2),
+    :add(lowest),
+    :scramble,
+  ]
+
+  options = Options { levels: 2, ratio: 3, fit: Fit { fill_percent: 0, min_side: 1 } }
+  compare(7, 4, options, 3, steps + List.filled(9, Step.drop_some_flags))
 }
