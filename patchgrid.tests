@@ -108,6 +108,19 @@ test "an overflow on any level changes nothing" {
   expect grid.get(cell(0, 1, 0)) == Int.max_value()
 }
 
+test "floats whose sum doesn't fit are refused, and don't become infinite" {
+  var grid = Grid<F64>.new(1, 1, 0.0)
+  grid.regrid([cell(0, 0, 0)])
+  grid.set(cell(1, 0, 0), F64.max_value())
+  before = grid
+
+  expect grid.set(cell(1, 1, 0), F64.max_value()) fails Overflow {}
+  expect grid.add_at(Point { x: 0, y: 0 }, F64.max_value()) fails Overflow {}
+  expect grid.map((_, _) => -F64.max_value()) fails Overflow {}
+  expect grid == before
+  expect Grid<F64>.new(2, 1, F64.max_value()).total() fails Overflow {}
+}
+
 test "map changes each finest cell, and adds up the covered ones" {
   var grid = small_grid()
   grid.regrid([cell(1, 2, 0)])
