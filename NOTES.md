@@ -35,3 +35,5 @@
   through the middle. It stays out of the outer eighth of a side.
 - Sums are taken row by row, and `Overflow` is reported if any sum on the way doesn't fit, even when
   later negative amounts would bring it back. So `total` can fail though every cell fits.
+- A sum of finite floats that would be infinite is an `Overflow`. An infinity or a NaN that you put
+  in is accepted, and carries into every sum that it's part of.

@@ -102,7 +102,7 @@ Flood is Amount {
 
   // None means that the sum doesn't fit.
   fn plus(self, other: Flood) -> Flood? {
-    Flood { liters: try @liters.plus(other.liters), silt: @silt + other.silt }
+    Flood { liters: try @liters.plus(other.liters), silt: try @silt.plus(other.silt) }
   }
 
   // Optional. With this line, your program's proof fails if those two could lose a liter.
@@ -168,6 +168,7 @@ These hold for every call that returns. The claims are in patchgrid.stet and pro
 
 tests/model.tests runs random steps against a plain model, and compares every cell after each call.
 It draws refused calls, amounts near both ends of an `Int`, and ratios from 2 to 17.
+tests/floats.tests checks the sums of floats, from tiny ones to those that overflow.
 tests/limits.tests tries the largest sizes and options.
 
 ## Speed

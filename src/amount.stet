@@ -36,7 +36,13 @@ pub Int is Amount {
 
 pub F64 is Amount {
   fn share(self, _part: Int, parts: Int) -> F64 { self / F64(parts) }
-  fn plus(self, other: F64) -> F64? { self + other }
+
+  // An amount that's already infinite or NaN isn't an overflow, and carries into the sum.
+  fn plus(self, other: F64) -> F64? {
+    sum = self + other
+    if not sum.is_finite() and @is_finite() and other.is_finite() { return none }
+    sum
+  }
 }
 
 // Some amounts add up to more than their type can hold.

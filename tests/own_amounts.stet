@@ -10,7 +10,7 @@ Flood is Amount {
   }
 
   fn plus(self, other: Flood) -> Flood? {
-    Flood { liters: try @liters.plus(other.liters), silt: @silt + other.silt }
+    Flood { liters: try @liters.plus(other.liters), silt: try @silt.plus(other.silt) }
   }
 
   spec fn units(self) -> Int { @liters }
