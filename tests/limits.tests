@@ -42,6 +42,16 @@ test "with no flags, the largest ratio costs nothing" {
   expect Grid<Int>.new(2, 1, 1, Options { ratio: longest_side }) fails TooLarge { level: 1 }
 }
 
+fn flat_grid(width: Int, height: Int) -> Grid<Int> {
+  Grid<Int>.new(width, height, 1, Options { levels: 1 })
+}
+
+test "a coarse grid that's too long to number is refused" {
+  length = each(longest_side + 1, Int.max_value())
+  expect flat_grid(length, 1) fails TooLarge { level: 0 }
+  expect flat_grid(1, length) fails TooLarge { level: 0 }
+}
+
 test "a minimum side that's longer than the grid refines all of it" {
   var grid = Grid<Int>.new(3, 2, 10, Options { levels: 3, fit: Fit { min_side: longest_side } })
   grid.regrid([Cell { level: 1, x: 5, y: 3 }])
