@@ -1,6 +1,6 @@
 // The harms that must never happen, worded by what a user can ask a grid and not by how it works.
 // This file is only here for its proofs.
-import ./patchgrid { Cell, Grid, Options, Point, Side }
+import ./patchgrid { Cell, Grid, Options, Point }
 
 // What the finest cells on a cell hold between them.
 spec fn finest_sum(grid: Grid<Int>, cell: Cell) -> Int {
@@ -143,9 +143,12 @@ pub proof fn no_cell_is_shared(grid: Grid<Int>, level: Int, point: Point, first:
   claim not (grid.patches(level)[first].has(point) and grid.patches(level)[second].has(point))
 }
 
-// No argument, however odd, makes a call panic. Running out of memory or stack is left out.
+// No argument makes a call panic, but for an empty grid or a level that isn't there. Running out of
+// memory or stack is left out. These take plain Ints, since a ranged type would assume too much.
 
-pub fn new_never_panics(width: Side, height: Side, amount: Int, options: Options) -> Grid<Int> {
+pub fn new_never_panics(width: Int, height: Int, amount: Int, options: Options) -> Grid<Int> {
+  require width >= 1 and height >= 1
+
   claim never panics
 
   Grid<Int>.new(width, height, amount, options)
