@@ -44,12 +44,12 @@ top left. A *location* is a `Point` that's counted in cells of the last level, w
 a patch there. A cell holds an amount, and not a density, so one that's covered holds the sum of its
 finer cells.
 
-| Option | Default | Meaning |
-|-|-|-|
-| `levels` | 2 | How many levels there can be, counting the coarse grid. |
-| `ratio` | 2 | How many finer cells lie along each side of a coarser one. |
-| `fit.fill_percent` | 70 | A patch is cut in two if less than this much of it is flagged. |
-| `fit.min_side` | 2 | A patch's shortest side, in cells of the level below it. A patch is too small to cut once both sides are under twice this. |
+| Option | Default | Range | Meaning |
+|-|-|-|-|
+| `levels` | 2 | 1 or more | How many levels there can be, counting the coarse grid. |
+| `ratio` | 2 | 2 to 2^31 | How many finer cells lie along each side of a coarser one. |
+| `fit.fill_percent` | 70 | 0 to 100 | A patch is cut in two if less than this much of it is flagged. |
+| `fit.min_side` | 2 | 1 to 2^31 | A patch's shortest side, in cells of the level below it. A patch is too small to cut once both sides are under twice this. |
 
 | Call | What it does |
 |-|-|
@@ -64,8 +64,11 @@ finer cells.
 | `cell_at(level, location)`, `footprint(cell)` | From a location to its cell on a level, and from a cell to its locations. |
 
 A call that fails changes nothing. The failures are `BadFlag` (outside the grid, or on the last
-level), `NotFinest`, `Outside`, `Overflow`, and `TooLarge` (over 2^31 locations on a side). Giving
-`patches`, `bounds` or `cell_at` a level that the grid doesn't have is a panic.
+level), `NotFinest`, `Outside`, `Overflow`, and `TooLarge` (over 2^31 locations on a side).
+
+These mistakes are panics, so check any such number that comes from outside:
+- A width or height below 1, or an option that's out of its range.
+- Giving `patches`, `bounds` or `cell_at` a level that the grid doesn't have.
 
 ## How large a grid can be
 **Memory runs out long before `TooLarge`, and no call checks for that.** 2^31 on a side only limits
@@ -143,8 +146,8 @@ These hold for every call that returns. The claims are in patchgrid.stet and pro
   fails first. With whole numbers, those cells add up to the total.
 
 **Panics**
-- No call on a `Grid<Int>` panics, unless it runs out of memory or stack, or it's `patches`, `bounds`
-  or `cell_at` with a level that the grid doesn't have.
+- No call on a `Grid<Int>` panics, unless it runs out of memory or stack, or is given a size, an
+  option or a level that's out of range, as listed above.
 
 ## Where the proofs stop
 - Nothing is proved about memory or time.

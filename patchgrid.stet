@@ -33,6 +33,7 @@ pub type Side = geometry.Side
 pub type Ratio = geometry.Ratio
 pub type Percent = cluster.Percent
 pub type LevelCount = Int where it >= 1
+pub type CellCount = Int where it >= 1
 
 pub data Options {
   // How many levels there can be, counting the coarse grid.
@@ -73,8 +74,12 @@ pub type Grid<T: Amount> { frame: Frame, fit: Fit, levels: List<Level<T>> }
   claim every method { identical(@frame, old @frame) and @fit == old @fit }
 
 // Makes a grid of `width` by `height` coarse cells that each hold `amount`, with no finer ones yet.
-pub fn Grid.new(width: Side, height: Side, amount: T, options: Options = Options {}) -> Grid<T>
-    fails TooLarge {
+pub fn Grid.new(
+  width: CellCount,
+  height: CellCount,
+  amount: T,
+  options: Options = Options {},
+) -> Grid<T> fails TooLarge {
   claim fails == (max(width, height) * options.ratio.power(options.levels - 1) > max_side)
   claim if succeeds {
     result.options() == options
@@ -90,6 +95,8 @@ pub fn Grid.new(width: Side, height: Side, amount: T, options: Options = Options
       }
     }
   }
+
+  if max(width, height) > max_side { fail TooLarge { level: 0 } }
 
   frame = Frame.new(width, height, options.levels, options.ratio)
   var levels = List<Level<T>>()
