@@ -1,9 +1,9 @@
 // A write adds up its block again. This checks that it takes little longer than adding up as many
 // coarse cells does, so the machine's speed doesn't matter.
-import patchgrid { Cell, Grid, Options }
+import patchgrid { Amount, Cell, Grid, Options }
 
-// It's 2 or less in practice, and the rest is room for noise.
-const most_times_slower = 4
+// It's under 3 in practice, and the rest is room for noise.
+const most_times_slower = 5
 
 // The best of many short runs, since other work may interrupt some of them.
 fn best_time<E>(work: fn() fails E) -> Duration fails E {
@@ -17,16 +17,26 @@ fn best_time<E>(work: fn() fails E) -> Duration fails E {
   best
 }
 
-fn main() -> u8 {
-  ratio = 100
+fn are_writes_quick<T: Amount>(label: Str, zero: T, ratio: Int) -> Bool {
   corner = Cell { level: 0, x: 0, y: 0 }
-  var flat = Grid<Int>.new(ratio, ratio, 0, Options { levels: 1 })
-  var grid = Grid<Int>.new(1, 1, 0, Options { ratio })
+  var flat = Grid<T>.new(ratio, ratio, zero, Options { levels: 1 })
+  var grid = Grid<T>.new(1, 1, zero, Options { ratio })
   grid.regrid([corner])
 
   // Storing the total keeps the optimizer from leaving the sum out.
   summing = best_time(() => flat.set(corner, flat.total()))
-  adding = best_time(() => grid.add_at(corner.point(), 1))
-  Console.print("at ratio {ratio}, add_at took {adding} and the sum {summing}")
-  if adding <= summing * most_times_slower { 0 } else { 1 }
+  adding = best_time(() => grid.add_at(corner.point(), zero))
+  setting = best_time(() => grid.set(Cell { ..corner, level: 1 }, zero))
+  Console.print("{label} at ratio {ratio}: add_at {adding}, set {setting}, the sum {summing}")
+  max(adding, setting) <= summing * most_times_slower
+}
+
+fn main() -> u8 {
+  var failures = 0
+  for ratio in [50, 100, 256] {
+    if not are_writes_quick("Int", 0, ratio) { failures += 1 }
+    if not are_writes_quick("F64", 0.0, ratio) { failures += 1 }
+  }
+
+  if failures == 0 { 0 } else { 1 }
 }
