@@ -182,3 +182,7 @@ a grid of 1024 by 1024 coarse cells and four levels, and one run of it gave:
 |-|-|-|-|-|-|
 | 243,000 in a ring | 2,293 | 65 ms | 0.2 µs | 0.3 µs | 48 ms |
 | 525,000 at random | 135,251 | 290 ms | 0.3 µs | 0.7 µs | 160 ms |
+
+That's at a ratio of 2. `set` and `add_at` add up `ratio^2` cells again on each level under the cell,
+so one took about 2 µs at a ratio of 100, and 0.5 ms at 1,000. For many writes, use more levels of a
+smaller ratio, or one `map`.

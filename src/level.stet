@@ -68,6 +68,58 @@ pub fn Level.get(self, point: Point) -> read T? {
 // The same as `get`, for a cell that's known to be there.
 pub fn Level.at(self, point: Point) -> read T { @get(point) else panic("the cell is in a patch") }
 
+// The amounts in a part of one patch, row by row. This is much faster than reading each cell.
+pub fn Level.amounts_in(self, cells: Rect) -> List<T> {
+  proved require any patch in @layout.patches { patch.encloses(cells) }
+
+  claim result.size == cells.area()
+  claim every point: Point {
+    if cells.has(point) { identical(@get(point), some(result[cells.offset_of(point)])) }
+  }
+
+  index = @layout.find(Point { x: cells.left, y: cells.top }) else panic("the cell is in a patch")
+  var amounts = List<T>()
+  amounts.reserve(cells.area())
+  for y in cells.top..cells.bottom {
+    invariant amounts.size == (y - cells.top) * cells.width()
+    invariant every done: Point {
+      if cells.has(done) and done.y < y {
+        identical(@get(done), some(amounts[cells.offset_of(done)]))
+      }
+    }
+
+    row = @row_of(cells, y, index)
+    prove every done: Point {
+      if cells.has(done) and done.y < y { cells.offset_of(done) < amounts.size }
+    }
+
+    prove every point: Point {
+      if cells.has(point) and point.y == y {
+        cells.offset_of(point) == amounts.size + point.x - cells.left
+      }
+    }
+
+    amounts.extend(row)
+  }
+
+  amounts
+}
+
+fn Level.row_of(self, cells: Rect, y: Int, index: Size) -> [T] {
+  proved require index < @layout.patches.size and @layout.patches[index].encloses(cells)
+  proved require cells.top <= y < cells.bottom
+
+  claim result.size == cells.width()
+  claim every point: Point {
+    if cells.has(point) and point.y == y {
+      identical(@get(point), some(result[point.x - cells.left]))
+    }
+  }
+
+  start = @layout.patches[index].offset_of(Point { x: cells.left, y })
+  @amounts[index][start..start + cells.width()]
+}
+
 pub fn Level.set(edit self, point: Point, take amount: T) {
   proved require @layout.covers(point)
 

@@ -106,6 +106,8 @@ pub fn coarsen<T: Amount>(edit coarse: Level<T>, fine: Level<T>, ratio: Ratio) f
 fn coarsen_rect<T: Amount>(edit coarse: Level<T>, parents: Rect, fine: Level<T>, ratio: Ratio)
     fails Overflow {
   proved require any patch in coarse.layout.patches { patch.encloses(parents) }
+  proved require fine.layout.is_aligned(ratio)
+  proved require any patch in fine.layout.patches { patch.coarsened(ratio) == parents }
 
   claim identical(coarse.layout, (old coarse).layout)
   claim every parent: Point {
@@ -155,12 +157,13 @@ pub fn has_block(above: Layout, parent: Point, ratio: Ratio) -> Bool {
 
 // The amounts in a cell's block, row by row.
 pub fn block_of<T: Amount>(fine: Level<T>, parent: Point, ratio: Ratio) -> List<T> {
-  require parent.is_in_range()
+  proved require fine.layout.is_aligned(ratio) and refines(fine.layout, parent, ratio)
 
   claim result.size == ratio * ratio
   claim every part, amount in result { amount.units() == fine.units_at(parent.child(part, ratio)) }
 
-  List<T>.filled_by(ratio * ratio, part => fine.at(parent.child(part, ratio)))
+  cell = Rect { left: parent.x, top: parent.y, right: parent.x + 1, bottom: parent.y + 1 }
+  fine.amounts_in(cell.refined(ratio))
 }
 
 // Every cell that has a block holds exactly what its block does.
