@@ -247,7 +247,15 @@ fn Run.set(edit self, cell: Cell, amount: Int) {
 
 fn Run.map(edit self, change: fn(Cell, Int) -> Int) {
   if @model.write(@model.finest.map((cell, amount) => (cell, i128(change(cell, amount))))) {
-    @grid = @grid.map(change)
+    // A closure may keep a tally, so it has to see each finest cell once, and no covered one.
+    var seen = Set<Cell>()
+    @grid = @grid.map((cell, amount) => {
+      expect not seen.has(cell)
+      seen.add(cell)
+      change(cell, amount)
+    })
+
+    expect seen == Set.of(@model.finest.keys())
   } else {
     expect @grid.map(change) fails Overflow {}
   }
