@@ -9,7 +9,14 @@
 - **What is a location?** A pair of whole numbers, counted in cells of the finest level that the
   grid may have, so that no rounding decides which cell it's in.
 - **Should a grid that's too large for memory be refused?** The spec gives no limit, so there's none,
-  and such a call runs out of memory. An option for the most cells would make that a failure.
+  and such a call runs out of memory. Two flags can do it, with many levels and a fill target of 0.
+  An option for the most cells would make that a failure.
+- **Should a sum be refused when only a step on the way to it overflows?** It is, since amounts are
+  added two at a time. So the total of the largest Int, 1 and -1 fails, though it fits. A third
+  function on `Amount`, which adds a whole list, would let an Int's sums be exact.
+- **Should a write's time depend on the ratio?** It does, since the block is added up again. Adding
+  just the change to the cells under it would be quicker at ratios in the hundreds, but the sums of
+  floats would drift from their cells, and `set` would need amounts that can be subtracted.
 
 ## Rules that must always hold
 1. Every cell that I flag is covered by finer cells.

@@ -83,9 +83,10 @@ A few flags can ask for a great many cells:
   between them. At 0, flags in two opposite corners refine the whole grid.
 
 Running out is a panic, and not a failure that you can catch. A patch that no machine could store,
-such as one of 2^31 by 2^31, stops the program at once with "The program ran out of memory". One
-that's merely too large for yours, such as 100,000 by 100,000, may fill its memory first, and the
-system may then kill the program with no message. So limit any size or option that comes from
+such as one of 2^31 by 2^31, stops the program with "The program ran out of memory" as soon as its
+level is reached. But the levels under it are built first, and a deep grid may fill your memory on
+the way. So may a patch that's merely too large for your machine, such as 100,000 by 100,000. The
+system may then kill the program with no message, so limit any size or option that comes from
 outside.
 
 ## Your own amounts
@@ -164,15 +165,19 @@ These hold for every call that returns. The claims are in patchgrid.stet and pro
 ## What's only tested
 - Where cuts fall, and which way a small patch grows.
 - Which finer cell gets which share, which cells `flags_where` lists, and the order of visits.
-- That `Overflow` comes only when a sum doesn't fit.
+- That `map` calls your closure once for each finest cell, and for no other.
+- That `Overflow` comes only when a sum doesn't fit. The claims would let `set`, `add_at`, `map` and
+  `total` fail with it at any time.
+- That the totals of floats are kept up to rounding, and that finite ones never add up to infinity.
 - That calls on other amounts than `Int` don't panic. Their indexes and arithmetic are checked at run
   time.
-- That a patch which no machine could store stops the program at once.
+- That a patch which no machine could store stops the program at once, on the first two levels.
 
 tests/model.tests runs random steps against a plain model, and compares every cell after each call.
 It draws refused calls, amounts near both ends of an `Int`, and ratios from 2 to 17.
 tests/floats.tests checks the sums of floats, from tiny ones to those that overflow.
-tests/limits.tests tries the largest sizes and options.
+tests/limits.tests tries the largest sizes and options, and test/write_speed.stet times writes at
+large ratios.
 
 ## Speed
 Each patch is one dense list, and a read takes one hash lookup for each level. bench/main.stet times
