@@ -171,7 +171,7 @@ These hold for every call that returns. The claims are in patchgrid.stet and pro
 - That the totals of floats are kept up to rounding, and that finite ones never add up to infinity.
 - That calls on other amounts than `Int` don't panic. Their indexes and arithmetic are checked at run
   time.
-- That a patch which no machine could store stops the program at once, on the first two levels.
+- That a patch on level 0 or 1 which no machine could store stops the program at once.
 
 tests/model.tests runs random steps against a plain model, and compares every cell after each call.
 It draws refused calls, amounts near both ends of an `Int`, and ratios from 2 to 17.
@@ -188,6 +188,6 @@ a grid of 1024 by 1024 coarse cells and four levels, and one run of it gave:
 | 243,000 in a ring | 2,293 | 65 ms | 0.2 µs | 0.3 µs | 48 ms |
 | 525,000 at random | 135,251 | 290 ms | 0.3 µs | 0.7 µs | 160 ms |
 
-That's at a ratio of 2. `set` and `add_at` add up `ratio^2` cells again on each level under the cell,
-so one took about 2 µs at a ratio of 100, and 0.5 ms at 1,000. For many writes, use more levels of a
-smaller ratio, or one `map`.
+That's at a ratio of 2. `set` and `add_at` add up `ratio^2` cells again for each level under the one
+that they change. So a write took about 2 µs at a ratio of 100, and 0.5 ms at 1,000. For many
+writes, use more levels of a smaller ratio, or one `map`.
