@@ -1,22 +1,7 @@
 # Notes
 
 ## Open questions
-- **What does "the minimum size" limit?** Here it's the shortest side that a patch may have. So
-  cutting stops once either half would fall below it, and a patch that misses the fill target can
-  have sides of up to twice the minimum, less one. The other reading cuts on until no side is above
-  the minimum, and leaves slivers. The two agree when the minimum is 1.
-- **How many dimensions?** Two, since the spec speaks of rectangles and maps.
-- **What is a location?** A pair of whole numbers, counted in cells of the finest level that the
-  grid may have, so that no rounding decides which cell it's in.
-- **Should a grid that's too large for memory be refused?** The spec gives no limit, so there's none,
-  and such a call runs out of memory. Two flags can do it, with many levels and a fill target of 0.
-  An option for the most cells would make that a failure.
-- **Should a sum be refused when only a step on the way to it overflows?** It is, since amounts are
-  added two at a time. So the total of the largest Int, 1 and -1 fails, though it fits. A third
-  function on `Amount`, which adds a whole list, would let an Int's sums be exact.
-- **Should a write's time depend on the ratio?** It does, since the block is added up again. Adding
-  just the change to the cells under it would be quicker at ratios in the hundreds, but the sums of
-  floats would drift from their cells, and `set` would need amounts that can be subtracted.
+None.
 
 ## Rules that must always hold
 1. Every cell that I flag is covered by finer cells.
@@ -32,8 +17,23 @@
 10. What I add at a location goes to the finest cell there and to the total, and to no other finest
     cell.
 11. With whole numbers, the finest cells that I'm shown add up to the total.
+12. With whole numbers, the total before a step is exactly the total after it plus the net amount
+    that left.
+13. A finest cell's borders cover its four sides exactly once, and both neighbors see the same
+    border.
+14. A limited step never takes a cell from zero or more to below zero.
 
 ## Other rules
+- A grid has two dimensions.
+- A location is a pair of whole numbers, counted in cells of the finest level that the grid may
+  have, so no rounding decides which cell it's in.
+- The minimum size is the shortest side that a patch may have. Cutting stops once either half would
+  fall below it, so a patch that misses the fill target can have sides of up to twice the minimum,
+  less one.
+- A grid that's too large for memory isn't refused, and the call runs out of memory. There's to be
+  no option for the most cells.
+- A write adds up its block again on each level, so its time depends on the ratio, and the sums of
+  floats never drift from their cells.
 - A flag that's given twice counts once.
 - A patch lies within a single patch of the level below, so a cluster that spans two gets two.
 - A patch is trimmed to its flags, and then grown back around them to the minimum size. It's thinner
@@ -41,6 +41,13 @@
 - A cut goes through a gap in the flags if there is one, or else along their sharpest edge, or else
   through the middle. It stays out of the outer eighth of a side.
 - Sums are taken row by row, and `Overflow` is reported if any sum on the way doesn't fit, even when
-  later negative amounts would bring it back. So `total` can fail though every cell fits.
+  later negative amounts would bring it back. So the total of the largest Int, 1 and -1 fails.
 - A sum of finite floats that would be infinite is an `Overflow`. An infinity or a NaN that you put
   in is accepted, and carries into every sum that it's part of.
+- A step makes its moves in the order of their borders, and adds up the net amount in that order. It
+  overflows if a cell's amount or the net amount doesn't fit on the way. A cell's outflows in a
+  limited step may add up to any size.
+- In a limited step of floats, a cell's last outflows are trimmed by what rounding would have it give
+  beyond what it held. A cell that runs dry may keep a trace.
+- In a limited step, an infinite outflow from a finite cell counts as the largest float. An answer
+  of NaN isn't an outflow, and carries into its cells. A cell that holds NaN gives nothing.
