@@ -6,6 +6,7 @@
 pub module
 
 import ./src/amount as amounts { add_up }
+import ./src/borders { borders_around }
 import ./src/cluster
 import ./src/frame as frames { Frame }
 import ./src/geometry { are_disjoint, max_side }
@@ -21,7 +22,9 @@ import ./src/transfer { block_units, covers_whole_blocks, has_block, is_balanced
 import ./src/visiting { show, visit_finest }
 
 pub trait Amount = amounts.Amount
+pub type Border = borders.Border
 pub type Cell = frames.Cell
+pub type Direction = geometry.Direction
 pub type Fit = cluster.Fit
 pub type Point = geometry.Point
 pub type Rect = geometry.Rect
@@ -49,7 +52,8 @@ BadFlag is Shown {
   fn text(self) -> Text { "{@cell} is outside the grid, or on its finest level" }
 }
 
-// A cell can't be set, because no patch has it or because finer cells hold its amount.
+// A cell can't be set, and has no borders, because no patch has it or because finer cells hold its
+// amount.
 pub data NotFinest { cell: Cell }
 
 NotFinest is Shown {
@@ -258,6 +262,14 @@ pub fn Grid.each_finest<T: Amount, E>(self, visit: fn(Cell, T) fails E) fails E 
   } except [visit]
 
   visit_finest(@levels, @frame.ratio, visit)
+}
+
+// Lists a finest cell's borders, outer ones included: left, right, top and then bottom, and along
+// each side from the top or left.
+pub fn Grid.borders_of(self, cell: Cell) -> List<Border> fails NotFinest {
+  if @get(cell) is none or @is_covered(cell) { fail NotFinest { cell } }
+
+  borders_around(@levels, @frame, cell)
 }
 
 // Returns flags for `regrid`. Covered cells are asked about too, since they lose their detail

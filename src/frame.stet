@@ -69,6 +69,9 @@ pub fn Frame.new(width: Side, height: Side, levels: Int, ratio: Ratio) -> Frame 
   Frame { ratio, bounds, cell_sides }
 }
 
+// The whole grid, in locations.
+pub fn Frame.locations(self) -> Rect { @bounds[@bounds.size - 1] }
+
 pub fn Frame.has(self, cell: Cell) -> Bool {
   @bounds.get(cell.level) is some(bounds) and bounds.has(cell.point())
 }

@@ -15,6 +15,21 @@ pub data Point { x: Int, y: Int }
 pub data Rect { left: Edge, top: Edge, right: Edge, bottom: Edge }
   where left < right and top < bottom
 
+// The places in start..end along a line.
+internal data Span { start: Edge, end: Edge }
+
+// One of a rectangle's four sides.
+pub type Direction = left | right | top | bottom
+
+internal fn Direction.opposite(self) -> Direction {
+  match self {
+    :left => :right
+    :right => :left
+    :top => :bottom
+    :bottom => :top
+  }
+}
+
 // The cell of the level below that this one lies in.
 pub fn Point.coarsened(self, ratio: Ratio) -> Point {
   Point { x: @x.floor_div(ratio), y: @y.floor_div(ratio) }
@@ -53,6 +68,34 @@ pub fn Rect.encloses(self, inner: Rect) -> Bool {
 
 pub fn Rect.overlaps(self, other: Rect) -> Bool {
   @left < other.right and other.left < @right and @top < other.bottom and other.top < @bottom
+}
+
+// The line that a side lies on.
+internal fn Rect.edge(self, side: Direction) -> Edge {
+  match side {
+    :left => @left
+    :right => @right
+    :top => @top
+    :bottom => @bottom
+  }
+}
+
+// Where a side starts and ends along its line.
+internal fn Rect.span(self, side: Direction) -> Span {
+  match side {
+    :left | :right => Span { start: @top, end: @bottom }
+    :top | :bottom => Span { start: @left, end: @right }
+  }
+}
+
+// The cell that's just outside a side, at a place along its line.
+internal fn Rect.beyond(self, side: Direction, at: Int) -> Point {
+  match side {
+    :left => Point { x: @left - 1, y: at }
+    :right => Point { x: @right, y: at }
+    :top => Point { x: at, y: @top - 1 }
+    :bottom => Point { x: at, y: @bottom }
+  }
 }
 
 // A cell's position, counting row by row from the top left.
