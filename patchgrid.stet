@@ -6,7 +6,7 @@
 pub module
 
 import ./src/amount as amounts { add_up }
-import ./src/borders { borders_around }
+import ./src/borders { borders_around, visit_borders }
 import ./src/cluster
 import ./src/frame as frames { Frame }
 import ./src/geometry { are_disjoint, max_side }
@@ -19,7 +19,7 @@ import ./src/nesting { has_no_needless_cuts }
 import ./src/plan { cells_to_refine, covers_block, has_no_slivers, is_fitted_to, plan_layouts }
 import ./src/totals
 import ./src/transfer { block_units, covers_whole_blocks, has_block, is_balanced }
-import ./src/visiting { show, visit_finest }
+import ./src/visiting { finest_cells, show, visit_finest }
 
 pub trait Amount = amounts.Amount
 pub type Border = borders.Border
@@ -270,6 +270,12 @@ pub fn Grid.borders_of(self, cell: Cell) -> List<Border> fails NotFinest {
   if @get(cell) is none or @is_covered(cell) { fail NotFinest { cell } }
 
   borders_around(@levels, @frame, cell)
+}
+
+// Visits every border once. Their first cells come in the order of `each_finest`, and each one's
+// borders in the order of `borders_of`.
+pub fn Grid.each_border<T: Amount, E>(self, visit: fn(Border) fails E) fails E {
+  visit_borders(@levels, @frame, finest_cells(@levels, @frame.ratio), visit)
 }
 
 // Returns flags for `regrid`. Covered cells are asked about too, since they lose their detail

@@ -25,6 +25,23 @@ pub fn borders_around<T: Amount>(levels: [Level<T>], frame: Frame, cell: Cell) -
   Direction.all.flat_map(side => borders_on(levels, frame, cell, side))
 }
 
+// Visits each border when it comes to its first cell. `cells` lists the finest cells.
+pub fn visit_borders<T: Amount, E>(
+  levels: [Level<T>],
+  frame: Frame,
+  cells: [Cell],
+  visit: fn(Border) fails E,
+) fails E {
+  proved require fill_frame(levels, frame)
+
+  for cell in cells {
+    for side in Direction.all {
+      if side is :left | :top and not is_outer(frame, cell, side) { continue }
+      for border in borders_on(levels, frame, cell, side) { visit(border) }
+    }
+  }
+}
+
 // The borders on one side of a finest cell, from the top or left.
 fn borders_on<T: Amount>(
   levels: [Level<T>],

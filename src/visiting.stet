@@ -36,6 +36,14 @@ pub fn visit_finest<T: Amount, E>(levels: [Level<T>], ratio: Ratio, visit: fn(Ce
   }
 }
 
+pub fn finest_cells<T: Amount>(levels: [Level<T>], ratio: Ratio) -> List<Cell> {
+  proved require are_nested(levels, ratio)
+
+  var cells = List<Cell>()
+  visit_finest(levels, ratio, (cell, _) => cells.push(cell))
+  cells
+}
+
 // A claim can't name a closure's calls, so every call of `visit` has to go through this.
 pub fn show<T: Amount, E>(cell: Cell, amount: T, visit: fn(Cell, T) fails E) fails E {
   visit(cell, amount)

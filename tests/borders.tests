@@ -1,6 +1,6 @@
 import patchgrid { Border, Cell, Direction, Grid, NotFinest, Options, Point }
 import random
-import ./samples { Shape, cell, finest, pair_refined_at }
+import ./samples { Shape, all_borders, cell, finest, pair_refined_at }
 
 fn outer(first: Cell, side: Direction, length: Int) -> Border {
   Border { first, second: none, side, length }
@@ -27,6 +27,39 @@ test "a cell's borders are listed side by side, whatever its neighbors' levels" 
   ]
 
   expect grid.borders_of(cell(2, 4, 1))[0] == grid.borders_of(coarse)[2]
+}
+
+test "a coarse cell beside a patch makes 15 borders" {
+  coarse = cell(0, 0, 0)
+  expect all_borders(pair_refined_at(cell(0, 1, 0))) == [
+    outer(coarse, :left, 2),
+    beside(coarse, cell(1, 2, 0), 1),
+    beside(coarse, cell(1, 2, 1), 1),
+    outer(coarse, :top, 2),
+    outer(coarse, :bottom, 2),
+    beside(cell(1, 2, 0), cell(1, 3, 0), 1),
+    outer(cell(1, 2, 0), :top, 1),
+    above(cell(1, 2, 0), cell(1, 2, 1), 1),
+    outer(cell(1, 3, 0), :right, 1),
+    outer(cell(1, 3, 0), :top, 1),
+    above(cell(1, 3, 0), cell(1, 3, 1), 1),
+    beside(cell(1, 2, 1), cell(1, 3, 1), 1),
+    outer(cell(1, 2, 1), :bottom, 1),
+    outer(cell(1, 3, 1), :right, 1),
+    outer(cell(1, 3, 1), :bottom, 1),
+  ]
+}
+
+data Enough {}
+
+test "a visit that fails ends the walk" {
+  var visits = 0
+  expect pair_refined_at(cell(0, 1, 0)).each_border(_ => {
+    visits += 1
+    if visits == 4 { fail Enough {} }
+  }) fails Enough {}
+
+  expect visits == 4
 }
 
 test "only a finest cell has borders" {
@@ -91,4 +124,14 @@ test "each cell's borders are the model's, and its neighbors see the same ones" 
       if border.second is some(second) { expect grid.borders_of(second).has(border) }
     }
   }
+}
+
+test "every border is visited once, with its first cell" (shape: Shape, seed: u32) {
+  var rng = random.new(seed)
+  grid = shape.grid(edit rng)
+  visited = all_borders(grid)
+  expect Set.of(visited).size == visited.size
+  expect visited == finest(grid).keys().flat_map(own => {
+    model_borders(grid, own).filter(border => border.first == own)
+  })
 }

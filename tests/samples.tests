@@ -1,5 +1,5 @@
 // Grids that the tests of borders and flow share.
-import patchgrid { Amount, Cell, Fit, Grid, Options }
+import patchgrid { Amount, Border, Cell, Fit, Grid, Options }
 import random
 
 pub fn cell(level: Int, x: Int, y: Int) -> Cell { Cell { level, x, y } }
@@ -36,4 +36,10 @@ pub fn finest<T: Amount>(grid: Grid<T>) -> Map<Cell, T> {
   var amounts = Map<Cell, T>()
   grid.each_finest((at, amount) => amounts[at] = amount)
   amounts
+}
+
+pub fn all_borders<T: Amount>(grid: Grid<T>) -> List<Border> {
+  var borders = List<Border>()
+  grid.each_border(border => borders.push(border))
+  borders
 }
