@@ -8,6 +8,7 @@ pub module
 import ./src/amount as amounts { add_up }
 import ./src/borders { borders_around, visit_borders }
 import ./src/cluster
+import ./src/flow { plan_step, take_step }
 import ./src/frame as frames { Frame }
 import ./src/geometry { are_disjoint, max_side }
 import ./src/hierarchy {
@@ -22,6 +23,7 @@ import ./src/transfer { block_units, covers_whole_blocks, has_block, is_balanced
 import ./src/visiting { finest_cells, show, visit_finest }
 
 pub trait Amount = amounts.Amount
+pub trait Flowing = amounts.Flowing
 pub type Border = borders.Border
 pub type Cell = frames.Cell
 pub type Direction = geometry.Direction
@@ -276,6 +278,18 @@ pub fn Grid.borders_of(self, cell: Cell) -> List<Border> fails NotFinest {
 // borders in the order of `borders_of`.
 pub fn Grid.each_border<T: Amount, E>(self, visit: fn(Border) fails E) fails E {
   visit_borders(@levels, @frame, finest_cells(@levels, @frame.ratio), visit)
+}
+
+// Moves amounts across every border at once, and returns the net amount that left the grid.
+//
+// `rule` is asked about each border, in the order of `each_border`. It gets what the first and
+// second cells held before the step, with none for an outer border's second. Its answer is taken
+// from the first cell, and is added to the second or leaves the grid. A negative one flows the
+// other way.
+pub fn Grid.flow<T: Flowing, E>(edit self, rule: fn(Border, T, T?) -> T fails E) -> T
+    fails E | Overflow {
+  step = plan_step(@levels, @frame, rule)
+  take_step(edit @levels, @frame, step)
 }
 
 // Returns flags for `regrid`. Covered cells are asked about too, since they lose their detail

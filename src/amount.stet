@@ -45,6 +45,26 @@ pub F64 is Amount {
   }
 }
 
+// An amount that can move between cells. This is apart from Amount, so that a type which never
+// flows needn't say how to subtract.
+pub trait Flowing: Amount {
+  // The difference, or none if this type can't hold it.
+  minus(self, other: Self) -> Self? uses nothing
+    claim if result is some(rest) { rest.units() == @units() - other.units() }
+}
+
+pub Int is Flowing {
+  fn minus(self, other: Int) -> Int? { @checked_sub(other) }
+}
+
+pub F64 is Flowing {
+  fn minus(self, other: F64) -> F64? {
+    rest = self - other
+    if not rest.is_finite() and @is_finite() and other.is_finite() { return none }
+    rest
+  }
+}
+
 // Some amounts add up to more than their type can hold.
 pub data Overflow {}
 

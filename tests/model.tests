@@ -1,7 +1,10 @@
 // Runs a grid beside a model that keeps only its finest cells, and checks the spec's rules after
 // every step. The grid chooses the patches, and the model does all of its own arithmetic.
-import patchgrid { BadFlag, Cell, Fit, Grid, NotFinest, Options, Outside, Overflow, Point, Rect }
+import patchgrid {
+  BadFlag, Border, Cell, Fit, Grid, NotFinest, Options, Outside, Overflow, Point, Rect,
+}
 import random
+import ./samples { all_borders }
 
 type Few = Int where 1 <= it <= 4
 type Percent = Int where 0 <= it <= 100
@@ -22,6 +25,7 @@ type Step =
   | flag_badly(Edge?)
   | add_outside(Edge)
   | set_other_level
+  | flow(Quantity)
 
 // The last two are about a half, a third or some such part of the most that a cell can hold.
 type Quantity = small(i16) | near_max(Few, Few) | near_min(Few, Few)
@@ -72,6 +76,21 @@ fn Model.write(edit self, changes: [(Cell, i128)]) -> Bool {
 
   self = changed
   true
+}
+
+// Makes all of these moves, and returns the net amount that left. If that or any sum on the way
+// doesn't fit, it makes none.
+fn Model.flow(edit self, moves: [(Border, Int)]) -> Int? {
+  var amounts = copy @finest, left = 0
+  for (border, amount) in moves {
+    amounts[border.first] = try Int.of(i128(amounts[border.first]) - amount)
+    match border.second {
+      some(second) => amounts[second] = try Int.of(i128(amounts[second]) + amount)
+      none => left = try Int.of(i128(left) + amount)
+    }
+  }
+
+  if @write(amounts.map((cell, amount) => (cell, i128(amount)))) { left } else { none }
 }
 
 fn Model.finest_at(self, location: Cell) -> Cell {
@@ -261,6 +280,41 @@ fn Run.map(edit self, change: fn(Cell, Int) -> Int) {
   }
 }
 
+// A few borders get the amount, and the rest get small ones. borders.tests checks the borders.
+fn Run.flow(edit self, amount: Int) {
+  borders = all_borders(@grid)
+  answers = borders.map(border => {
+    (border, if @rng.below(borders.size) < 3 { amount } else { @rng.below(41) - 20 })
+  })
+
+  before = copy @model.finest
+  if @model.flow(answers) is some(left) {
+    expect flow_by(answers, before, edit @grid) == left
+  } else {
+    expect flow_by(answers, before, edit @grid) fails Overflow {}
+  }
+}
+
+// Checks that the rule is asked about each border once, in order, with the amounts from before.
+fn flow_by(answers: [(Border, Int)], before: Map<Cell, Int>, edit grid: Grid<Int>) -> Int {
+  var waiting = answers.reversed()
+  left = grid.flow((border, first, second) => answer(edit waiting, before, border, (first, second)))
+  expect waiting.is_empty()
+  left
+}
+
+fn answer(
+  edit waiting: List<(Border, Int)>,
+  before: Map<Cell, Int>,
+  border: Border,
+  shown: (Int, Int?),
+) -> Int {
+  (expected, amount) = waiting.pop() else panic("no border is asked about twice")
+  expect border == expected
+  expect shown == (before[border.first], border.second.map(cell => before[cell]))
+  amount
+}
+
 fn Run.take_step(edit self, step: Step) {
   location = any_cell(@grid, @grid.level_count() - 1, edit @rng)
   finest = @model.finest_at(location)
@@ -276,6 +330,7 @@ fn Run.take_step(edit self, step: Step) {
     :set(quantity) => @set(finest, quantity.amount())
     :scramble => @map((cell, amount) => (7 * cell.x + cell.y) -% amount)
     :level_out(quantity) => @map((_, _) => quantity.amount())
+    :flow(quantity) => @flow(quantity.amount())
     :flag_badly(edge) => {
       cell = any_cell(@grid, @rng.below(@grid.level_count()), edit @rng)
       bad = edge.map(crossed => beyond(crossed, @grid, cell)) else location

@@ -1,8 +1,8 @@
 // Amounts such as a user might write. A program that has its own proves the package's claims again
 // for that type, so this does too, and a proof that wouldn't carry over fails here first.
-import patchgrid { Amount, Cell, Grid, Options, Point }
+import patchgrid { Amount, Cell, Flowing, Grid, Options, Point }
 
-data Flood { liters: Int, silt: F64 }
+pub data Flood { liters: Int, silt: F64 }
 
 Flood is Amount {
   fn share(self, part: Int, parts: Int) -> Flood {
@@ -16,7 +16,13 @@ Flood is Amount {
   spec fn units(self) -> Int { @liters }
 }
 
-// This owns memory, isn't divided evenly, and depends on the order in which it's added.
+Flood is Flowing {
+  fn minus(self, other: Flood) -> Flood? {
+    Flood { liters: try @liters.minus(other.liters), silt: try @silt.minus(other.silt) }
+  }
+}
+
+// This owns memory, isn't divided evenly, depends on the order in which it's added, and can't flow.
 data Letters { text: Text }
 
 Letters is Amount {
@@ -36,6 +42,7 @@ fn use_everything<T: Amount>(amount: T, options: Options, flag: Cell, location: 
   var shown = List<T>()
   grid.each_finest((_, held) => shown.push(held))
   grid.add_at(location, shown[0])
+  grid.each_border(border => _ = grid.borders_of(border.first))
   grid.map((_, held) => held.share(0, 2)).amount_at(location) is not none
 }
 
@@ -44,6 +51,16 @@ pub fn use_every_amount(options: Options, flag: Cell, location: Point) -> Bool {
     and use_everything(1.0, options, flag, location)
     and use_everything(Flood { liters: 1, silt: 1.0 }, options, flag, location)
     and use_everything(Letters { text: "a" }, options, flag, location)
+}
+
+fn use_flow<T: Flowing>(edit grid: Grid<T>) {
+  _ = grid.flow((_, first, second) => second else first.share(0, 2))
+}
+
+pub fn use_every_flow(edit ints: Grid<Int>, edit floats: Grid<F64>, edit floods: Grid<Flood>) {
+  use_flow(edit ints)
+  use_flow(edit floats)
+  use_flow(edit floods)
 }
 
 data Dry { cell: Cell }

@@ -15,3 +15,12 @@ test "shares are dealt and added row by row" {
   grid.set(Cell { level: 1, x: 0, y: 1 }, Letters { text: "X" })
   expect grid.total().text == "abXde"
 }
+
+test "a record flows by its own functions" {
+  var grid = Grid<Flood>.new(2, 1, Flood { liters: 10, silt: 1.0 }, Options { levels: 1 })
+  nothing = Flood { liters: 0, silt: 0.0 }
+  moved = Flood { liters: 4, silt: 0.25 }
+  expect grid.flow((_, _, second) => if second is none { nothing } else { moved }) == nothing
+  expect grid.get(Cell { level: 0, x: 0, y: 0 }) == Flood { liters: 6, silt: 0.75 }
+  expect grid.get(Cell { level: 0, x: 1, y: 0 }) == Flood { liters: 14, silt: 1.25 }
+}

@@ -12,6 +12,11 @@ pub fn pair_refined_at(flag: Cell, amount: Int = 100) -> Grid<Int> {
   grid
 }
 
+// A grid of one level, one cell high.
+pub fn row<T: Amount>(amounts: [T]) -> Grid<T> {
+  Grid<T>.new(amounts.size, 1, amounts[0], Options { levels: 1 }).map((at, _) => amounts[at.x])
+}
+
 type Few = Int where 1 <= it <= 3
 type Levels = Int where 1 <= it <= 4
 type Ratio = Int where 2 <= it <= 3
@@ -42,4 +47,9 @@ pub fn all_borders<T: Amount>(grid: Grid<T>) -> List<Border> {
   var borders = List<Border>()
   grid.each_border(border => borders.push(border))
   borders
+}
+
+// A rule's answer, if there's a wall around the grid.
+pub fn walled(border: Border, amount: Int) -> Int {
+  if border.second is none { 0 } else { amount }
 }
