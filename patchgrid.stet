@@ -16,6 +16,7 @@ import ./src/hierarchy {
 }
 import ./src/layout { Layout }
 import ./src/level { Level }
+import ./src/limiting { Limited }
 import ./src/nesting { has_no_needless_cuts }
 import ./src/plan { cells_to_refine, covers_block, has_no_slivers, is_fitted_to, plan_layouts }
 import ./src/totals
@@ -289,6 +290,15 @@ pub fn Grid.each_border<T: Amount, E>(self, visit: fn(Border) fails E) fails E {
 pub fn Grid.flow<T: Flowing, E>(edit self, rule: fn(Border, T, T?) -> T fails E) -> T
     fails E | Overflow {
   step = plan_step(@levels, @frame, rule)
+  take_step(edit @levels, @frame, step)
+}
+
+// The same as `flow`, for the built-in amounts, but no cell gives more than it held beforehand. If
+// one is asked for more, its outflows are all cut in proportion. What comes from outside never is.
+pub fn Grid.flow_limited<T: Limited, E>(edit self, rule: fn(Border, T, T?) -> T fails E) -> T
+    fails E | Overflow {
+  var step = plan_step(@levels, @frame, rule)
+  T.limit(edit step.moves, step.held)
   take_step(edit @levels, @frame, step)
 }
 
