@@ -49,5 +49,5 @@ None.
   limited step may add up to any size.
 - In a limited step of floats, a cell's last outflows are trimmed by what rounding would have it give
   beyond what it held. A cell that runs dry may keep a trace.
-- In a limited step, an infinite outflow from a finite cell counts as the largest float. An answer
-  of NaN isn't an outflow, and carries into its cells. A cell that holds NaN gives nothing.
+- In a limited step, an infinite outflow counts as the largest float. An answer of NaN isn't an
+  outflow, and carries into its cells. A cell that holds NaN gives nothing.

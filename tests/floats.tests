@@ -1,6 +1,6 @@
 // Nothing is proved about the totals of floats, so this checks them after each random step. It
 // counts in units of a size that's drawn too, so that its own sums always fit.
-import patchgrid { Cell, Fit, Grid, Options, Overflow, Point }
+import patchgrid { Border, Cell, Fit, Grid, Options, Overflow, Point }
 
 type Ratio = Int where 2 <= it <= 4
 type Units = Int where -15 <= it <= 15
@@ -18,6 +18,7 @@ type Step =
   | add(Place, Place, Units)
   | set(Place, Place, Units)
   | level_out(Units)
+  | flow(Units)
 
 // In units. This is far more than rounding loses here, and far less than any cell's share.
 const rounding = 1e-9
@@ -30,6 +31,16 @@ fn finest_cells(grid: Grid<F64>, unit: Unit) -> List<(Cell, F64)> {
 
 fn location_in(grid: Grid<F64>, x: Place, y: Place) -> Point {
   Point { x: x % grid.bounds(2).right, y: y % grid.bounds(2).bottom }
+}
+
+fn total_units(grid: Grid<F64>, unit: Unit) -> F64 {
+  finest_cells(grid, unit).sum(((_, units)) => units)
+}
+
+// The amount runs along the top row of cells, and out through the right edge.
+fn flow_units(border: Border, units: Units) -> F64 {
+  is_open = border.side == :right and border.first.y == 0 and (border.second?.y else 0) == 0
+  if is_open { F64(units) } else { 0.0 }
 }
 
 fn take_step(edit grid: Grid<F64>, step: Step, unit: Unit) {
@@ -45,6 +56,11 @@ fn take_step(edit grid: Grid<F64>, step: Step, unit: Unit) {
       grid.set(cell, F64(units) * unit.size)
     }
     :level_out(units) => grid = grid.map((_, _) => F64(units) * unit.size / 8.0)
+    :flow(units) => {
+      before = total_units(grid, unit)
+      left = grid.flow((border, _, _) => flow_units(border, units) * unit.size)
+      expect (total_units(grid, unit) + left / unit.size - before).abs() < rounding
+    }
   }
 }
 
@@ -54,6 +70,7 @@ fn largest_sum(step: Step, finest: [(Cell, F64)]) -> F64 {
   match step {
     :add(_, _, units) | :set(_, _, units) => held + F64(units.abs())
     :level_out(units) => F64(units.abs() * finest.size) / 8.0
+    :flow(units) => held + F64(2 * units.abs())
     :flag(_, _) | :drop_flags => 0.0
   }
 }

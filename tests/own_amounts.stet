@@ -61,6 +61,8 @@ pub fn use_every_flow(edit ints: Grid<Int>, edit floats: Grid<F64>, edit floods:
   use_flow(edit ints)
   use_flow(edit floats)
   use_flow(edit floods)
+  _ = ints.flow_limited((border, _, _) => border.length)
+  _ = floats.flow_limited((_, first, _) => first)
 }
 
 data Dry { cell: Cell }
