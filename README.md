@@ -2,7 +2,8 @@
 A coarse grid, overlaid with nested rectangular patches of finer cells, for flood models, density
 maps and anything else that needs detail in only a few places. You flag the cells that need it. The
 grid covers them with patches, cuts a patch in two wherever too much of it is unflagged, and carries
-amounts between the levels so that totals are kept.
+amounts between the levels so that totals are kept. It also moves amounts between neighboring cells,
+by a rule that you give.
 
 ## Start here
 Add this folder to your program with `stet add DIR local/patchgrid`.
@@ -60,6 +61,8 @@ finer cells.
 | `set(cell, amount)`, `add_at(location, amount)` | Changes a finest cell, and the sums under it. |
 | `map(change)` | A new grid with every finest cell changed. `change` may read neighbors from the old one. |
 | `each_finest(visit)`, `total()` | Visits the finest cells, or adds them up. |
+| `each_border(visit)`, `borders_of(cell)` | Visits every border, or lists a finest cell's. |
+| `flow(rule)`, `flow_limited(rule)` | Moves amounts across every border, and returns the net amount that left the grid. |
 | `patches(level)`, `bounds(level)` | A level's patches, or the whole grid, as `Rect`s of that level's cells. |
 | `cell_at(level, location)`, `footprint(cell)` | From a location to its cell on a level, and from a cell to its locations. |
 
@@ -70,11 +73,92 @@ These mistakes are panics, so check any such number that comes from outside:
 - A width or height below 1, or an option that's out of its range.
 - Giving `patches`, `bounds` or `cell_at` a level that the grid doesn't have.
 
+## Borders and flow
+Two finest cells have one border if they share a stretch of edge, whatever their levels or patches.
+A corner doesn't count. Each side of a finest cell that lies on the grid's edge is an *outer* border.
+
+| `Border`'s field | Meaning |
+|-|-|
+| `first` | The left or upper cell, or an outer border's only one. |
+| `second` | The other cell, or none for an outer border. |
+| `side` | Which side of `first` it's on: `:left`, `:right`, `:top` or `:bottom`. Its type is `Direction`. |
+| `length` | In locations. |
+
+`borders_of(cell)` lists the left, right, top and then bottom ones, and goes along each side from the
+top or left. It fails with `NotFinest` where `set` would. `each_border` takes the cells in the order
+of `each_finest`, and visits the borders of which each is the first.
+
+`flow(rule)` takes one step. It calls `rule(border, first, second)` once for each border, in that
+order, with what the two cells held before the step. `second` is none on an outer border, so that's
+where a separate rule for those goes. The answer is taken from the first cell and added to the
+second, and a negative one flows the other way. On an outer border, positive leaves the grid,
+negative comes in, and zero is a wall.
+
+If your rule fails, you get its failure. You get `Overflow` if a new amount, a covered cell's sum or
+the net amount doesn't fit, or a sum on the way to one doesn't. Either way, nothing changes.
+
+`flow` may take a cell below zero. `flow_limited`, for `Int` and `F64`, doesn't:
+- No finest cell gives more than it held before the step, whatever it receives. One that held zero or
+  less gives nothing. What comes from outside is never cut.
+- If a cell is asked for more, each outflow becomes outflow × held ÷ the sum of its outflows, even
+  where that product or sum wouldn't fit. An `Int` rounds that size down, and the rest stays.
+- With floats, rounding never makes a cell give too much, but one that runs dry may keep a trace.
+
+This is demo/flood.stet, which steps, regrids and drains:
+
+```stet
+// A burst tank floods a yard, which has walls on three sides and drains through its right edge.
+import local/patchgrid { Border, Cell, Grid, Options, Point }
+
+fn main() {
+  var water = Grid<Int>.new(6, 4, 0, Options { levels: 3 })
+  water.add_at(Point { x: 9, y: 6 }, 1_000_000)
+
+  var drained = 0
+  for minute in 1..=3 {
+    water.regrid(water.flags_where((cell, liters) => depth(water, cell, liters) > 500))
+
+    // A rule can't read the grid that it's changing, so this one measures its cells on a copy.
+    yard = copy water
+    for _ in 0..300 {
+      drained += water.flow_limited(
+        (border, first, second) => crossing(yard, border, first, second)
+      )
+    }
+
+    Console.print("minute {minute}: {water.total()} liters in the yard, {drained} drained")
+  }
+}
+
+// Water runs from the deeper cell to the shallower one.
+fn crossing(yard: Grid<Int>, border: Border, first: Int, second: Int?) -> Int {
+  first_depth = depth(yard, border.first, first)
+  if border.second is some(neighbor) and second is some(liters) {
+    return (first_depth - depth(yard, neighbor, liters)) * border.length / 4
+  }
+
+  if border.side == :right { first_depth * border.length } else { 0 }
+}
+
+// In liters for each location.
+fn depth(yard: Grid<Int>, cell: Cell, liters: Int) -> Int {
+  ground = yard.footprint(cell) else panic("the cell is in the grid")
+  liters / ground.area()
+}
+```
+
+```
+minute 1: 287732 liters in the yard, 712268 drained
+minute 2: 121556 liters in the yard, 878444 drained
+minute 3: 39268 liters in the yard, 960732 drained
+```
+
 ## How large a grid can be
 **Memory runs out long before `TooLarge`, and no call checks for that.** 2^31 on a side only limits
 how locations are numbered. Every coarse cell is stored, and so is every cell of every patch. An
 `Int` cell takes about 10 bytes, so 8,192 by 8,192 took 600 MiB. Small or thin patches take more.
-`map` makes a second grid, and `regrid` keeps each old level while it fills the new one.
+`map` makes a second grid, and `regrid` keeps each old level while it fills the new one. A step
+takes up to about 200 bytes for each finest cell while it runs.
 
 A few flags can ask for a great many cells:
 - One flag gets up to `(min_side * ratio)^2` cells on each level that it needs. At a ratio of 8,192
@@ -116,6 +200,19 @@ Flood is Amount {
 
 Without `units`, nothing checks that your shares add up. With it, and shares that aren't an `Int`'s,
 also give `unit_shares`, which src/amount.stet describes.
+
+To use `flow`, also say how to subtract. No other call needs this.
+
+```stet
+import local/patchgrid { Flowing }
+
+Flood is Flowing {
+  // None means that the difference doesn't fit.
+  fn minus(self, other: Flood) -> Flood? {
+    Flood { liters: try @liters.minus(other.liters), silt: try @silt.minus(other.silt) }
+  }
+}
+```
 
 ## What's proved
 These hold for every call that returns. The claims are in patchgrid.stet and proved.stet.
@@ -191,3 +288,14 @@ a grid of 1024 by 1024 coarse cells and four levels, and one run of it gave:
 That's at a ratio of 2. `set` and `add_at` add up `ratio^2` cells again for each level under the one
 that they change. So a write took about 2 µs at a ratio of 100, and 0.5 ms at 1,000. For many
 writes, use more levels of a smaller ratio, or one `map`.
+
+A step's time goes with the number of borders, and not with their lengths. test/flow_speed.stet times
+one step over a million finest cells, with a rule that does next to nothing. The best of three was:
+
+| Grid | `flow` | `flow_limited` | The same, with floats |
+|-|-|-|-|
+| 1,000 by 1,000 coarse cells | 160 ms | 180 ms | 180 ms |
+| The same with 22 levels, so that each border is 2 million long | 150 ms | 190 ms | 200 ms |
+| A checkerboard of 200,000 patches | 320 ms | 360 ms | 360 ms |
+| One patch at a ratio of 1,000 | 150 ms | 190 ms | 200 ms |
+| 31 levels, with 333,000 cells along one coarse cell's side | 280 ms | 300 ms | 310 ms |
