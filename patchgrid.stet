@@ -19,6 +19,7 @@ import ./src/level { Level }
 import ./src/limiting { Limited }
 import ./src/nesting { has_no_needless_cuts }
 import ./src/plan { cells_to_refine, covers_block, has_no_slivers, is_fitted_to, plan_layouts }
+import ./src/tiling { is_in_frame }
 import ./src/totals
 import ./src/transfer { block_units, covers_whole_blocks, has_block, is_balanced }
 import ./src/visiting { finest_cells, show, visit_finest }
@@ -270,8 +271,18 @@ pub fn Grid.each_finest<T: Amount, E>(self, visit: fn(Cell, T) fails E) fails E 
 // Lists a finest cell's borders, outer ones included: left, right, top and then bottom, and along
 // each side from the top or left.
 pub fn Grid.borders_of(self, cell: Cell) -> List<Border> fails NotFinest {
+  claim fails == not @is_finest(cell)
+  claim if succeeds {
+    every border: Border {
+      result.count_of(border) == Int(@is_border(border) and border.has(cell))
+    }
+  }
+
+  claim if succeeds { @are_sides_covered_once(cell, result) }
+
   if @get(cell) is none or @is_covered(cell) { fail NotFinest { cell } }
 
+  proof is_in_frame(@levels, @frame, cell.level, cell.point())
   borders_around(@levels, @frame, cell)
 }
 
@@ -378,6 +389,16 @@ pub spec fn Grid.has_same_shape<T: Amount, U: Amount>(self, other: Grid<U>) -> B
 
 pub spec fn Grid.is_finest(self, cell: Cell) -> Bool {
   @get(cell) is not none and not @is_covered(cell)
+}
+
+// Its cells are finest ones, which share just that much edge with each other or with the grid.
+pub spec fn Grid.is_border(self, border: Border) -> Bool {
+  borders.is_border(@levels, @frame, border)
+}
+
+// Each place on a cell's four sides is on just one of these borders, and none runs past a corner.
+pub spec fn Grid.are_sides_covered_once(self, cell: Cell, listed: [Border]) -> Bool {
+  borders.cover_sides_once(@frame, listed, cell)
 }
 
 // A cell's amount as a whole number, or 0 if no patch has that cell.

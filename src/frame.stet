@@ -122,6 +122,17 @@ pub proof fn Frame.spans_its_locations(self, level: Int, location: Point) {
   }
 }
 
+pub proof fn Frame.encloses_its_cells(self, cell: Cell) {
+  require @has(cell)
+
+  claim @locations().encloses(@footprint(cell))
+
+  ground = @footprint(cell)
+  corner = Point { x: ground.right - 1, y: ground.bottom - 1 }
+  prove ground.has(corner)
+  @spans_its_locations(cell.level, corner)
+}
+
 proof fn divides_in_stages(n: Int, first: Int, second: Int) {
   require first >= 1 and second >= 1
 

@@ -18,6 +18,8 @@ pub data Rect { left: Edge, top: Edge, right: Edge, bottom: Edge }
 // The places in start..end along a line.
 internal data Span { start: Edge, end: Edge }
 
+internal spec fn Span.has(self, at: Int) -> Bool { @start <= at < @end }
+
 // One of a rectangle's four sides.
 pub type Direction = left | right | top | bottom
 

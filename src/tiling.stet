@@ -3,7 +3,7 @@
 import ./amount { Amount }
 import ./frame { Cell, Frame }
 import ./geometry { Point }
-import ./hierarchy { are_nested, is_finest }
+import ./hierarchy { are_nested, has_finer, is_finest }
 import ./level { Level }
 import ./transfer { covers_whole_blocks }
 
@@ -62,4 +62,63 @@ pub spec fn fill_frame<T: Amount>(levels: [Level<T>], frame: Frame) -> Bool {
 // A finest cell. Every one is in the frame, but saying so lets a claim ask for its footprint.
 pub spec fn is_tile<T: Amount>(levels: [Level<T>], frame: Frame, cell: Cell) -> Bool {
   frame.has(cell) and is_finest(levels, cell, frame.ratio)
+}
+
+pub proof fn is_in_frame<T: Amount>(levels: [Level<T>], frame: Frame, n: Int, point: Point) {
+  require fill_frame(levels, frame) and 0 <= n < levels.size and levels[n].layout.covers(point)
+  decreases n
+
+  claim frame.bounds[n].has(point)
+
+  if n > 0 {
+    covers_whole_blocks(levels[n].layout, frame.ratio)
+    is_in_frame(levels, frame, n - 1, point.coarsened(frame.ratio))
+    frame.bounds[n].covers_the_same_ground(frame.ratio, point)
+  }
+}
+
+pub proof fn tiles_dont_overlap<T: Amount>(
+  levels: [Level<T>],
+  frame: Frame,
+  one: Cell,
+  other: Cell,
+) {
+  require fill_frame(levels, frame)
+    and is_tile(levels, frame, one)
+    and is_tile(levels, frame, other)
+
+  claim one == other or not frame.footprint(one).overlaps(frame.footprint(other))
+
+  (here, there) = (frame.footprint(one), frame.footprint(other))
+  if here.overlaps(there) {
+    corner = Point { x: max(here.left, there.left), y: max(here.top, there.top) }
+    prove here.has(corner) and there.has(corner)
+    prove frame.cell_at(one.level, corner) == one and frame.cell_at(other.level, corner) == other
+    if one.level < other.level {
+      is_covered_below(levels, frame, other.level, one.level, corner)
+    }
+
+    if other.level < one.level {
+      is_covered_below(levels, frame, one.level, other.level, corner)
+    }
+  }
+}
+
+// If a level reaches a location, then the cell there on any lower level is covered.
+proof fn is_covered_below<T: Amount>(
+  levels: [Level<T>],
+  frame: Frame,
+  n: Int,
+  lower: Int,
+  location: Point,
+) {
+  require fill_frame(levels, frame) and 0 <= lower < n < levels.size
+  require levels[n].layout.covers(frame.cell_at(n, location).point())
+  decreases n
+
+  claim has_finer(levels, lower, frame.cell_at(lower, location).point(), frame.ratio)
+
+  frame.cells_are_stacked(n, location)
+  covers_whole_blocks(levels[n].layout, frame.ratio)
+  if lower < n - 1 { is_covered_below(levels, frame, n - 1, lower, location) }
 }
