@@ -6,7 +6,7 @@
 pub module
 
 import ./src/amount as amounts { add_up }
-import ./src/borders { borders_around, visit_borders }
+import ./src/borders { borders_around, show_border, visit_borders }
 import ./src/cluster
 import ./src/flow { plan_step, take_step }
 import ./src/frame as frames { Frame }
@@ -289,6 +289,11 @@ pub fn Grid.borders_of(self, cell: Cell) -> List<Border> fails NotFinest {
 // Visits every border once. Their first cells come in the order of `each_finest`, and each one's
 // borders in the order of `borders_of`.
 pub fn Grid.each_border<T: Amount, E>(self, visit: fn(Border) fails E) fails E {
+  claim before show_border(border, _) { @is_border(border) } except [visit]
+  claim if succeeds {
+    every border: Border { show_border(border).calls.size == Int(@is_border(border)) }
+  } except [visit]
+
   visit_borders(@levels, @frame, finest_cells(@levels, @frame.ratio), visit)
 }
 

@@ -4,7 +4,8 @@ import ./amount { Amount }
 import ./frame { Cell, Frame }
 import ./geometry { Direction, Rect, Span }
 import ./level { Level }
-import ./tiling { fill_frame, finest_near, is_tile, tiles_dont_overlap }
+import ./tiling { fill_frame, finest_near, is_in_frame, is_tile, tiles_dont_overlap }
+import ./visiting { lists_finest }
 
 // A stretch of edge that two finest cells share, or a side of one that's on the grid's edge.
 pub data Border {
@@ -34,22 +35,70 @@ pub fn borders_around<T: Amount>(levels: [Level<T>], frame: Frame, cell: Cell) -
     + borders_on(levels, frame, cell, :bottom)
 }
 
-// Visits each border when it comes to its first cell. `cells` lists the finest cells.
+// Visits each border when it comes to its first cell.
 pub fn visit_borders<T: Amount, E>(
   levels: [Level<T>],
   frame: Frame,
   cells: [Cell],
   visit: fn(Border) fails E,
 ) fails E {
-  proved require fill_frame(levels, frame)
+  proved require fill_frame(levels, frame) and lists_finest(cells, levels, frame.ratio)
 
-  for cell in cells {
-    for side in Direction.all {
-      if side is :left | :top and not is_outer(frame, cell, side) { continue }
-      for border in borders_on(levels, frame, cell, side) { visit(border) }
+  claim before show_border(border, _) { is_border(levels, frame, border) } except [visit]
+  claim if succeeds {
+    every border: Border {
+      show_border(border).calls.size == Int(is_border(levels, frame, border))
     }
+  } except [visit]
+
+  for done, cell in cells {
+    invariant every border: Border {
+      show_border(border).calls.size
+        == if is_border(levels, frame, border) { cells[..done].count_of(border.first) } else { 0 }
+    }
+
+    prove cells.count_of(cell) > 0
+    proof is_in_frame(levels, frame, cell.level, cell.point())
+    visit_side(levels, frame, cell, :left, visit)
+    visit_side(levels, frame, cell, :right, visit)
+    visit_side(levels, frame, cell, :top, visit)
+    visit_side(levels, frame, cell, :bottom, visit)
   }
 }
+
+// Visits the borders on one side of a cell, if it's their first cell.
+fn visit_side<T: Amount, E>(
+  levels: [Level<T>],
+  frame: Frame,
+  cell: Cell,
+  side: Direction,
+  visit: fn(Border) fails E,
+) fails E {
+  proved require fill_frame(levels, frame) and is_tile(levels, frame, cell)
+
+  claim before show_border(border, _) { is_border(levels, frame, border) } except [visit]
+  claim if succeeds {
+    every border: Border {
+      show_border(border).calls.size
+        == Int(is_border(levels, frame, border) and border.first == cell and border.side == side)
+    }
+  } except [visit]
+
+  if side is :left | :top and not is_outer(frame, cell, side) { return }
+
+  borders = borders_on(levels, frame, cell, side)
+  for done, border in borders {
+    invariant every other: Border {
+      show_border(other).calls.size == borders[..done].count_of(other)
+    }
+
+    prove borders.count_of(border) > 0
+    show_border(border, visit)
+  }
+}
+
+// A claim can't name a closure's calls, so every call of `visit` has to go through this.
+pub fn show_border<E>(border: Border, visit: fn(Border) fails E) fails E { visit(border) }
 
 // The borders on one side of a finest cell, from the top or left.
 fn borders_on<T: Amount>(

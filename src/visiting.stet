@@ -36,17 +36,43 @@ pub fn visit_finest<T: Amount, E>(levels: [Level<T>], ratio: Ratio, visit: fn(Ce
   }
 }
 
+// The cells that `visit_finest` shows, in its order. A proof can't count a closure's calls, so this
+// has a loop of its own.
 pub fn finest_cells<T: Amount>(levels: [Level<T>], ratio: Ratio) -> List<Cell> {
   proved require are_nested(levels, ratio)
 
+  claim lists_finest(result, levels, ratio)
+
   var cells = List<Cell>()
-  visit_finest(levels, ratio, (cell, _) => cells.push(cell))
+  for n, level in levels {
+    for index, patch in level.layout.patches {
+      for offset in 0..patch.area() {
+        invariant every cell: Cell {
+          cells.count_of(cell) == Int(
+            is_finest(levels, cell, ratio) and is_stored_before(levels, cell, n, index, offset)
+          )
+        }
+
+        point = patch.point_at(offset)
+        is_covered = levels.get(n + 1) is some(above) and has_block(above.layout, point, ratio)
+        prove is_covered == has_finer(levels, n, point, ratio)
+        prove level.layout.find(point) == index and patch.offset_of(point) == offset
+        if not is_covered { cells.push(Cell.at(n, point)) }
+      }
+    }
+  }
+
   cells
 }
 
 // A claim can't name a closure's calls, so every call of `visit` has to go through this.
 pub fn show<T: Amount, E>(cell: Cell, amount: T, visit: fn(Cell, T) fails E) fails E {
   visit(cell, amount)
+}
+
+// The list has each finest cell once, and no other.
+pub spec fn lists_finest<T: Amount>(cells: [Cell], levels: [Level<T>], ratio: Ratio) -> Bool {
+  every cell: Cell { cells.count_of(cell) == Int(is_finest(levels, cell, ratio)) }
 }
 
 // Each finest cell that's stored before this place has been shown once, and no other cell has.
