@@ -305,6 +305,10 @@ pub fn Grid.each_border<T: Amount, E>(self, visit: fn(Border) fails E) fails E {
 // other way.
 pub fn Grid.flow<T: Flowing, E>(edit self, rule: fn(Border, T, T?) -> T fails E) -> T
     fails E | Overflow {
+  claim if fails { identical(self, old self) }
+  claim @has_same_shape(old self)
+  claim if succeeds { (old self).total_units() == @total_units() + result.units() }
+
   step = plan_step(@levels, @frame, rule)
   take_step(edit @levels, @frame, step)
 }
@@ -313,6 +317,10 @@ pub fn Grid.flow<T: Flowing, E>(edit self, rule: fn(Border, T, T?) -> T fails E)
 // one is asked for more, its outflows are all cut in proportion. What comes from outside never is.
 pub fn Grid.flow_limited<T: Limited, E>(edit self, rule: fn(Border, T, T?) -> T fails E) -> T
     fails E | Overflow {
+  claim if fails { identical(self, old self) }
+  claim @has_same_shape(old self)
+  claim if succeeds { (old self).total_units() == @total_units() + result.units() }
+
   var step = plan_step(@levels, @frame, rule)
   T.limit(edit step.moves, step.held)
   take_step(edit @levels, @frame, step)

@@ -1,6 +1,6 @@
 // The harms that must never happen, worded by what a user can ask a grid and not by how it works.
 // This file is only here for its proofs.
-import ./patchgrid { Cell, Grid, Options, Point }
+import ./patchgrid { Border, Cell, Grid, Options, Point }
 
 // What the finest cells on a cell hold between them.
 spec fn finest_sum(grid: Grid<Int>, cell: Cell) -> Int {
@@ -127,6 +127,26 @@ pub fn map_reaches_every_location(grid: Grid<Int>, location: Point) -> Grid<Int>
   }
 
   halves
+}
+
+// A cell's neighbor never misses a border between them, or sees it twice.
+pub proof fn neighbors_agree(grid: Grid<Int>, cell: Cell, neighbor: Cell, border: Border) {
+  claim if grid.borders_of(cell) returns own and own.has(border) and border.has(neighbor) {
+    grid.borders_of(neighbor).count_of(border) == 1
+  }
+}
+
+// No step makes or loses a unit. The rule is a table, so that it may give any answers.
+pub fn steps_conserve(edit grid: Grid<Int>, answers: Map<Border, Int>, is_limited: Bool) -> Int {
+  claim if succeeds and (old grid).total() returns before and grid.total() returns after {
+    before == after + result
+  }
+
+  if is_limited {
+    grid.flow_limited((border, _, _) => answers[border])
+  } else {
+    grid.flow((border, _, _) => answers[border])
+  }
 }
 
 // No fine cell hangs over a hole in the level below.

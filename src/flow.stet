@@ -2,12 +2,15 @@
 
 import ./amount { Flowing, Overflow }
 import ./borders { Border, visit_borders }
-import ./frame { Frame }
-import ./hierarchy { map_finest }
+import ./frame { Cell, Frame }
+import ./geometry { Ratio }
+import ./hierarchy { are_balanced, have_same_layouts, is_finest, map_finest }
 import ./level { Level }
-import ./moves { Move, after_moves, net_outflow }
+import ./moves { Move, after_moves, all_units, net_outflow }
 import ./numbering { Numbering }
 import ./tiling { fill_frame }
+import ./totals { finest_add_up, units_in }
+import ./visiting { lists_finest }
 
 // A step that hasn't been taken yet. `held` and `moves` know each finest cell by its number.
 pub data Step<T: Flowing> { numbering: Numbering, held: List<T>, moves: List<Move<T>> }
@@ -19,8 +22,10 @@ pub fn plan_step<T: Flowing, E>(
 ) -> Step<T> fails E {
   proved require fill_frame(levels, frame)
 
+  claim if succeeds { result.starts_from(levels, frame.ratio) }
+
   numbering = Numbering.new(levels, frame.ratio)
-  held = numbering.cells.map(cell => copy levels[cell.level].at(cell.point()))
+  held = amounts_in(levels, numbering.cells)
   var moves = List<Move<T>>()
   visit_borders(levels, frame, numbering.cells, border => {
     first = numbering.number_of(border.first)
@@ -32,13 +37,64 @@ pub fn plan_step<T: Flowing, E>(
   Step { numbering, held, moves }
 }
 
+fn amounts_in<T: Flowing>(levels: [Level<T>], cells: [Cell]) -> List<T> {
+  claim hold(levels, cells, result)
+
+  cells.map(cell => copy levels[cell.level].at(cell.point()))
+}
+
 // Returns the net amount that left. The levels are replaced last, so an overflow changes nothing.
 pub fn take_step<T: Flowing>(edit levels: List<Level<T>>, frame: Frame, take step: Step<T>) -> T
     fails Overflow {
-  proved require fill_frame(levels, frame)
+  proved require fill_frame(levels, frame) and are_balanced(levels, frame.ratio)
+  proved require step.starts_from(levels, frame.ratio)
 
-  net = net_outflow(step.moves)
-  amounts = after_moves(step.held, step.moves)
-  levels = map_finest(levels, frame.ratio, (cell, _) => amounts[step.numbering.number_of(cell)])
+  claim if fails { identical(levels, old levels) }
+  claim have_same_layouts(levels, old levels) and are_balanced(levels, frame.ratio)
+  claim if succeeds {
+    levels[0].total_units() + result.units() == (old levels)[0].total_units()
+  }
+
+  Step { numbering, held, moves } = take step
+  proof add_up_to_the_total(levels, frame, numbering.cells, held)
+  proof numbering.finds_each_cell(levels, frame.ratio)
+  net = net_outflow(moves)
+  amounts = after_moves(held, moves)
+  levels = map_finest(levels, frame.ratio, (cell, _) => amounts[numbering.number_of(cell)])
+
+  // The same cells are finest as before, and they now hold the new amounts.
+  prove every cell: Cell {
+    is_finest(levels, cell, frame.ratio) == is_finest(old levels, cell, frame.ratio)
+  }
+
+  prove hold(levels, numbering.cells, amounts)
+  proof add_up_to_the_total(levels, frame, numbering.cells, amounts)
   net
+}
+
+pub spec fn Step.starts_from(self, levels: [Level<T>], ratio: Ratio) -> Bool {
+  @numbering.fits(levels, ratio) and hold(levels, @numbering.cells, @held)
+}
+
+// Each of these cells holds the amount at its position.
+spec fn hold<T: Flowing>(levels: [Level<T>], cells: [Cell], amounts: [T]) -> Bool {
+  amounts.size == cells.size and every number, cell in cells {
+    0 <= cell.level < levels.size
+      and identical(levels[cell.level].get(cell.point()), some(amounts[number]))
+  }
+}
+
+proof fn add_up_to_the_total<T: Flowing>(
+  levels: [Level<T>],
+  frame: Frame,
+  cells: [Cell],
+  amounts: [T],
+) {
+  require fill_frame(levels, frame) and are_balanced(levels, frame.ratio)
+  require lists_finest(cells, levels, frame.ratio) and hold(levels, cells, amounts)
+
+  claim all_units(amounts) == levels[0].total_units()
+
+  finest_add_up(levels, frame.ratio, cells)
+  prove amounts.map(amount => amount.units()) == cells.map(cell => units_in(levels, cell))
 }

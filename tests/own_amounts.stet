@@ -82,7 +82,20 @@ pub fn use_every_closure(grid: Grid<Int>) -> Int {
 
   numbered.each_finest((cell, number) => if number == 0 { fail Dry { cell } })
 
+  var water = copy grid
+  count += water.flow((border, first, _) => if first == 0 {
+    fail Dry { cell: border.first }
+  } else {
+    grid.total()
+  })
+
+  _ = water.flow_limited((_, _, _) => {
+    count += 1
+    count
+  })
+
   // A visit may start another one.
   grid.each_finest((_, _) => numbered.each_finest((_, _) => count += 1))
+  grid.each_border(_ => water.each_border(_ => count += 1))
   count
 }
