@@ -320,6 +320,13 @@ pub fn Grid.flow_limited<T: Limited, E>(edit self, rule: fn(Border, T, T?) -> T 
   claim if fails { identical(self, old self) }
   claim @has_same_shape(old self)
   claim if succeeds { (old self).total_units() == @total_units() + result.units() }
+  claim every cell: Cell {
+    if (old self).is_finest(cell)
+        and (old self).get(cell) is some(before)
+        and @get(cell) is some(after) {
+      not after.is_overdrawn(before)
+    }
+  }
 
   var step = plan_step(@levels, @frame, rule)
   T.limit(edit step.moves, step.held)

@@ -149,6 +149,22 @@ pub fn steps_conserve(edit grid: Grid<Int>, answers: Map<Border, Int>, is_limite
   }
 }
 
+// A limited step never leaves a cell with less than nothing, or deepens a debt.
+pub fn ints_never_go_below_zero(edit grid: Grid<Int>, answers: Map<Border, Int>, cell: Cell) {
+  claim if (old grid).is_finest(cell) { grid.units_in(cell) >= min((old grid).units_in(cell), 0) }
+
+  _ = grid.flow_limited((border, _, _) => answers[border])
+}
+
+// Nor does rounding.
+pub fn floats_never_go_below_zero(edit grid: Grid<F64>, answers: Map<Border, F64>, cell: Cell) {
+  claim if (old grid).is_finest(cell) and (old grid).get(cell) is some(before) and before >= 0.0 {
+    grid.get(cell) is some(after) and not (after < 0.0)
+  }
+
+  _ = grid.flow_limited((border, _, _) => answers[border])
+}
+
 // No fine cell hangs over a hole in the level below.
 pub proof fn every_cell_has_one_under_it(grid: Grid<Int>, level: Int, location: Point) {
   require 1 <= level < grid.level_count() and grid.get(grid.cell_at(level, location)) is not none

@@ -6,7 +6,7 @@ import ./frame { Cell, Frame }
 import ./geometry { Ratio }
 import ./hierarchy { are_balanced, have_same_layouts, is_finest, map_finest }
 import ./level { Level }
-import ./moves { Move, after_moves, all_units, net_outflow }
+import ./moves { Move, after_moves, all_units, net_outflow, replayed }
 import ./numbering { Numbering }
 import ./tiling { fill_frame }
 import ./totals { finest_add_up, units_in }
@@ -53,6 +53,16 @@ pub fn take_step<T: Flowing>(edit levels: List<Level<T>>, frame: Frame, take ste
   claim have_same_layouts(levels, old levels) and are_balanced(levels, frame.ratio)
   claim if succeeds {
     levels[0].total_units() + result.units() == (old levels)[0].total_units()
+  }
+
+  claim every cell: Cell {
+    if succeeds and is_finest(old levels, cell, frame.ratio) {
+      (old levels)[cell.level].get(cell.point()) is some(before)
+        and identical(
+          levels[cell.level].get(cell.point()),
+          replayed(before, (old step).numbering.position_of(cell), (old step).moves),
+        )
+    }
   }
 
   Step { numbering, held, moves } = take step

@@ -12,9 +12,16 @@ pub fn after_moves<T: Flowing>(take amounts: List<T>, moves: [Move<T>]) -> List<
     all_units(result) + units_leaving(moves) == all_units(old amounts)
   }
 
+  claim if succeeds {
+    every cell, held in old amounts { identical(replayed(held, cell, moves), some(result[cell])) }
+  }
+
   for done, move in moves {
     invariant amounts.size == (old amounts).size
     invariant all_units(amounts) + units_leaving(moves[..done]) == all_units(old amounts)
+    invariant every cell, held in old amounts {
+      identical(replayed(held, cell, moves[..done]), some(amounts[cell]))
+    }
 
     amounts[move.first] = amounts[move.first].minus(move.amount) else fail Overflow {}
     if move.second is some(second) {
@@ -36,4 +43,17 @@ pub spec fn all_units<T: Flowing>(amounts: [T]) -> Int { amounts.sum(amount => a
 
 spec fn units_leaving<T: Flowing>(moves: [Move<T>]) -> Int {
   moves.sum(move => if move.second is none { move.amount.units() } else { 0 })
+}
+
+// What one cell holds after the moves, or none if it overflows.
+pub spec fn replayed<T: Flowing>(held: T, cell: Int, moves: [Move<T>]) -> T? {
+  decreases moves.size
+
+  last = moves.last() else return held
+  last.applied_to(try replayed(held, cell, moves[..moves.size - 1]), cell)
+}
+
+pub spec fn Move.applied_to(self, held: T, cell: Int) -> T? {
+  rest = if @first == cell { try held.minus(@amount) } else { held }
+  if @second is some(second) and second == cell { rest.plus(@amount) } else { rest }
 }

@@ -39,6 +39,26 @@ test "an answer of NaN carries into its cells, and a cell of NaN gives nothing" 
   expect drain_middle(F64.nan(), 3.0, 1.0).count(amount => amount == 0.0) == 2
 }
 
+test "no mix of odd floats panics, or takes a cell below zero" {
+  odd = [0.0, 5e-324, 1.0, F64.max_value(), F64.infinity(), F64.nan()].flat_map(x => [x, -x].list())
+  for held in odd {
+    for inner in odd {
+      for outer in odd {
+        var grid = row([held, held])
+        _ = grid.flow_limited((_, _, second) => if second is none {
+          outer
+        } else {
+          inner
+        }) catch Overflow(_) {
+          0.0
+        }
+
+        expect held < 0.0 or not finest(grid).any((_, amount) => amount < 0.0)
+      }
+    }
+  }
+}
+
 test "rounding never has a cell give more than it held" {
   for held in 1..=20 {
     for to_left in 1..=20 {
