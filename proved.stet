@@ -226,3 +226,17 @@ pub fn regrid_never_panics(edit grid: Grid<Int>, flags: [Cell]) {
 
   grid.regrid(flags)
 }
+
+pub fn borders_never_panic(grid: Grid<Int>, cell: Cell) -> List<Border> {
+  claim never panics
+
+  grid.each_border(_ => {})
+  grid.borders_of(cell)
+}
+
+pub fn steps_never_panic(edit grid: Grid<Int>, answers: Map<Border, Int>) {
+  claim never panics
+
+  _ = grid.flow((border, _, _) => answers.get(border) else 0)
+  _ = grid.flow_limited((border, _, _) => answers.get(border) else 0)
+}

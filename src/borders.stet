@@ -2,7 +2,8 @@
 
 import ./amount { Amount }
 import ./frame { Cell, Frame }
-import ./geometry { Direction, Rect, Span }
+import ./geometry { Direction, Point, Rect, Span }
+import ./hierarchy { is_finest }
 import ./level { Level }
 import ./tiling { fill_frame, finest_near, is_in_frame, is_tile, tiles_dont_overlap }
 import ./visiting { lists_finest }
@@ -58,47 +59,75 @@ pub fn visit_borders<T: Amount, E>(
     }
 
     prove cells.count_of(cell) > 0
-    proof is_in_frame(levels, frame, cell.level, cell.point())
-    visit_side(levels, frame, cell, :left, visit)
-    visit_side(levels, frame, cell, :right, visit)
-    visit_side(levels, frame, cell, :top, visit)
-    visit_side(levels, frame, cell, :bottom, visit)
+    show_each(borders_from(levels, frame, cell), visit)
   }
 }
 
-// Visits the borders on one side of a cell, if it's their first cell.
-fn visit_side<T: Amount, E>(
-  levels: [Level<T>],
-  frame: Frame,
-  cell: Cell,
-  side: Direction,
-  visit: fn(Border) fails E,
-) fails E {
-  proved require fill_frame(levels, frame) and is_tile(levels, frame, cell)
-
-  claim before show_border(border, _) { is_border(levels, frame, border) } except [visit]
+fn show_each<E>(borders: [Border], visit: fn(Border) fails E) fails E {
+  claim before show_border(border, _) { borders.count_of(border) > 0 } except [visit]
   claim if succeeds {
-    every border: Border {
-      show_border(border).calls.size
-        == Int(is_border(levels, frame, border) and border.first == cell and border.side == side)
-    }
+    every border: Border { show_border(border).calls.size == borders.count_of(border) }
   } except [visit]
 
-  if side is :left | :top and not is_outer(frame, cell, side) { return }
-
-  borders = borders_on(levels, frame, cell, side)
   for done, border in borders {
     invariant every other: Border {
       show_border(other).calls.size == borders[..done].count_of(other)
     }
 
-    prove borders.count_of(border) > 0
     show_border(border, visit)
   }
 }
 
 // A claim can't name a closure's calls, so every call of `visit` has to go through this.
 pub fn show_border<E>(border: Border, visit: fn(Border) fails E) fails E { visit(border) }
+
+// The borders whose first cell is this one, in the order of its list.
+pub fn borders_from<T: Amount>(levels: [Level<T>], frame: Frame, cell: Cell) -> List<Border> {
+  proved require fill_frame(levels, frame) and is_finest(levels, cell, frame.ratio)
+
+  claim every border: Border {
+    result.count_of(border) == Int(is_border(levels, frame, border) and border.first == cell)
+  }
+
+  proof is_in_frame(levels, frame, cell.level, cell.point())
+  first_borders_on(levels, frame, cell, :left)
+    + first_borders_on(levels, frame, cell, :right)
+    + first_borders_on(levels, frame, cell, :top)
+    + first_borders_on(levels, frame, cell, :bottom)
+}
+
+// The borders on one side of a finest cell, if it's their first cell.
+fn first_borders_on<T: Amount>(
+  levels: [Level<T>],
+  frame: Frame,
+  cell: Cell,
+  side: Direction,
+) -> List<Border> {
+  proved require fill_frame(levels, frame) and is_tile(levels, frame, cell)
+
+  claim every border: Border {
+    result.count_of(border)
+      == Int(is_border(levels, frame, border) and border.first == cell and border.side == side)
+  }
+
+  // Nothing lies beyond the grid's edge, so only an outer border can be on it.
+  prove every border: Border {
+    if is_border(levels, frame, border) and border.is_on(cell, side) {
+      (border.first == cell) == (side is :right | :bottom or is_outer(frame, cell, side))
+    }
+  } by {
+    prove frame.has(border.first)
+    prove frame.locations().encloses(ground_of(frame, border.first)) by {
+      frame.encloses_its_cells(border.first)
+    }
+
+    prove is_outer(frame, cell, side)
+      == (ground_of(frame, cell).edge(side) == frame.locations().edge(side))
+  }
+
+  if side is :left | :top and not is_outer(frame, cell, side) { return [] }
+  borders_on(levels, frame, cell, side)
+}
 
 // The borders on one side of a finest cell, from the top or left.
 fn borders_on<T: Amount>(
@@ -177,6 +206,20 @@ pub spec fn is_border<T: Amount>(levels: [Level<T>], frame: Frame, border: Borde
       and first.edge(side) == ground_of(frame, second).edge(side.opposite())
       and end == min(first.span(side).end, ground_of(frame, second).span(side).end)
   }
+}
+
+// Every grid has an outer border, such as the one to the left of its first location.
+pub spec fn corner_border<T: Amount>(levels: [Level<T>], frame: Frame) -> Border {
+  opaque
+
+  require fill_frame(levels, frame)
+
+  claim is_border(levels, frame, result)
+    and result.second is none
+    and is_finest(levels, result.first, frame.ratio)
+
+  first = finest_near(levels, frame, Point { x: 0, y: 0 }, 0)
+  Border { first, second: none, side: :left, length: ground_of(frame, first).height() }
 }
 
 // A cell's footprint. Proofs about borders are quicker if they don't see how that's worked out.

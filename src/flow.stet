@@ -1,15 +1,16 @@
 // A flow step asks how much crosses each border, and then makes all of those moves.
 
 import ./amount { Flowing, Overflow }
-import ./borders { Border, visit_borders }
+import ./borders { Border, borders_from, corner_border }
 import ./frame { Cell, Frame }
 import ./geometry { Ratio }
-import ./hierarchy { are_balanced, have_same_layouts, is_finest, map_finest }
+import ./hierarchy { are_balanced, are_nested, have_same_layouts, is_finest }
 import ./level { Level }
-import ./moves { Move, after_moves, all_units, net_outflow, replayed }
+import ./moves { Move, after_moves, all_units, has_outer, net_outflow, replayed, stay_among }
 import ./numbering { Numbering }
 import ./tiling { fill_frame }
 import ./totals { finest_add_up, units_in }
+import ./transfer { coarsen, is_balanced }
 import ./visiting { lists_finest }
 
 // A step that hasn't been taken yet. `held` and `moves` know each finest cell by its number.
@@ -23,16 +24,35 @@ pub fn plan_step<T: Flowing, E>(
   proved require fill_frame(levels, frame)
 
   claim if succeeds { result.starts_from(levels, frame.ratio) }
+  claim if succeeds {
+    stay_among(result.moves, result.held.size) and has_outer(result.moves)
+  }
 
   numbering = Numbering.new(levels, frame.ratio)
+  proof numbering.finds_each_cell(levels, frame.ratio)
   held = amounts_in(levels, numbering.cells)
   var moves = List<Move<T>>()
-  visit_borders(levels, frame, numbering.cells, border => {
-    first = numbering.number_of(border.first)
-    second = border.second.map(cell => numbering.number_of(cell))
-    amount = rule(border, held[first], second.map(number => held[number]))
-    moves.push(Move { first, second, amount })
-  })
+  spec corner = corner_border(levels, frame)
+  for first, cell in numbering.cells {
+    invariant stay_among(moves, held.size)
+    invariant if numbering.cells[..first].count_of(corner.first) > 0 { has_outer(moves) }
+
+    prove numbering.cells.count_of(cell) > 0
+    borders = borders_from(levels, frame, cell)
+    for done, border in borders {
+      invariant stay_among(moves, held.size)
+      invariant if numbering.cells[..first].count_of(corner.first) > 0
+          or borders[..done].count_of(corner) > 0 {
+        has_outer(moves)
+      }
+
+      prove borders.count_of(border) > 0
+      prove if border.second is some(neighbor) { is_finest(levels, neighbor, frame.ratio) }
+      second = border.second.map(neighbor => numbering.number_of(neighbor))
+      amount = rule(border, held[first], second.map(number => held[number]))
+      moves.push(Move { first, second, amount })
+    }
+  }
 
   Step { numbering, held, moves }
 }
@@ -70,7 +90,7 @@ pub fn take_step<T: Flowing>(edit levels: List<Level<T>>, frame: Frame, take ste
   proof numbering.finds_each_cell(levels, frame.ratio)
   net = net_outflow(moves)
   amounts = after_moves(held, moves)
-  levels = map_finest(levels, frame.ratio, (cell, _) => amounts[numbering.number_of(cell)])
+  levels = with_amounts(copy levels, numbering.cells, amounts, frame.ratio)
 
   // The same cells are finest as before, and they now hold the new amounts.
   prove every cell: Cell {
@@ -80,6 +100,41 @@ pub fn take_step<T: Flowing>(edit levels: List<Level<T>>, frame: Frame, take ste
   prove hold(levels, numbering.cells, amounts)
   proof add_up_to_the_total(levels, frame, numbering.cells, amounts)
   net
+}
+
+// Puts each amount in its finest cell, and then each block's sum in the cell under it.
+fn with_amounts<T: Flowing>(
+  take levels: List<Level<T>>,
+  cells: [Cell],
+  amounts: [T],
+  ratio: Ratio,
+) -> List<Level<T>> fails Overflow {
+  proved require levels.size >= 1 and are_nested(levels, ratio) and amounts.size == cells.size
+  proved require every number, cell in cells {
+    is_finest(levels, cell, ratio) and every earlier in 0..number { cells[earlier] != cell }
+  }
+
+  claim if succeeds {
+    have_same_layouts(result, old levels) and are_balanced(result, ratio)
+  }
+
+  claim if succeeds { hold(result, cells, amounts) }
+
+  for number, cell in cells {
+    invariant have_same_layouts(levels, old levels)
+      and hold(levels, cells[..number], amounts[..number])
+
+    levels[cell.level].set(cell.point(), amounts[number])
+  }
+
+  for n in reverse 1..levels.size {
+    invariant have_same_layouts(levels, old levels) and hold(levels, cells, amounts)
+    invariant every done in n..levels.size { is_balanced(levels[done], levels[done - 1], ratio) }
+
+    coarsen(edit levels[n - 1], levels[n], ratio)
+  }
+
+  levels
 }
 
 pub spec fn Step.starts_from(self, levels: [Level<T>], ratio: Ratio) -> Bool {

@@ -1,11 +1,12 @@
 // Cuts a step's moves down, so that no cell gives more than it held.
 
 import ./amount { Flowing }
-import ./moves { Move, replayed }
+import ./moves { Move, have_same_cells, replayed }
 
 // Only the built-in amounts meet this, since no other package can name it.
 pub trait Limited: Flowing {
   limit(edit moves: [Move<Self>], held: [Self]) uses nothing
+    claim have_same_cells(moves, old moves)
     claim every cell, amount in held {
       if replayed(amount, cell, moves) is some(after) { not after.is_overdrawn(amount) }
     }
@@ -28,6 +29,8 @@ pub F64 is Limited {
 
 // An i128 holds any sum of outflows, and the product of any two Ints.
 fn limit_ints(edit moves: [Move<Int>], held: [Int]) {
+  claim have_same_cells(moves, old moves)
+
   // No cell gives more than it held, whatever it receives.
   claim every cell, amount in held { given_by(cell, moves) <= max(amount, 0) } by {
     portions_fit(old moves, moves, cell, amount)
@@ -43,6 +46,7 @@ fn limit_ints(edit moves: [Move<Int>], held: [Int]) {
   var asked = List.filled(held.size, i128(0))
   for done, move in moves {
     invariant every cell, sum in asked { sum == given_by(cell, moves[..done]) }
+    invariant every sum in asked { 0 <= sum <= done * (1 << 63) }
 
     if giver_of(move, 0) is some(giver) { asked[giver] += i128(move.amount).abs() }
   }
@@ -77,6 +81,7 @@ fn int_portion(amount: Int, held: Int, asked: i128) -> Int {
 
 // Rounded portions may add up to more than a cell held, so none may be more than it has left.
 fn limit_floats(edit moves: [Move<F64>], held: [F64]) {
+  claim have_same_cells(moves, old moves)
   claim every cell, amount in held {
     if replayed(amount, cell, moves) is some(after) { not after.is_overdrawn(amount) }
   }
@@ -88,7 +93,7 @@ fn limit_floats(edit moves: [Move<F64>], held: [F64]) {
 
   var spare = copy held
   for done in 0..moves.size {
-    invariant spare.size == held.size
+    invariant spare.size == held.size and have_same_cells(moves, old moves)
     invariant every cell, amount in held {
       (spare[cell] >= 0.0 or identical(spare[cell], amount))
         and is_at_least(replayed(amount, cell, moves[..done]), spare[cell])

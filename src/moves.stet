@@ -39,6 +39,24 @@ pub fn net_outflow<T: Flowing>(moves: [Move<T>]) -> T fails Overflow {
   add_up(moves.filter(move => move.second is none).map(move => move.amount))
 }
 
+// Their cells are all in a list of this size.
+pub spec fn stay_among<T: Flowing>(moves: [Move<T>], cells: Int) -> Bool {
+  every move in moves {
+    0 <= move.first < cells and 0 <= (move.second else move.first) < cells
+  }
+}
+
+pub spec fn has_outer<T: Flowing>(moves: [Move<T>]) -> Bool {
+  any move in moves { move.second is none }
+}
+
+// The two differ only in their amounts.
+pub spec fn have_same_cells<T: Flowing>(these: [Move<T>], those: [Move<T>]) -> Bool {
+  these.size == those.size and every at in 0..these.size {
+    these[at].first == those[at].first and these[at].second == those[at].second
+  }
+}
+
 pub spec fn all_units<T: Flowing>(amounts: [T]) -> Int { amounts.sum(amount => amount.units()) }
 
 spec fn units_leaving<T: Flowing>(moves: [Move<T>]) -> Int {

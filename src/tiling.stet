@@ -19,6 +19,8 @@ pub fn finest_near<T: Amount>(
   proved require frame.locations().has(location)
 
   claim is_tile(levels, frame, result) and frame.footprint(result).has(location)
+  claim never panics
+  claim terminates
 
   proof frame.spans_its_locations(0, location)
   var n = near
