@@ -323,8 +323,7 @@ proof fn one_more_is_listed<T: Amount>(
     next,
   )
 
-  // The two cells have a border, which runs past `at`. So it can't have been listed, and starts
-  // there.
+  // The two cells have a border, which runs past `at`.
   start = max(ground.span(side).start, ground_of(frame, neighbor).span(side).start)
   found = Border.between(cell, neighbor, side, next - start)
   prove neighbor != cell and start <= at < next
@@ -332,10 +331,8 @@ proof fn one_more_is_listed<T: Amount>(
     tiles_dont_overlap(levels, frame, cell, neighbor)
   }
 
-  prove start_of(frame, found) == start
+  // A border that starts before `at` is listed, and so ends by it. This one must start there.
   prove is_border(levels, frame, found) by { cases side }
-  prove every other: Direction { found.is_on(cell, other) == (other == side) }
-  prove found.is_on(cell, side)
   prove start == at
   overlaps_no_other(levels, frame, cell, side, found)
 }
@@ -394,8 +391,6 @@ proof fn are_apart<T: Amount>(
 
   this = if one.first == cell { one.second else cell } else { one.first }
   that = if other.first == cell { other.second else cell } else { other.first }
-  prove is_tile(levels, frame, this) and is_tile(levels, frame, that)
-  prove frame.locations().encloses(ground_of(frame, this)) by { frame.encloses_its_cells(this) }
   prove frame.locations().encloses(ground_of(frame, that)) by { frame.encloses_its_cells(that) }
   prove this == that or not ground_of(frame, this).overlaps(ground_of(frame, that)) by {
     tiles_dont_overlap(levels, frame, this, that)

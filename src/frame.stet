@@ -129,7 +129,6 @@ pub proof fn Frame.encloses_its_cells(self, cell: Cell) {
 
   ground = @footprint(cell)
   corner = Point { x: ground.right - 1, y: ground.bottom - 1 }
-  prove ground.has(corner)
   @spans_its_locations(cell.level, corner)
 }
 

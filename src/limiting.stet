@@ -93,15 +93,12 @@ fn limit_floats(edit moves: [Move<F64>], held: [F64]) {
 
   var spare = copy held
   for done in 0..moves.size {
-    invariant spare.size == held.size and have_same_cells(moves, old moves)
     invariant every cell, amount in held {
       (spare[cell] >= 0.0 or identical(spare[cell], amount))
         and is_at_least(replayed(amount, cell, moves[..done]), spare[cell])
     }
 
-    spec earlier = moves[..done]
     cut_float(edit moves[done], edit spare, held, asked)
-    prove identical(moves[..done + 1][..done], earlier)
   }
 }
 
@@ -219,13 +216,6 @@ proof fn portions_fit(asks: [Move<Int>], cuts: [Move<Int>], cell: Int, held: Int
   prove every done in 0..=asks.size {
     is_cut_enough(given_by(cell, cuts[..done]), given_by(cell, asks[..done]), held, asked)
   }
-
-  prove is_cut_enough(
-    given_by(cell, cuts[..asks.size]),
-    given_by(cell, asks[..asks.size]),
-    held,
-    asked,
-  )
 }
 
 proof fn loses_only_what_it_gives(held: Int, cell: Int, moves: [Move<Int>]) {

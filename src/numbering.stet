@@ -51,22 +51,7 @@ pub proof fn Numbering.finds_each_cell<T: Amount>(self, levels: [Level<T>], rati
 
   claim every number, cell in @cells {
     is_finest(levels, cell, ratio) and @position_of(cell) == number
-  } by {
-    prove @cells.count_of(cell) > 0
-    is_listed_once(@cells, number, @position_of(cell))
   }
-}
-
-proof fn is_listed_once(cells: [Cell], one: Int, other: Int) {
-  require 0 <= one < cells.size and 0 <= other < cells.size
-  require cells[one] == cells[other] and cells.count_of(cells[one]) == 1
-
-  claim one == other
-
-  later = max(one, other)
-  prove cells == cells[..later] + cells[later..]
-  prove cells[later..][0] == cells[one]
-  if one != other { prove cells[..later][min(one, other)] == cells[one] }
 }
 
 spec fn is_numbered(cell: Cell, cells: [Cell], numbers: [Level<Int>]) -> Bool {

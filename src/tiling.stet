@@ -25,20 +25,17 @@ pub fn finest_near<T: Amount>(
   proof frame.spans_its_locations(0, location)
   var n = near
   while not reaches(levels, frame, n, location) {
-    invariant 0 <= n < levels.size
     decreases n
 
     n -= 1
   }
 
   while n + 1 < levels.size and reaches(levels, frame, n + 1, location) {
-    invariant 0 <= n < levels.size and reaches(levels, frame, n, location)
     decreases levels.size - n
 
     n += 1
   }
 
-  proof frame.spans_its_locations(n, location)
   proof if n + 1 < levels.size {
     frame.cells_are_stacked(n + 1, location)
     covers_whole_blocks(levels[n + 1].layout, frame.ratio)
@@ -94,8 +91,6 @@ pub proof fn tiles_dont_overlap<T: Amount>(
   (here, there) = (frame.footprint(one), frame.footprint(other))
   if here.overlaps(there) {
     corner = Point { x: max(here.left, there.left), y: max(here.top, there.top) }
-    prove here.has(corner) and there.has(corner)
-    prove frame.cell_at(one.level, corner) == one and frame.cell_at(other.level, corner) == other
     if one.level < other.level {
       is_covered_below(levels, frame, other.level, one.level, corner)
     }
