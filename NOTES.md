@@ -1,7 +1,9 @@
 # Notes
 
 ## Open questions
-None.
+- **Is rule 14 about covered cells too?** Here it's about finest cells, which are the ones that give.
+  If cells of 10 and -5 lie on one, and the first gives all that it held, their sum goes from 5 to -5.
+  That can't happen unless a finest cell was below zero before the step.
 
 ## Rules that must always hold
 1. Every cell that I flag is covered by finer cells.

@@ -103,6 +103,7 @@ the net amount doesn't fit, or a sum on the way to one doesn't. Either way, noth
 - If a cell is asked for more, each outflow becomes outflow × held ÷ the sum of its outflows, even
   where that product or sum wouldn't fit. An `Int` rounds that size down, and the rest stays.
 - With floats, rounding never makes a cell give too much, but one that runs dry may keep a trace.
+- A covered cell is only a sum, so it can still fall below zero if a cell on it was below zero already.
 
 This is demo/flood.stet, which steps, regrids and drains:
 
@@ -243,6 +244,16 @@ These hold for every call that returns. The claims are in patchgrid.stet and pro
 - `each_finest` visits each finest cell once, with its amount, and no other cell, unless your closure
   fails first. With whole numbers, those cells add up to the total.
 
+**Borders and flow**
+- `borders_of` lists each of a finest cell's borders once, and no other. They cover its four sides
+  exactly once, and both neighbors list the same border. It refuses just the cells that aren't finest.
+- `each_border` visits each border once, and nothing else, unless your closure fails first.
+- With whole numbers, the total before a step is exactly the total after it plus the net amount that
+  it returns, whether or not it's limited.
+- A limited step never takes a finest cell from zero or more to below zero, or lowers one that's
+  below zero already. That holds for floats too.
+- A step that fails changes nothing.
+
 **Panics**
 - No call on a `Grid<Int>` panics, unless it runs out of memory or stack, or is given a size, an
   option or a level that's out of range, as listed above.
@@ -251,20 +262,27 @@ These hold for every call that returns. The claims are in patchgrid.stet and pro
 - Nothing is proved about memory or time.
 - What `map` writes is proved only for a closure that edits no variable and uses no port.
 - A claim can't name a closure's calls. So those of `each_finest` are about `show`, a one-line helper
-  in src/visiting.stet. That your closure gets just what `show` does is only tested.
+  in src/visiting.stet. That your closure gets just what `show` does is only tested. The same goes
+  for `each_border` and `show_border`.
 - The proofs are for the amounts and closures in this package, which include those in
   tests/own_amounts.stet. To have one proved for yours, put a claim on your function that calls it.
 - "Whole numbers" are `Int`s, or a type that gives `units`. Totals of floats are kept only up to
   rounding, and nothing is proved about them.
 - The claims share a few small helpers with the code, such as `Rect.has`, `Rect.area`,
-  `Rect.coarsened` and `Frame.can_refine`. A slip in one could change both.
+  `Rect.coarsened`, `Rect.edge`, `Rect.span` and `Frame.can_refine`. A slip in one could change
+  both.
 
 ## What's only tested
 - Where cuts fall, and which way a small patch grows.
-- Which finer cell gets which share, which cells `flags_where` lists, and the order of visits.
+- Which finer cell gets which share, which cells `flags_where` lists, and the order of visits and
+  of borders.
+- That a step asks your rule once for each border, with the amounts from before, and moves just what
+  it answers between those cells.
+- The size of a limited step's cuts, and that it cuts nothing else. That no cell gives more than it
+  held is proved of a step's list of moves for `Int`s, and is only tested for floats.
 - That `map` calls your closure once for each finest cell, and for no other.
-- That `Overflow` comes only when a sum doesn't fit. The claims would let `set`, `add_at`, `map` and
-  `total` fail with it at any time.
+- That `Overflow` comes only when a sum doesn't fit. The claims would let `set`, `add_at`, `map`,
+  `total` and a step fail with it at any time.
 - That the totals of floats are kept up to rounding, and that finite ones never add up to infinity.
 - That calls on other amounts than `Int` don't panic. Their indexes and arithmetic are checked at run
   time.
@@ -273,6 +291,8 @@ These hold for every call that returns. The claims are in patchgrid.stet and pro
 tests/model.tests runs random steps against a plain model, and compares every cell after each call.
 It draws refused calls, amounts near both ends of an `Int`, and ratios from 2 to 17.
 tests/floats.tests checks the sums of floats, from tiny ones to those that overflow.
+tests/borders.tests and tests/limited.tests have models of their own, and tests/limited_floats.tests
+compares floats with whole numbers at every scale.
 tests/limits.tests tries the largest sizes and options, and test/write_speed.stet times writes at
 large ratios.
 
