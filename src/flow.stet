@@ -16,6 +16,7 @@ import ./visiting { lists_finest }
 // A step that hasn't been taken yet. `held` and `moves` know each finest cell by its number.
 pub data Step<T: Flowing> { numbering: Numbering, held: List<T>, moves: List<Move<T>> }
 
+// Asks the rule about each border, in the order of `visit_borders`.
 pub fn plan_step<T: Flowing, E>(
   levels: [Level<T>],
   frame: Frame,
@@ -32,6 +33,8 @@ pub fn plan_step<T: Flowing, E>(
   proof numbering.finds_each_cell(levels, frame.ratio)
   held = amounts_in(levels, numbering.cells)
   var moves = List<Move<T>>()
+
+  // An amount has no zero, so adding up the net amount needs an outer move. This border gives one.
   spec corner = corner_border(levels, frame)
   for first, cell in numbering.cells {
     invariant stay_among(moves, held.size)
