@@ -310,12 +310,12 @@ that they change. So a write took about 2 µs at a ratio of 100, and 0.5 ms at 1
 writes, use more levels of a smaller ratio, or one `map`.
 
 A step's time goes with the number of borders, and not with their lengths. test/flow_speed.stet times
-one step over a million finest cells, with a rule that does next to nothing. The best of three was:
+one step over a million finest cells, with a rule that does next to nothing. The better of two was:
 
 | Grid | `flow` | `flow_limited` | The same, with floats |
 |-|-|-|-|
-| 1,000 by 1,000 coarse cells | 160 ms | 180 ms | 180 ms |
-| The same with 22 levels, so that each border is 2 million long | 150 ms | 190 ms | 200 ms |
-| A checkerboard of 200,000 patches | 320 ms | 360 ms | 360 ms |
-| One patch at a ratio of 1,000 | 150 ms | 190 ms | 200 ms |
-| 31 levels, with 333,000 cells along one coarse cell's side | 280 ms | 300 ms | 310 ms |
+| 1,000 by 1,000 coarse cells | 260 ms | 290 ms | 320 ms |
+| The same with 22 levels, so that each border is 2 million long | 270 ms | 300 ms | 330 ms |
+| A checkerboard of 200,000 patches | 470 ms | 360 ms | 430 ms |
+| One patch at a ratio of 1,000 | 170 ms | 200 ms | 220 ms |
+| 31 levels, with 333,000 cells along one coarse cell's side | 400 ms | 470 ms | 480 ms |

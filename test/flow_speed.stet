@@ -34,10 +34,10 @@ fn refined(take grid: Grid<Int>, flags: [Cell]) -> Grid<Int> {
   grid
 }
 
-// The best of a few runs, since other work may interrupt some of them.
+// The better of two runs, since other work may interrupt one.
 fn best_time<E>(work: fn() fails E) -> Duration fails E {
   var best = 1h
-  for _ in 0..3 {
+  for _ in 0..2 {
     start = Clock.monotonic()
     work()
     best = min(best, Clock.monotonic() - start)
