@@ -319,3 +319,5 @@ one step over a million finest cells, with a rule that does next to nothing. The
 | A checkerboard of 200,000 patches | 470 ms | 360 ms | 430 ms |
 | One patch at a ratio of 1,000 | 170 ms | 200 ms | 220 ms |
 | 31 levels, with 333,000 cells along one coarse cell's side | 400 ms | 470 ms | 480 ms |
+
+Those vary with the load on the machine, and other runs took from 150 to 360 ms.
