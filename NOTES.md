@@ -1,15 +1,18 @@
 # Notes
 
 ## Open questions
-- **Is rule 14 about covered cells too?** Here it's about finest cells, which are the ones that give.
-  If cells of 10 and -5 lie on one, and the first gives all that it held, their sum goes from 5 to -5.
-  That can't happen unless a finest cell was below zero before the step.
+- **May adding detail divide an old patch?** A flag in a gap that's thinner than the minimum size
+  can't get a patch of its own. Here a neighbor grows over it if that adds few cells, and is divided
+  otherwise. That reads rule 8's "never cut" as being about how flags are covered, since a regrid
+  recuts old patches too. Always growing would add a whole side of a large patch for one flag, and
+  would break rule 4 where long patches meet around a hole.
 
 ## Rules that must always hold
 1. Every cell that I flag is covered by finer cells.
 2. Patches on one level never overlap.
 3. Every patch lies within the level below.
-4. Every patch meets the fill target, or is too small to cut.
+4. Every patch meets the fill target, or is too small to cut. When I add detail, the cells that were
+   covered already count as flagged.
 5. With whole numbers, refining and coarsening never lose or invent anything.
 6. Reading a location gives me the finest cell there.
 7. Regridding leaves my amounts alone in every cell that's still there.
@@ -23,7 +26,9 @@
     that left.
 13. A finest cell's borders cover its four sides exactly once, and both neighbors see the same
     border.
-14. A limited step never takes a cell from zero or more to below zero.
+14. A limited step never takes a finest cell from zero or more to below zero.
+15. Adding detail never takes a cell away, or changes the amount in one that was there.
+16. Adding detail with the same flags a second time changes nothing.
 
 ## Other rules
 - A grid has two dimensions.
@@ -42,6 +47,8 @@
   only if the whole grid is, in cells of the level below.
 - A cut goes through a gap in the flags if there is one, or else along their sharpest edge, or else
   through the middle. It stays out of the outer eighth of a side.
+- Where adding detail divides a patch, the patches on it are divided along the same lines. A piece
+  that's too thin grows to the minimum size.
 - Sums are taken row by row, and `Overflow` is reported if any sum on the way doesn't fit, even when
   later negative amounts would bring it back. So the total of the largest Int, 1 and -1 fails.
 - A sum of finite floats that would be infinite is an `Overflow`. An infinity or a NaN that you put
