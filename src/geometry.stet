@@ -117,6 +117,11 @@ internal fn Rect.point_at(self, offset: Int) -> Point {
   Point { x: @left + offset % @width(), y: @top + offset / @width() }
 }
 
+// Its cells, row by row.
+internal fn Rect.points(self) -> List<Point> {
+  List.filled_by(@area(), offset => @point_at(offset))
+}
+
 // The same ground, in cells of the level above.
 pub fn Rect.refined(self, ratio: Ratio) -> Rect {
   require @right * ratio <= max_side and @bottom * ratio <= max_side

@@ -5,33 +5,31 @@ import ./geometry { Point, Ratio, Rect, are_disjoint }
 // Smaller tiles have fewer patches to search, but take more memory.
 const tile_side = 8
 
-// The positions of the patches that touch each square of cells. Squares that none touch are left
-// out, since a fine level is mostly empty.
-type Tiles = Map<Point, List<Size>>
+// An entry for each of the patches that touch each square of cells. Squares that none touch are
+// left out, since a fine level is mostly empty.
+pub type Tiles<T> = Map<Point, List<T>>
 
-pub type Layout { pub readonly patches: List<Rect>, tiles: Tiles }
+pub type Layout { pub readonly patches: List<Rect>, tiles: Tiles<Size> }
   claim are_disjoint(@patches)
   claim every _, listed in @tiles {
     every index in listed { index < @patches.size }
   }
-  claim every index, patch in @patches {
-    every point: Point {
-      if patch.has(point) { is_listed(@tiles, point.coarsened(tile_side), index) }
-    }
-  }
+  claim every index, patch in @patches { is_listed_all_over(@tiles, patch, index) }
 
 pub fn Layout.new(take patches: List<Rect>) -> Layout {
   proved require are_disjoint(patches)
 
   claim result.patches == old patches
 
-  var tiles: Tiles = Map()
-  for index, patch in patches { list_patch(edit tiles, patch.coarsened(tile_side), index) }
+  var tiles: Tiles<Size> = Map()
+  for index, patch in patches { list_patch(edit tiles, patch, index) }
   Layout { patches, tiles }
 }
 
-fn list_patch(edit tiles: Tiles, touched: Rect, index: Size) {
-  claim is_added_where(old tiles, tiles, index, tile => touched.has(tile))
+pub fn list_patch<T: Key + Plain>(edit tiles: Tiles<T>, patch: Rect, entry: T) {
+  claim is_added_where(old tiles, tiles, entry, tile => patch.coarsened(tile_side).has(tile))
+
+  touched = patch.coarsened(tile_side)
 
   // A patch that's far too large panics here at once. Without this it would slowly fill the memory.
   tiles.reserve(touched.area())
@@ -40,13 +38,28 @@ fn list_patch(edit tiles: Tiles, touched: Rect, index: Size) {
       invariant is_added_where(
         old tiles,
         tiles,
-        index,
+        entry,
         tile => touched.has(tile) and (tile.y, tile.x) < (y, x),
       )
 
-      tiles.get_or_insert(Point { x, y }, []).push(index)
+      tiles.get_or_insert(Point { x, y }, []).push(entry)
     }
   }
+}
+
+// The entries of all the patches that overlap these cells, and of some that only come close.
+pub fn listed_near<T: Key + Plain>(tiles: Tiles<T>, cells: Rect) -> Set<T> {
+  var entries = Set<T>()
+  for tile in cells.coarsened(tile_side).points() {
+    if tiles.get(tile) is some(listed) { entries.extend(listed) }
+  }
+
+  entries
+}
+
+// The same for one cell, without making a set.
+pub fn listed_at<T: Key + Plain>(tiles: Tiles<T>, point: Point) -> [T] {
+  if tiles.get(point.coarsened(tile_side)) is some(listed) { listed } else { [] }
 }
 
 // The position of the patch that has this cell.
@@ -66,6 +79,10 @@ pub fn Layout.has(self, point: Point) -> Bool {
   @find(point) is not none
 }
 
+pub fn Layout.overlapping(self, cells: Rect) -> List<Rect> {
+  listed_near(@tiles, cells).map(index => @patches[index]).filter(patch => patch.overlaps(cells))
+}
+
 pub spec fn Layout.covers(self, point: Point) -> Bool {
   any patch in @patches { patch.has(point) }
 }
@@ -79,15 +96,26 @@ pub spec fn Layout.coarsened(self, ratio: Ratio) -> [Rect] {
   @patches.map(patch => patch.coarsened(ratio))
 }
 
-spec fn is_listed(tiles: Tiles, tile: Point, index: Int) -> Bool {
-  tiles.get(tile) is some(listed) and any other in listed { other == index }
+pub spec fn is_listed_all_over<T: Key + Plain>(tiles: Tiles<T>, patch: Rect, entry: T) -> Bool {
+  every point: Point {
+    if patch.has(point) { is_listed(tiles, point.coarsened(tile_side), entry) }
+  }
 }
 
-spec fn is_added_where(before: Tiles, after: Tiles, added: Int, gains: fn(Point) -> Bool) -> Bool {
+spec fn is_listed<T: Key + Plain>(tiles: Tiles<T>, tile: Point, entry: T) -> Bool {
+  tiles.get(tile) is some(listed) and any other in listed { other == entry }
+}
+
+spec fn is_added_where<T: Key + Plain>(
+  before: Tiles<T>,
+  after: Tiles<T>,
+  added: T,
+  gains: fn(Point) -> Bool,
+) -> Bool {
   every tile: Point {
-    every index: Size {
-      is_listed(after, tile, index)
-        == (is_listed(before, tile, index) or (index == added and gains(tile)))
+    every entry: T {
+      is_listed(after, tile, entry)
+        == (is_listed(before, tile, entry) or (entry == added and gains(tile)))
     }
   }
 }
