@@ -72,6 +72,17 @@ pub fn Rect.overlaps(self, other: Rect) -> Bool {
   @left < other.right and other.left < @right and @top < other.bottom and other.top < @bottom
 }
 
+internal fn Rect.intersection(self, other: Rect) -> Rect {
+  require @overlaps(other)
+
+  Rect {
+    left: max(@left, other.left),
+    top: max(@top, other.top),
+    right: min(@right, other.right),
+    bottom: min(@bottom, other.bottom),
+  }
+}
+
 // The line that a side lies on.
 internal fn Rect.edge(self, side: Direction) -> Edge {
   match side {

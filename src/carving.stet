@@ -1,0 +1,55 @@
+// Cuts holes out of rectangles.
+
+import ./geometry { Rect, Side }
+
+// Returns rectangles that have just the cells of `wholes` that are in no hole.
+pub fn carve(take wholes: List<Rect>, holes: [Rect], min_side: Side) -> List<Rect> {
+  for hole in holes {
+    wholes = wholes.flat_map(whole => without(whole, hole, min_side))
+  }
+
+  wholes
+}
+
+// Of the two ways to cut around a hole, this takes the one that leaves less in thin parts, or else
+// the one with shorter cuts.
+pub fn without(whole: Rect, hole: Rect, min_side: Side) -> List<Rect> {
+  if not whole.overlaps(hole) { return [whole] }
+
+  core = whole.intersection(hole)
+  in_rows = parts_around(core, whole, is_in_rows: true)
+  in_columns = parts_around(core, whole, is_in_rows: false)
+  if (thin_area(in_rows, min_side), whole.width())
+      <= (thin_area(in_columns, min_side), whole.height()) {
+    in_rows
+  } else {
+    in_columns
+  }
+}
+
+// The corners go to the parts above and below the core, or else to those beside it.
+fn parts_around(core: Rect, whole: Rect, is_in_rows: Bool) -> List<Rect> {
+  (across, down) = if is_in_rows { (whole, core) } else { (core, whole) }
+  var parts = List<Rect>()
+  if whole.top < core.top {
+    parts.push(Rect { ..across, top: whole.top, bottom: core.top })
+  }
+
+  if whole.left < core.left {
+    parts.push(Rect { ..down, left: whole.left, right: core.left })
+  }
+
+  if core.right < whole.right {
+    parts.push(Rect { ..down, left: core.right, right: whole.right })
+  }
+
+  if core.bottom < whole.bottom {
+    parts.push(Rect { ..across, top: core.bottom, bottom: whole.bottom })
+  }
+
+  parts
+}
+
+fn thin_area(parts: [Rect], min_side: Side) -> i128 {
+  parts.sum(part => if min(part.width(), part.height()) < min_side { i128(part.area()) } else { 0 })
+}
