@@ -83,6 +83,16 @@ internal fn Rect.intersection(self, other: Rect) -> Rect {
   }
 }
 
+// The smallest rectangle that encloses both.
+internal fn Rect.joined(self, other: Rect) -> Rect {
+  Rect {
+    left: min(@left, other.left),
+    top: min(@top, other.top),
+    right: max(@right, other.right),
+    bottom: max(@bottom, other.bottom),
+  }
+}
+
 // The line that a side lies on.
 internal fn Rect.edge(self, side: Direction) -> Edge {
   match side {
