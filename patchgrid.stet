@@ -8,6 +8,7 @@ pub module
 import ./src/amount as amounts { add_up }
 import ./src/borders { borders_around, show_border, visit_borders }
 import ./src/cluster
+import ./src/detail { extend_layouts }
 import ./src/flow { plan_step, take_step }
 import ./src/frame as frames { Frame }
 import ./src/geometry { are_disjoint, max_side }
@@ -394,6 +395,18 @@ pub fn Grid.regrid(edit self, flags: [Cell]) fails BadFlag {
   if flags.first_where(flag => not @frame.can_refine(flag)) is some(cell) { fail BadFlag { cell } }
 
   move_to_layouts(edit @levels, plan_layouts(@frame, flags, @fit), @frame.ratio)
+}
+
+// Covers these cells with finer ones as `regrid` does, but keeps every cell that the grid has. A
+// flag on a cell that's already covered asks for nothing.
+pub fn Grid.add_detail(edit self, flags: [Cell]) fails BadFlag {
+  if flags.first_where(flag => not @frame.can_refine(flag)) is some(cell) { fail BadFlag { cell } }
+
+  uncovered = flags.filter(flag => not @is_covered(flag))
+  if uncovered.is_empty() { return }
+
+  layouts = extend_layouts(@levels.map(level => copy level.layout), @frame, uncovered, @fit)
+  move_to_layouts(edit @levels, layouts, @frame.ratio)
 }
 
 // The rest is for proofs about a grid.

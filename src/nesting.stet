@@ -26,7 +26,7 @@ pub fn layout_above(below: Layout, flags: [Point], ratio: Ratio, fit: Fit) -> La
 
 // Each patch's flags are covered apart from the others, so no new patch can reach over the edge of
 // the level that it lies on.
-fn cover_each_patch(below: Layout, flags: [Point], fit: Fit) -> List<Rect> {
+pub fn cover_each_patch(below: Layout, flags: [Point], fit: Fit) -> List<Rect> {
   proved require every flag in flags { below.covers(flag) }
 
   claim every flag in flags {

@@ -37,6 +37,7 @@ fn use_everything<T: Amount>(amount: T, options: Options, flag: Cell, location: 
   var grid = Grid<T>.new(4, 4, amount, options)
   grid.set(flag, amount)
   grid.regrid(grid.flags_where((cell, _) => cell == flag))
+  grid.add_detail([Cell { ..flag, x: 0 }])
   grid.add_at(location, grid.total())
 
   var shown = List<T>()

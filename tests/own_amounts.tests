@@ -24,3 +24,12 @@ test "a record flows by its own functions" {
   expect grid.get(Cell { level: 0, x: 0, y: 0 }) == Flood { liters: 6, silt: 0.75 }
   expect grid.get(Cell { level: 0, x: 1, y: 0 }) == Flood { liters: 14, silt: 1.25 }
 }
+
+test "added detail is shared out, and old detail isn't dealt again" {
+  var grid = Grid<Letters>.new(4, 1, Letters { text: "abcd" })
+  grid.regrid([Cell { level: 0, x: 0, y: 0 }])
+  grid.set(Cell { level: 1, x: 0, y: 0 }, Letters { text: "WXYZ" })
+  grid.add_detail([Cell { level: 0, x: 3, y: 0 }])
+  expect grid.get(Cell { level: 1, x: 0, y: 0 })?.text == "WXYZ"
+  expect grid.get(Cell { level: 1, x: 6, y: 1 })?.text == "c"
+}

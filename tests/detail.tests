@@ -1,0 +1,91 @@
+import patchgrid { BadFlag, Cell, Grid, Options, Rect }
+import ./samples { cell }
+
+fn new_grid() -> Grid<Int> { Grid<Int>.new(12, 8, 16, Options { levels: 3 }) }
+
+// A level's patches, as sorted lists of their left, top, right and bottom.
+fn patches(grid: Grid<Int>, level: Int) -> List<List<Int>> {
+  grid.patches(level).map(patch => edges(patch)).sorted()
+}
+
+fn edges(patch: Rect) -> List<Int> { [patch.left, patch.top, patch.right, patch.bottom] }
+
+fn breach() -> List<Cell> { [cell(0, 8, 4), cell(0, 9, 4), cell(0, 8, 5), cell(0, 9, 5)] }
+
+fn two_places() -> Grid<Int> {
+  var grid = new_grid()
+  grid.regrid([cell(0, 1, 1)])
+  grid.set(cell(1, 2, 2), 50)
+  grid.add_detail(breach())
+  grid
+}
+
+fn two_levels() -> Grid<Int> {
+  var grid = two_places()
+  grid.add_detail([cell(1, 2, 2)])
+  grid
+}
+
+test "a flagged cell needn't exist yet" {
+  var grid = new_grid()
+  grid.add_detail([cell(1, 18, 10)])
+  expect patches(grid, 1) == [[18, 10, 22, 14]] and patches(grid, 2) == [[36, 20, 40, 24]]
+  expect grid.get(cell(1, 18, 10)) == 4 and grid.get(cell(2, 36, 20)) == 1 and grid.total() == 1536
+}
+
+test "detail in one place is kept when another gets some" {
+  grid = two_places()
+  expect patches(grid, 1) == [[2, 2, 6, 6], [16, 8, 20, 12]]
+  expect grid.get(cell(1, 2, 2)) == 50 and grid.get(cell(1, 16, 8)) == 4 and grid.total() == 1582
+}
+
+test "detail on an old patch shares what its cells hold now" {
+  grid = two_levels()
+  expect patches(grid, 1) == patches(two_places(), 1) and patches(grid, 2) == [[4, 4, 8, 8]]
+  (x, y, amount) = each((4, 4, 13), (5, 4, 13), (4, 5, 12), (5, 5, 12))
+  expect grid.get(cell(2, x, y)) == amount and grid.total() == 1582
+}
+
+test "distant patches aren't joined, though a regrid of their cells would join them" {
+  var grid = new_grid()
+  grid.regrid([cell(0, 0, 0), cell(0, 1, 1), cell(0, 2, 0), cell(0, 3, 2)])
+  expect patches(grid, 1) == [[0, 0, 4, 4], [4, 0, 8, 6]]
+
+  grid.add_detail(breach())
+  expect patches(grid, 1) == [[0, 0, 4, 4], [4, 0, 8, 6], [16, 8, 20, 12]]
+  expect grid.get(cell(1, 0, 4)) is none
+}
+
+test "flags on covered cells change nothing" {
+  var grid = two_levels()
+  flags: List<Cell> = each([], [cell(0, 2, 2)], [cell(1, 2, 2), cell(1, 2, 2)])
+  grid.add_detail(flags)
+  expect grid == two_levels()
+}
+
+test "a bad flag is refused, and the good ones aren't covered" {
+  var grid = two_levels()
+  bad = each(cell(0, 12, 0), cell(2, 4, 4), cell(-1, 0, 0), cell(1, 0, Int.min_value()))
+  expect grid.add_detail([cell(0, 5, 5), bad]) fails BadFlag { cell: refused } and refused == bad
+  expect grid == two_levels() and not grid.is_covered(cell(0, 5, 5))
+}
+
+test "added cells have borders, and a regrid replaces them" {
+  var grid = two_levels()
+  on_right = grid.borders_of(cell(0, 7, 4))
+    .filter(border => { border.first == cell(0, 7, 4) and border.side == :right })
+
+  expect on_right.map(border => border.second) == [cell(1, 16, 8), cell(1, 16, 9)]
+  expect on_right.all(border => border.length == 2)
+
+  grid.regrid([cell(0, 1, 1)])
+  expect patches(grid, 1) == [[2, 2, 6, 6]] and patches(grid, 2).is_empty()
+  expect grid.get(cell(1, 2, 2)) == 50
+  expect grid.get(cell(0, 8, 4)) == 16 and not grid.is_covered(cell(0, 8, 4))
+}
+
+test "a flag beside an old patch gets a patch that faces away from it" {
+  var grid = two_places()
+  grid.add_detail([cell(0, 7, 4)])
+  expect patches(grid, 1) == [[2, 2, 6, 6], [12, 8, 16, 12], [16, 8, 20, 12]]
+}
