@@ -23,18 +23,39 @@ pub data Site {
 }
 
 // The windows replace the regions that they displace, along with what remains of those.
-data Plan { windows: List<Rect>, displaced: List<Rect>, remains: List<Rect>, cost: Cost }
+data Plan {
+  windows: List<Rect>,
+  displaced: List<Rect>,
+  remains: List<Rect>,
+  // How many of the new cells are needed.
+  useful: Size,
+  cost: Cost,
+}
 
 // The lesser cost wins, and earlier fields count first. Waste is new cells that aren't needed.
-data Cost { settled: Int, displaced: Int, slivers: Int, remains: Int, waste: Int }
+data Cost { settled: Int, displaced: Int, slivers: Int, remains: Int, waste: Size }
 
 Cost is Ordered
 
 pub fn squeeze_in(edit draft: Draft, point: Point, site: Site) {
   cell = Rect { left: point.x, top: point.y, right: point.x + 1, bottom: point.y + 1 }
-  plan = search(draft, cell, site)
+  plan = best_plan(draft, cell, site)
   for region in plan.displaced { draft.remove(region) }
   for region in plan.windows + plan.remains { draft.add(region) }
+}
+
+// It's better to grow a neighbor than to divide it, but not if that adds a long, empty side to it.
+fn best_plan(draft: Draft, cell: Rect, site: Site) -> Plan {
+  var best = search(draft, cell, site)
+  if best.displaced.is_empty() { return best }
+
+  for neighbor in draft.overlapping(reach_of(cell, site)) {
+    grown = Plan.new([neighbor.joined(cell)], draft, site)
+    is_cheap = grown.cost.waste - grown.useful < site.fit.min_side * site.fit.min_side
+    if is_cheap and grown.sliver(site) is none and grown.cost < best.cost { best = grown }
+  }
+
+  best
 }
 
 // A sliver is outside the windows, so they grow in each round. At worst they fill the parent, which
@@ -65,15 +86,16 @@ fn Plan.new(take windows: List<Rect>, draft: Draft, site: Site) -> Plan {
   displaced = Set.of(windows.flat_map(window => draft.overlapping(window).keys())).keys()
   remains = carve(displaced, windows, site.fit.min_side)
   gained = carve(windows, displaced, 1).flat_map(part => part.points())
+  useful = gained.count(point => site.needed.has(point))
   cost = Cost {
     settled: displaced.count(region => site.settled.has(region)),
     displaced: displaced.size,
     slivers: remains.count(part => not is_no_sliver(part, site.parent, site.fit)),
     remains: remains.size,
-    waste: gained.count(point => not site.needed.has(point)),
+    waste: gained.size - useful,
   }
 
-  Plan { windows, displaced, remains, cost }
+  Plan { windows, displaced, remains, useful, cost }
 }
 
 fn Plan.sliver(self, site: Site) -> Rect? {

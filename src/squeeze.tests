@@ -15,7 +15,11 @@ test "a window slides to where there's room" {
   expect regions_after(4, 4, [right, below]) == Set.of([right, below, rect(3, 3, 5, 5)])
 }
 
-test "in a thin gap, it takes cells from a neighbor" {
+test "in a thin gap, a small neighbor grows" {
+  expect regions_after(0, 0, [rect(1, 0, 21, 4)]) == Set.of([rect(0, 0, 21, 4)])
+}
+
+test "a large one is divided instead" {
   expect regions_after(0, 0, [rect(1, 0, 21, 21)])
     == Set.of([rect(0, 0, 2, 2), rect(2, 0, 21, 2), rect(1, 2, 21, 21)])
 }

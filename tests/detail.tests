@@ -1,5 +1,5 @@
 import patchgrid { BadFlag, Cell, Grid, Options, Rect }
-import ./samples { cell }
+import ./samples { cell, cells_in }
 
 fn new_grid() -> Grid<Int> { Grid<Int>.new(12, 8, 16, Options { levels: 3 }) }
 
@@ -9,6 +9,10 @@ fn patches(grid: Grid<Int>, level: Int) -> List<List<Int>> {
 }
 
 fn edges(patch: Rect) -> List<Int> { [patch.left, patch.top, patch.right, patch.bottom] }
+
+fn block(level: Int, left: Int, top: Int, right: Int, bottom: Int) -> List<Cell> {
+  cells_in(level, Rect { left, top, right, bottom })
+}
 
 fn breach() -> List<Cell> { [cell(0, 8, 4), cell(0, 9, 4), cell(0, 8, 5), cell(0, 9, 5)] }
 
@@ -88,4 +92,29 @@ test "a flag beside an old patch gets a patch that faces away from it" {
   var grid = two_places()
   grid.add_detail([cell(0, 7, 4)])
   expect patches(grid, 1) == [[2, 2, 6, 6], [12, 8, 16, 12], [16, 8, 20, 12]]
+}
+
+test "a patch grows into a thin gap that's all flagged" {
+  var grid = new_grid()
+  grid.regrid(block(0, 0, 0, 11, 8))
+  grid.add_detail(block(0, 11, 0, 12, 8))
+  expect patches(grid, 1) == [[0, 0, 24, 16]]
+}
+
+test "a patch that's divided for one flag divides the patch on it too" {
+  var grid = new_grid()
+  grid.regrid(block(0, 1, 0, 12, 8) + block(1, 10, 2, 14, 8))
+  grid.set(cell(2, 20, 8), 50)
+  grid.add_detail([cell(0, 0, 0)])
+  expect patches(grid, 1) == [[0, 0, 4, 4], [2, 4, 24, 16], [4, 0, 24, 4]]
+  expect patches(grid, 2) == [[20, 4, 28, 8], [20, 8, 28, 16]]
+  expect grid.get(cell(2, 20, 8)) == 50
+}
+
+test "flags all around an old patch get a few large patches, and leave it alone" {
+  var grid = new_grid()
+  grid.regrid([cell(0, 4, 3)])
+  grid.add_detail(block(0, 0, 0, 12, 8))
+  expect patches(grid, 1)
+    == [[0, 0, 8, 16], [8, 0, 12, 6], [8, 6, 12, 10], [8, 10, 12, 16], [12, 0, 24, 16]]
 }

@@ -4,7 +4,7 @@ import patchgrid {
   BadFlag, Border, Cell, Fit, Grid, NotFinest, Options, Outside, Overflow, Point, Rect,
 }
 import random
-import ./samples { all_borders }
+import ./samples { all_borders, cells_in }
 
 type Few = Int where 1 <= it <= 4
 type Percent = Int where 0 <= it <= 100
@@ -120,15 +120,6 @@ fn Model.move_to(edit self, cells: Set<Cell>) {
   }
 
   @finest = Map.of_pairs(sums.map((cell, sum) => (cell, Int(sum))))
-}
-
-fn cells_in(level: Int, rect: Rect) -> List<Cell> {
-  var cells = List<Cell>()
-  for y in rect.top..rect.bottom {
-    for x in rect.left..rect.right { cells.push(Cell { level, x, y }) }
-  }
-
-  cells
 }
 
 fn all_cells(grid: Grid<Int>) -> List<Cell> {

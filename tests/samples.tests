@@ -1,8 +1,17 @@
 // Grids that the tests of borders and flow share.
-import patchgrid { Amount, Border, Cell, Fit, Grid, Options }
+import patchgrid { Amount, Border, Cell, Fit, Grid, Options, Rect }
 import random
 
 pub fn cell(level: Int, x: Int, y: Int) -> Cell { Cell { level, x, y } }
+
+pub fn cells_in(level: Int, rect: Rect) -> List<Cell> {
+  var cells = List<Cell>()
+  for y in rect.top..rect.bottom {
+    for x in rect.left..rect.right { cells.push(Cell { level, x, y }) }
+  }
+
+  cells
+}
 
 // 2 by 1 coarse cells, with one flag on the last level but one.
 pub fn pair_refined_at(flag: Cell, amount: Int = 100) -> Grid<Int> {
