@@ -18,6 +18,7 @@ type Step =
   | flag_more(Few)
   | drop_some_flags
   | keep_flags
+  | add_detail(Few)
   | add(Quantity)
   | set(Quantity)
   | scramble
@@ -151,7 +152,13 @@ fn check_patches(grid: Grid<Int>, model: Model, flags: [Cell], fit: Fit) {
       expect wanted > 0
       expect 100 * wanted >= fit.fill_percent * inside.size or max(width, height) < 2 * fit.min_side
     }
+  }
+}
 
+fn check_cuts(grid: Grid<Int>, model: Model, flags: [Cell], fit: Fit) {
+  flagged = Set.of(flags.flat_map(flag => model.lineage(flag)))
+  for level in 1..grid.level_count() {
+    below = grid.bounds(level - 1)
     for parent in grid.patches(level - 1) {
       cluster = cells_in(level - 1, parent).filter(cell => flagged.has(cell))
       if cluster.is_empty() { continue }
@@ -232,8 +239,32 @@ type Run { grid: Grid<Int>, model: Model, fit: Fit, flags: List<Cell>, rng: rand
 fn Run.regrid(edit self, take flags: List<Cell>) {
   @grid.regrid(flags)
   check_patches(@grid, @model, flags, @fit)
+  check_cuts(@grid, @model, flags, @fit)
   @model.move_to(Set.of(all_cells(@grid)))
   @flags = flags
+}
+
+fn Run.add_detail(edit self, flags: [Cell]) {
+  before = copy @grid
+  covered = all_cells(before).filter(cell => not @model.finest.has(cell))
+  @grid.add_detail(flags)
+  check_patches(@grid, @model, flags + covered, @fit)
+  @model.move_to(Set.of(all_cells(@grid)))
+
+  var again = copy @grid
+  again.add_detail(flags)
+  expect again == @grid
+
+  // Neither the flags' order matters, nor repeats, nor flags on covered cells.
+  var padded = copy before
+  padded.add_detail(covered + flags.reversed() + flags)
+  expect padded == @grid
+
+  if covered.is_empty() {
+    var regridded = copy before
+    regridded.regrid(flags)
+    expect regridded == @grid
+  }
 }
 
 fn Run.add_at(edit self, location: Cell, amount: Int) {
@@ -317,6 +348,7 @@ fn Run.take_step(edit self, step: Step) {
     :flag_more(count) => @regrid(@flags + clumps(@grid, count, edit @rng))
     :drop_some_flags => @regrid(@flags.filter(_ => @rng.below(2) == 0))
     :keep_flags => @regrid(@flags)
+    :add_detail(count) => @add_detail(clumps(@grid, count, edit @rng))
     :add(quantity) => @add_at(location, quantity.amount())
     :set(quantity) => @set(finest, quantity.amount())
     :scramble => @map((cell, amount) => (7 * cell.x + cell.y) -% amount)
@@ -327,6 +359,7 @@ fn Run.take_step(edit self, step: Step) {
       bad = edge.map(crossed => beyond(crossed, @grid, cell)) else location
       flags = clumps(@grid, 1, edit @rng) + [bad] + @flags
       expect @grid.regrid(flags) fails BadFlag { cell: refused } and refused == bad
+      expect @grid.add_detail(flags) fails BadFlag { cell: unadded } and unadded == bad
     }
     :add_outside(edge) => {
       outside = beyond(edge, @grid, location).point()
@@ -347,12 +380,16 @@ fn compare(width: Int, height: Int, options: Options, seed: u32, steps: [Step]) 
   check_amounts(run.grid, run.model)
 
   // Only a step's own call comes before its check, since a regrid could hide a wrong write.
+  var regridded = all_cells(run.grid)
   for step in steps {
     before = all_cells(run.grid)
     run.take_step(step)
     check_amounts(run.grid, run.model)
-    if step is not :flag_afresh(_) | :flag_more(_) | :drop_some_flags {
-      expect all_cells(run.grid) == before
+    match step {
+      :flag_afresh(_) | :flag_more(_) | :drop_some_flags => regridded = all_cells(run.grid)
+      :keep_flags => expect all_cells(run.grid) == regridded
+      :add_detail(_) => expect Set.of(all_cells(run.grid)).has_all(Set.of(before))
+      else => expect all_cells(run.grid) == before
     }
   }
 }
