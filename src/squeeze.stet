@@ -72,7 +72,7 @@ fn search(draft: Draft, cell: Rect, site: Site) -> Plan {
         none => next.add(plan.windows)
         some(sliver) => if rank < beam_width {
           for window in windows_around(sliver, draft, site) {
-            next.add(with_window(plan.windows, window))
+            next.add(with_window(copy plan.windows, window))
           }
         }
       }

@@ -1,4 +1,5 @@
-import patchgrid { BadFlag, Cell, Grid, Options, Rect }
+import patchgrid { BadFlag, Cell, Fit, Grid, Options, Rect }
+import random
 import ./samples { cell, cells_in }
 
 fn new_grid() -> Grid<Int> { Grid<Int>.new(12, 8, 16, Options { levels: 3 }) }
@@ -117,4 +118,58 @@ test "flags all around an old patch get a few large patches, and leave it alone"
   grid.add_detail(block(0, 0, 0, 12, 8))
   expect patches(grid, 1)
     == [[0, 0, 8, 16], [8, 0, 12, 6], [8, 6, 12, 10], [8, 10, 12, 16], [12, 0, 24, 16]]
+}
+
+fn finer_cells(grid: Grid<Int>) -> Int {
+  var count = 0
+  for level in 1..grid.level_count() { count += grid.patches(level).sum(patch => patch.area()) }
+  count
+}
+
+fn changed_patches(before: Grid<Int>, after: Grid<Int>, level: Int) -> Int {
+  Set.of(before.patches(level)).difference(Set.of(after.patches(level))).size
+}
+
+test "each distant flag adds 48 cells to a ring, and changes none of its patches" {
+  var grid = Grid<Int>.new(100, 100, 16, Options { levels: 4 })
+  grid.regrid(block(1, 0, 0, 200, 200).filter(at => {
+    60 * 60 <= (at.x - 100).pow(2) + (at.y - 100).pow(2) < 62 * 62
+  }))
+
+  ring = copy grid
+  for count in 1..=10 {
+    grid.add_detail([cell(2, 20 * count, 8)])
+    expect finer_cells(grid) == finer_cells(ring) + 48 * count
+  }
+
+  expect changed_patches(ring, grid, 1) == 0 and changed_patches(ring, grid, 2) == 0
+}
+
+// Whether some square of uncovered coarse cells has the flag in it.
+fn has_room(grid: Grid<Int>, flag: Cell, side: Int) -> Bool {
+  corners = block(0, max(flag.x - side + 1, 0), max(flag.y - side + 1, 0), flag.x + 1, flag.y + 1)
+  corners.any(corner => {
+    square = block(0, corner.x, corner.y, corner.x + side, corner.y + side)
+    square.all(at => grid.get(at) is not none and not grid.is_covered(at))
+  })
+}
+
+// This leaves many thin gaps, where one careless choice would recut hundreds of patches.
+test "filling a grid one flag at a time never adds or disturbs much" {
+  (min_side, fill_percent) = (each(1, 2, 3, 4), each(0, 70))
+  var grid =
+    Grid<Int>.new(10 * min_side, 10 * min_side, 1, Options { fit: Fit { min_side, fill_percent } })
+  var flags = cells_in(0, grid.bounds(0)), rng = random.new(1)
+  rng.shuffle(edit flags)
+  for flag in flags {
+    before = copy grid
+    grid.add_detail([flag])
+    (added, changed) = (finer_cells(grid) - finer_cells(before), changed_patches(before, grid, 1))
+    in_a_regrid = (2 * min_side).pow(2)
+    if has_room(before, flag, min_side) {
+      expect added == in_a_regrid and changed == 0
+    } else {
+      expect added <= 2 * in_a_regrid and changed <= 8
+    }
+  }
 }
