@@ -46,7 +46,7 @@ fn extended(before: Layout, below: Layout, wanted: Set<Point>, ratio: Ratio, fit
   }
 
   left_out = needed.keys().filter(point => not draft.has(point))
-  for point in left_out.sorted_by(point => (point.y, point.x)) {
+  for point in left_out.sorted_by(point => turn_of(point)) {
     if draft.has(point) { continue }
     squeeze_in(edit draft, point, Site { parent: parent_of(point, below), fit, needed, settled })
   }
@@ -58,6 +58,13 @@ fn extended(before: Layout, below: Layout, wanted: Set<Point>, ratio: Ratio, fit
 pub fn with_covered(take wanted: Set<Point>, above: Layout, ratio: Ratio) -> Set<Point> {
   for patch in above.patches { wanted.extend(patch.coarsened(ratio).points()) }
   wanted
+}
+
+// Nearby cells go row by row, so that their windows pack well. Larger blocks go in a scattered
+// order. Otherwise a long patch would be peeled from one end, with a pass over it for each cell.
+fn turn_of(point: Point) -> (Int, Int, Int) {
+  block = point.coarsened(64)
+  ((block.x + block.y) *% 0x4F1B_BCDC_BFA5_3E0B, point.y, point.x)
 }
 
 fn parent_of(point: Point, below: Layout) -> Rect {

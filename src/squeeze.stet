@@ -4,7 +4,7 @@
 // If that leaves a sliver of one, the sliver gets a window in turn. A poor choice of windows can
 // ripple through a whole crowded level, so several are followed at once.
 
-import ./carving { carve }
+import ./carving { carve, without }
 import ./cluster { Fit, is_no_sliver }
 import ./draft { Draft }
 import ./geometry { Direction, Point, Rect, Side, Span }
@@ -23,17 +23,10 @@ pub data Site {
 }
 
 // The windows replace the regions that they displace, along with what remains of those.
-data Plan {
-  windows: List<Rect>,
-  displaced: List<Rect>,
-  remains: List<Rect>,
-  // How many of the new cells are needed.
-  useful: Size,
-  cost: Cost,
-}
+data Plan { windows: List<Rect>, displaced: List<Rect>, remains: List<Rect>, cost: Cost }
 
 // The lesser cost wins, and earlier fields count first. Waste is new cells that aren't needed.
-data Cost { settled: Int, displaced: Int, slivers: Int, remains: Int, waste: Size }
+data Cost { settled: Int, displaced: Int, slivers: Int, remains: Int, waste: Int }
 
 Cost is Ordered
 
@@ -50,12 +43,29 @@ fn best_plan(draft: Draft, cell: Rect, site: Site) -> Plan {
   if best.displaced.is_empty() { return best }
 
   for neighbor in draft.overlapping(reach_of(cell, site)) {
-    grown = Plan.new([neighbor.joined(cell)], draft, site)
-    is_cheap = grown.cost.waste - grown.useful < site.fit.min_side * site.fit.min_side
-    if is_cheap and grown.sliver(site) is none and grown.cost < best.cost { best = grown }
+    window = neighbor.joined(cell)
+    if not are_mostly_needed(without(window, neighbor, 1), draft, site) { continue }
+
+    grown = Plan.new([window], draft, site)
+    if grown.sliver(site) is none and grown.cost < best.cost { best = grown }
   }
 
   best
+}
+
+// Whether these cells are all free, and those that aren't needed never get ahead of those that are
+// by a whole patch of the minimum size. It stops early, since a neighbor's side may be very long.
+fn are_mostly_needed(strips: [Rect], draft: Draft, site: Site) -> Bool {
+  strips.all(strip => {
+    var unneeded = 0
+    for offset in 0..strip.area() {
+      point = strip.point_at(offset)
+      unneeded += if site.needed.has(point) { -1 } else { 1 }
+      if unneeded >= site.fit.min_side * site.fit.min_side or draft.has(point) { return false }
+    }
+
+    true
+  })
 }
 
 // A sliver is outside the windows, so they grow in each round. At worst they fill the parent, which
@@ -86,16 +96,15 @@ fn Plan.new(take windows: List<Rect>, draft: Draft, site: Site) -> Plan {
   displaced = Set.of(windows.flat_map(window => draft.overlapping(window).keys())).keys()
   remains = carve(displaced, windows, site.fit.min_side)
   gained = carve(windows, displaced, 1).flat_map(part => part.points())
-  useful = gained.count(point => site.needed.has(point))
   cost = Cost {
     settled: displaced.count(region => site.settled.has(region)),
     displaced: displaced.size,
     slivers: remains.count(part => not is_no_sliver(part, site.parent, site.fit)),
     remains: remains.size,
-    waste: gained.size - useful,
+    waste: gained.count(point => not site.needed.has(point)),
   }
 
-  Plan { windows, displaced, remains, useful, cost }
+  Plan { windows, displaced, remains, cost }
 }
 
 fn Plan.sliver(self, site: Site) -> Rect? {
