@@ -8,7 +8,7 @@ pub module
 import ./src/amount as amounts { add_up }
 import ./src/borders { borders_around, show_border, visit_borders }
 import ./src/cluster
-import ./src/detail { extend_layouts }
+import ./src/detail { extend_layouts, with_covered }
 import ./src/flow { plan_step, take_step }
 import ./src/frame as frames { Frame }
 import ./src/geometry { are_disjoint, max_side }
@@ -400,13 +400,43 @@ pub fn Grid.regrid(edit self, flags: [Cell]) fails BadFlag {
 // Covers these cells with finer ones as `regrid` does, but keeps every cell that the grid has. A
 // flag on a cell that's already covered asks for nothing.
 pub fn Grid.add_detail(edit self, flags: [Cell]) fails BadFlag {
+  spec asking = flags.filter(flag => not (old self).is_covered(flag))
+
+  claim fails == flags.any(flag => not @frame.can_refine(flag))
+  claim if fails or flags.all(flag => (old self).is_covered(flag)) { identical(self, old self) }
+  claim if succeeds {
+    every flag in flags { @is_covered(flag) }
+  }
+
+  // Every cell stays, with its amount.
+  claim every cell: Cell {
+    (old self).get(cell) is none or identical(@get(cell), (old self).get(cell))
+  }
+
+  claim identical(@levels[0], (old @levels)[0])
+
+  // Every patch meets the fill target, or is too small to cut. Covered cells count as flagged.
+  claim identical(self, old self) or every n in 1..@levels.size {
+    if cells_to_refine(@frame, asking) returns wanted
+        and with_covered(wanted[n - 1], (old @levels)[n].layout, @frame.ratio) returns flagged {
+      is_fitted_to(@levels[n].layout, flagged, @frame.ratio, @fit)
+    }
+  }
+
+  // No patch is below the minimum size, unless the whole grid is.
+  claim identical(self, old self) or every n in 1..@levels.size {
+    has_no_slivers(@levels[n].layout, @frame.bounds[n - 1], @frame.ratio, @fit)
+  }
+
   if flags.first_where(flag => not @frame.can_refine(flag)) is some(cell) { fail BadFlag { cell } }
 
   uncovered = flags.filter(flag => not @is_covered(flag))
   if uncovered.is_empty() { return }
 
-  layouts = extend_layouts(@levels.map(level => copy level.layout), @frame, uncovered, @fit)
-  move_to_layouts(edit @levels, layouts, @frame.ratio)
+  before = @levels.map(level => copy level.layout)
+  prove identical(uncovered, asking)
+  prove every n, layout in before { identical(layout, @levels[n].layout) }
+  move_to_layouts(edit @levels, extend_layouts(before, @frame, uncovered, @fit), @frame.ratio)
 }
 
 // The rest is for proofs about a grid.

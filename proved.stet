@@ -94,6 +94,26 @@ pub fn regrid_leaves_no_flag_coarse(
   }
 }
 
+// Adding detail never makes or loses a unit, or moves one out of any cell that was there.
+pub fn add_detail_conserves(edit grid: Grid<Int>, flags: [Cell], cell: Cell) {
+  claim if (old grid).get(cell) is not none { finest_sum(grid, cell) == finest_sum(old grid, cell) }
+
+  proof levels_agree(grid, cell)
+  grid.add_detail(flags)
+  proof levels_agree(grid, cell)
+}
+
+// Adding the same detail again never changes anything, or is refused. This returns the grid from in
+// between.
+pub fn add_detail_twice(edit grid: Grid<Int>, flags: [Cell]) -> Grid<Int> {
+  claim if succeeds { identical(grid, result) } else { identical(grid, old grid) }
+
+  grid.add_detail(flags)
+  once = copy grid
+  grid.add_detail(flags)
+  once
+}
+
 // Whatever is added at a location can be read there, and shows in the total.
 pub fn add_at_loses_nothing(edit grid: Grid<Int>, location: Point, amount: Int) {
   claim if succeeds {
@@ -225,6 +245,12 @@ pub fn regrid_never_panics(edit grid: Grid<Int>, flags: [Cell]) {
   claim never panics except ["deep recursion"]
 
   grid.regrid(flags)
+}
+
+pub fn add_detail_never_panics(edit grid: Grid<Int>, flags: [Cell]) {
+  claim never panics except ["deep recursion"]
+
+  grid.add_detail(flags)
 }
 
 pub fn borders_never_panic(grid: Grid<Int>, cell: Cell) -> List<Border> {

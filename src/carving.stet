@@ -1,10 +1,14 @@
 // Cuts holes out of rectangles.
 
-import ./geometry { Rect, Side }
+import ./geometry { Point, Rect, Side, are_apart, is_in_any }
 
 // Returns rectangles that have just the cells of `wholes` that are in no hole.
 pub fn carve(take wholes: List<Rect>, holes: [Rect], min_side: Side) -> List<Rect> {
-  for hole in holes {
+  claim is_carved(result, old wholes, holes)
+
+  for at, hole in holes {
+    invariant is_carved(wholes, old wholes, holes[..at])
+
     wholes = wholes.flat_map(whole => without(whole, hole, min_side))
   }
 
@@ -14,6 +18,8 @@ pub fn carve(take wholes: List<Rect>, holes: [Rect], min_side: Side) -> List<Rec
 // Of the two ways to cut around a hole, this takes the one that leaves less in thin parts, or else
 // the one with shorter cuts.
 pub fn without(whole: Rect, hole: Rect, min_side: Side) -> List<Rect> {
+  claim surround(result, hole, whole)
+
   if not whole.overlaps(hole) { return [whole] }
 
   core = whole.intersection(hole)
@@ -29,6 +35,10 @@ pub fn without(whole: Rect, hole: Rect, min_side: Side) -> List<Rect> {
 
 // The corners go to the parts above and below the core, or else to those beside it.
 fn parts_around(core: Rect, whole: Rect, is_in_rows: Bool) -> List<Rect> {
+  require whole.encloses(core)
+
+  claim surround(result, core, whole) and result.size <= 4
+
   (across, down) = if is_in_rows { (whole, core) } else { (core, whole) }
   var parts = List<Rect>()
   if whole.top < core.top {
@@ -52,4 +62,26 @@ fn parts_around(core: Rect, whole: Rect, is_in_rows: Bool) -> List<Rect> {
 
 fn thin_area(parts: [Rect], min_side: Side) -> i128 {
   parts.sum(part => if min(part.width(), part.height()) < min_side { i128(part.area()) } else { 0 })
+}
+
+// The parts have each cell of `whole` that's not in the hole, once.
+spec fn surround(parts: [Rect], hole: Rect, whole: Rect) -> Bool {
+  are_apart(parts)
+    and every part in parts { whole.encloses(part) and not part.overlaps(hole) }
+    and every point: Point {
+      if whole.has(point) { hole.has(point) or is_in_any(parts, point) }
+    }
+}
+
+pub spec fn is_carved(parts: [Rect], wholes: [Rect], holes: [Rect]) -> Bool {
+  (are_apart(parts) or not are_apart(wholes))
+    and every part in parts {
+      any whole in wholes { whole.encloses(part) }
+    }
+    and every part in parts {
+      every hole in holes { not part.overlaps(hole) }
+    }
+    and every point: Point {
+      if is_in_any(wholes, point) { is_in_any(holes, point) or is_in_any(parts, point) }
+    }
 }

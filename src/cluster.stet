@@ -90,7 +90,7 @@ pub spec fn is_well_fitted(patch: Rect, flags: [Point], fit: Fit) -> Bool {
   flagged > 0 and (100 * flagged >= fit.fill_percent * patch.area() or is_too_small_to_cut)
 }
 
-pub fn is_no_sliver(patch: Rect, region: Rect, fit: Fit) -> Bool {
+pub spec fn is_no_sliver(patch: Rect, region: Rect, fit: Fit) -> Bool {
   patch.width() >= min(fit.min_side, region.width())
     and patch.height() >= min(fit.min_side, region.height())
 }

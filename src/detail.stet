@@ -8,54 +8,160 @@ import ./carving { without }
 import ./cluster { Fit, is_no_sliver }
 import ./draft { Draft }
 import ./frame { Cell, Frame }
-import ./geometry { Point, Ratio, Rect }
+import ./geometry { Point, Ratio, Rect, max_side }
 import ./layout { Layout }
-import ./nesting { cover_each_patch, layout_above }
-import ./plan { cells_to_refine }
+import ./nesting { cover_each_patch, fits_on, is_nested, layout_above }
+import ./plan {
+  cells_to_refine, covers_block, has_no_slivers, has_room_to_refine, is_fitted_to,
+  is_no_sliver_when_refined, stays_in_bounds,
+}
 import ./squeeze { Site, squeeze_in }
-import ./transfer { has_block }
+import ./transfer { covers_whole_blocks, has_block, refines }
 
 // Returns a layout for each level, which covers the flags and has every cell that it had `before`.
 pub fn extend_layouts(before: [Layout], frame: Frame, flags: [Cell], fit: Fit) -> List<Layout> {
+  proved require every flag in flags { frame.can_refine(flag) }
+  proved require before.size == frame.bounds.size and before[0].patches == [frame.bounds[0]]
+  proved require every level in 1..before.size {
+    is_nested(before[level], before[level - 1], frame.ratio)
+  }
+
+  claim result.size == before.size and result[0].patches == before[0].patches
+  claim every level in 1..result.size { is_nested(result[level], result[level - 1], frame.ratio) }
+  claim every level, layout in result { keeps_cells(layout, before[level]) }
+  claim every flag in flags {
+    covers_block(result[flag.level + 1], flag.point(), frame.ratio)
+  }
+
+  claim every level in 1..result.size {
+    flagged = with_covered(cells_to_refine(frame, flags)[level - 1], before[level], frame.ratio)
+    is_fitted_to(result[level], flagged, frame.ratio, fit)
+  }
+
+  claim every level in 1..result.size {
+    has_no_slivers(result[level], frame.bounds[level - 1], frame.ratio, fit)
+  }
+
   wanted = cells_to_refine(frame, flags)
   var layouts: List<Layout> = [before[0]]
   for level in 1..before.size {
+    invariant layouts.size == level and layouts[0].patches == before[0].patches
+    invariant every done in 0..level { keeps_cells(layouts[done], before[done]) }
+    invariant every done in 1..level {
+      every point in wanted[done - 1] { covers_block(layouts[done], point, frame.ratio) }
+    }
+
+    invariant every point in wanted[level - 1] { layouts[level - 1].covers(point) }
+    invariant every patch in layouts[level - 1].patches {
+      frame.bounds[level - 1].encloses(patch) and is_no_sliver(patch, frame.bounds[level - 1], fit)
+    }
+
+    proof has_room_to_refine(layouts[level - 1], frame.bounds[level], frame.ratio)
     layouts.push(extended(before[level], layouts[level - 1], wanted[level - 1], frame.ratio, fit))
+    proof stays_in_bounds(layouts[level], layouts[level - 1], frame.bounds[level], frame.ratio)
+
+    prove every point in wanted[level] { layouts[level].covers(point) } by {
+      prove wanted[level - 1].has(point.coarsened(frame.ratio))
+    }
+
+    prove has_no_slivers(layouts[level], frame.bounds[level - 1], frame.ratio, fit)
+    prove every patch in layouts[level].patches {
+      is_no_sliver(patch, frame.bounds[level], fit)
+    } by {
+      is_no_sliver_when_refined(patch, frame.bounds[level], frame.ratio, fit)
+    }
   }
 
   layouts
 }
 
 fn extended(before: Layout, below: Layout, wanted: Set<Point>, ratio: Ratio, fit: Fit) -> Layout {
+  proved require before.is_aligned(ratio)
+  proved require every point: Point {
+    if wanted.has(point) or refines(before, point, ratio) { below.covers(point) }
+  }
+
+  proved require every patch in below.patches { max(patch.right, patch.bottom) * ratio <= max_side }
+
+  claim keeps_cells(result, before)
+  claim every point in wanted { covers_block(result, point, ratio) }
+  claim is_nested(result, below, ratio)
+  claim is_fitted_to(result, with_covered(wanted, before, ratio), ratio, fit)
+  claim every patch in result.patches { fits_on(below, patch.coarsened(ratio), fit) }
+
+  proof covers_whole_blocks(before, ratio)
   settled = Set.of(before.patches.map(patch => patch.coarsened(ratio)))
+  flags = wanted.keys().filter(point => not has_block(before, point, ratio))
   needed = with_covered(wanted, before, ratio)
+  regions = draft_regions(below, settled, flags, needed, fit).layout()
+  above = layout_above(regions, needed.keys(), ratio, fit)
+
+  prove every point: Point {
+    if needed.has(point.coarsened(ratio)) { above.covers(point) }
+  } by {
+    prove needed.keys().has(point.coarsened(ratio))
+  }
+
+  prove every region in regions.patches { fits_on(below, region, fit) }
+  prove every patch in above.patches { fits_on(below, patch.coarsened(ratio), fit) } by {
+    fits_through(below, regions, patch.coarsened(ratio), fit)
+  }
+
+  above
+}
+
+fn draft_regions(
+  below: Layout,
+  settled: Set<Rect>,
+  flags: [Point],
+  needed: Set<Point>,
+  fit: Fit,
+) -> Draft {
+  proved require every flag in flags { below.covers(flag) }
+  proved require every point in needed { below.covers(point) }
+
+  claim every point in needed { result.covers(point) }
+  claim every region in result.regions { fits_on(below, region, fit) }
+
   var draft = Draft.new()
 
   // An old patch lies on several parents if its own was just divided.
   for patch in settled {
+    invariant every region in draft.regions { fits_on(below, region, fit) }
+
     for parent in below.overlapping(patch) {
+      invariant every region in draft.regions { fits_on(below, region, fit) }
+
       add_free_parts(edit draft, patch.intersection(parent), Site { parent, fit, needed, settled })
     }
   }
 
   // These are the patches that a regrid would make.
-  flags = wanted.keys().filter(point => not has_block(before, point, ratio))
   for patch in cover_each_patch(below, flags, fit) {
+    invariant every region in draft.regions { fits_on(below, region, fit) }
+
     parent = parent_of(Point { x: patch.left, y: patch.top }, below)
     add_free_parts(edit draft, patch, Site { parent, fit, needed, settled })
   }
 
-  left_out = needed.keys().filter(point => not draft.has(point))
-  for point in left_out.sorted_by(point => turn_of(point)) {
+  left_out = needed.keys().filter(point => not draft.has(point)).sorted_by(point => turn_of(point))
+  for at, point in left_out {
+    invariant every region in draft.regions { fits_on(below, region, fit) }
+    invariant every other in needed { draft.covers(other) or left_out[at..].has(other) }
+
     if draft.has(point) { continue }
     squeeze_in(edit draft, point, Site { parent: parent_of(point, below), fit, needed, settled })
   }
 
-  layout_above(draft.layout(), needed.keys(), ratio, fit)
+  draft
 }
 
 // The cells that count as flagged: the wanted ones, and those that were covered already.
 pub fn with_covered(take wanted: Set<Point>, above: Layout, ratio: Ratio) -> Set<Point> {
+  claim every point: Point {
+    result.has(point) == ((old wanted).has(point) or refines(above, point, ratio))
+  }
+
   for patch in above.patches { wanted.extend(patch.coarsened(ratio).points()) }
   wanted
 }
@@ -68,14 +174,26 @@ fn turn_of(point: Point) -> (Int, Int, Int) {
 }
 
 fn parent_of(point: Point, below: Layout) -> Rect {
+  proved require below.covers(point)
+
+  claim below.patches.has(result) and result.has(point)
+  claim every other in below.patches { other == result or not other.overlaps(result) }
+
   below.patches[below.find(point) else panic("the cell is in a patch")]
 }
 
 // Adds the parts of `cells` that no region has yet, unless they're too thin or aren't needed.
 fn add_free_parts(edit draft: Draft, cells: Rect, site: Site) {
+  proved require site.parent.encloses(cells)
+
+  claim every region in draft.regions { (old draft).regions.has(region) or site.fits(region) }
+
   var waiting: List<Rect> = [cells]
   while waiting.pop() is some(part) {
-    if not is_no_sliver(part, site.parent, site.fit) { continue }
+    invariant every other in waiting { site.parent.encloses(other) }
+    invariant every region in draft.regions { (old draft).regions.has(region) or site.fits(region) }
+
+    if site.is_too_thin(part) { continue }
 
     // Starting from the middle about halves what's left to search each time.
     if draft.overlapping(part).keys().min_by(region => distance(region, part)) is some(region) {
@@ -90,4 +208,17 @@ fn add_free_parts(edit draft: Draft, cells: Rect, site: Site) {
 fn distance(one: Rect, other: Rect) -> Int {
   (one.left + one.right - other.left - other.right).abs()
     + (one.top + one.bottom - other.top - other.bottom).abs()
+}
+
+pub spec fn keeps_cells(layout: Layout, before: Layout) -> Bool {
+  every point: Point {
+    if before.covers(point) { layout.covers(point) }
+  }
+}
+
+proof fn fits_through(below: Layout, regions: Layout, patch: Rect, fit: Fit) {
+  require fits_on(regions, patch, fit)
+  require every region in regions.patches { fits_on(below, region, fit) }
+
+  claim fits_on(below, patch, fit)
 }

@@ -14,8 +14,7 @@ test "lookups agree with a plain list, as regions replace each other" (
     expect draft.overlapping(box) == in_the_way
     expect Set.of(draft.layout().overlapping(box)) == in_the_way
 
-    for region in in_the_way { draft.remove(region) }
-    draft.add(box)
+    draft.replace(in_the_way.keys(), [box])
     plain = plain.filter(region => not in_the_way.has(region)) + [box]
   }
 }

@@ -140,6 +140,10 @@ internal fn Rect.point_at(self, offset: Int) -> Point {
 
 // Its cells, row by row.
 internal fn Rect.points(self) -> List<Point> {
+  claim every point: Point { result.has(point) == @has(point) } by {
+    if @has(point) { prove result[@offset_of(point)] == point }
+  }
+
   List.filled_by(@area(), offset => @point_at(offset))
 }
 
@@ -178,4 +182,15 @@ pub spec fn are_disjoint(rects: [Rect]) -> Bool {
   every j in 0..rects.size {
     every i in 0..j { not rects[i].overlaps(rects[j]) }
   }
+}
+
+// The same, except that a rectangle may be listed twice.
+pub spec fn are_apart(rects: [Rect]) -> Bool {
+  every one in rects {
+    every other in rects { one == other or not one.overlaps(other) }
+  }
+}
+
+pub spec fn is_in_any(rects: [Rect], point: Point) -> Bool {
+  any rect in rects { rect.has(point) }
 }

@@ -49,8 +49,19 @@ pub fn list_patch<T: Key + Plain>(edit tiles: Tiles<T>, patch: Rect, entry: T) {
 
 // The entries of all the patches that overlap these cells, and of some that only come close.
 pub fn listed_near<T: Key + Plain>(tiles: Tiles<T>, cells: Rect) -> Set<T> {
+  claim every entry: T {
+    result.has(entry) == any tile: Point {
+      cells.coarsened(tile_side).has(tile) and is_listed(tiles, tile, entry)
+    }
+  }
+
+  touched = cells.coarsened(tile_side).points()
   var entries = Set<T>()
-  for tile in cells.coarsened(tile_side).points() {
+  for at, tile in touched {
+    invariant every entry: T {
+      entries.has(entry) == any done in 0..at { is_listed(tiles, touched[done], entry) }
+    }
+
     if tiles.get(tile) is some(listed) { entries.extend(listed) }
   }
 
@@ -80,6 +91,8 @@ pub fn Layout.has(self, point: Point) -> Bool {
 }
 
 pub fn Layout.overlapping(self, cells: Rect) -> List<Rect> {
+  claim every patch in result { @patches.has(patch) and patch.overlaps(cells) }
+
   listed_near(@tiles, cells).map(index => @patches[index]).filter(patch => patch.overlaps(cells))
 }
 

@@ -15,10 +15,7 @@ pub fn layout_above(below: Layout, flags: [Point], ratio: Ratio, fit: Fit) -> La
 
   claim is_nested(result, below, ratio)
   claim every patch in result.patches { is_well_fitted(patch.coarsened(ratio), flags, fit) }
-  claim every patch in result.patches {
-    any parent in below.patches { is_no_sliver(patch.coarsened(ratio), parent, fit) }
-  }
-
+  claim every patch in result.patches { fits_on(below, patch.coarsened(ratio), fit) }
   claim has_no_needless_cuts(result.coarsened(ratio), below, flags, fit)
 
   Layout.new(cover_each_patch(below, flags, fit).map(patch => patch.refined(ratio)))
@@ -92,6 +89,13 @@ pub spec fn is_nested(above: Layout, below: Layout, ratio: Ratio) -> Bool {
   every patch in above.patches {
     patch.is_aligned(ratio)
       and any parent in below.patches { parent.encloses(patch.coarsened(ratio)) }
+  }
+}
+
+// It lies within one patch, and is no thinner than the minimum size or that patch.
+pub spec fn fits_on(below: Layout, region: Rect, fit: Fit) -> Bool {
+  any parent in below.patches {
+    parent.encloses(region) and is_no_sliver(region, parent, fit)
   }
 }
 

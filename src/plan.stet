@@ -137,21 +137,21 @@ spec fn are_all_needed(wanted: [Set<Point>], frame: Frame, flags: [Cell]) -> Boo
   }
 }
 
-proof fn is_no_sliver_when_refined(patch: Rect, bounds: Rect, ratio: Ratio, fit: Fit) {
+pub proof fn is_no_sliver_when_refined(patch: Rect, bounds: Rect, ratio: Ratio, fit: Fit) {
   require patch.is_aligned(ratio) and bounds.is_aligned(ratio)
   require is_no_sliver(patch.coarsened(ratio), bounds.coarsened(ratio), fit)
 
   claim is_no_sliver(patch, bounds, fit)
 }
 
-proof fn has_room_to_refine(below: Layout, bounds: Rect, ratio: Ratio) {
+pub proof fn has_room_to_refine(below: Layout, bounds: Rect, ratio: Ratio) {
   require bounds.is_aligned(ratio)
   require every patch in below.patches { bounds.coarsened(ratio).encloses(patch) }
 
   claim every patch in below.patches { max(patch.right, patch.bottom) * ratio <= max_side }
 }
 
-proof fn stays_in_bounds(above: Layout, below: Layout, bounds: Rect, ratio: Ratio) {
+pub proof fn stays_in_bounds(above: Layout, below: Layout, bounds: Rect, ratio: Ratio) {
   require bounds.is_aligned(ratio) and is_nested(above, below, ratio)
   require every patch in below.patches { bounds.coarsened(ratio).encloses(patch) }
 

@@ -4,10 +4,10 @@
 // If that leaves a sliver of one, the sliver gets a window in turn. A poor choice of windows can
 // ripple through a whole crowded level, so several are followed at once.
 
-import ./carving { carve, without }
+import ./carving { carve, is_carved, without }
 import ./cluster { Fit, is_no_sliver }
 import ./draft { Draft }
-import ./geometry { Direction, Point, Rect, Side, Span }
+import ./geometry { Direction, Point, Rect, Side, Span, are_apart, is_in_any }
 
 // How many unfinished plans are followed.
 const beam_width = 8
@@ -22,6 +22,11 @@ pub data Site {
   settled: read Set<Rect>,
 }
 
+pub fn Site.is_too_thin(self, part: Rect) -> Bool {
+  (part.width() < @fit.min_side and part.width() < @parent.width())
+    or (part.height() < @fit.min_side and part.height() < @parent.height())
+}
+
 // The windows replace the regions that they displace, along with what remains of those.
 data Plan { windows: List<Rect>, displaced: List<Rect>, remains: List<Rect>, cost: Cost }
 
@@ -31,14 +36,35 @@ data Cost { settled: Int, displaced: Int, slivers: Int, remains: Int, waste: Int
 Cost is Ordered
 
 pub fn squeeze_in(edit draft: Draft, point: Point, site: Site) {
+  proved require site.parent.has(point) and site.suits(draft)
+
+  claim draft.covers(point)
+  claim every other: Point {
+    if (old draft).covers(other) { draft.covers(other) }
+  }
+
+  claim every region in draft.regions { (old draft).regions.has(region) or site.fits(region) }
+
   cell = Rect { left: point.x, top: point.y, right: point.x + 1, bottom: point.y + 1 }
   plan = best_plan(draft, cell, site)
-  for region in plan.displaced { draft.remove(region) }
-  for region in plan.windows + plan.remains { draft.add(region) }
+
+  // A displaced region's cells are in a window, or in what remains of it.
+  spec added = plan.windows + plan.remains
+  prove every region in plan.windows { added.has(region) }
+  prove every region in plan.remains { added.has(region) }
+  prove every other: Point {
+    if is_in_any(plan.displaced, other) { is_in_any(added, other) }
+  }
+
+  draft.replace(plan.displaced, plan.windows + plan.remains)
 }
 
 // It's better to grow a neighbor than to divide it, but not if that adds a long, empty side to it.
 fn best_plan(draft: Draft, cell: Rect, site: Site) -> Plan {
+  proved require site.parent.encloses(cell) and site.suits(draft)
+
+  claim result.is_for(cell, draft, site) and result.is_finished(site)
+
   var best = search(draft, cell, site)
   if best.displaced.is_empty() { return best }
 
@@ -71,35 +97,75 @@ fn are_mostly_needed(strips: [Rect], draft: Draft, site: Site) -> Bool {
 // A sliver is outside the windows, so they grow in each round. At worst they fill the parent, which
 // leaves no sliver.
 fn search(draft: Draft, cell: Rect, site: Site) -> Plan {
-  var plans = windows_around(cell, draft, site).map(window => Plan.new([window], draft, site))
+  proved require site.parent.encloses(cell) and site.suits(draft)
+
+  claim result.is_for(cell, draft, site) and result.is_finished(site)
+
+  var choices = widenings([], cell, draft, site)
   loop {
+    invariant choices.size > 0 and every windows in choices { are_windows_for(cell, windows, site) }
+
+    var plans = List<Plan>()
+    for at, windows in choices {
+      invariant plans.size == at and every plan in plans { plan.is_for(cell, draft, site) }
+
+      plans.push(Plan.new(copy windows, draft, site))
+    }
+
     plans.sort_by(plan => plan.cost)
     if plans[0].sliver(site) is none { return plans[0] }
 
+    // A finished plan is kept, in case those ahead of it end up costing more.
     var next = Set<List<Rect>>()
     for rank, plan in plans {
+      invariant rank == 0 or next.size > 0
+      invariant every windows in next { are_windows_for(cell, windows, site) }
+
       match plan.sliver(site) {
         none => next.add(plan.windows)
         some(sliver) => if rank < beam_width {
-          for window in windows_around(sliver, draft, site) {
-            next.add(with_window(copy plan.windows, window))
-          }
+          next.extend(widenings(plan.windows, sliver, draft, site))
         }
       }
     }
 
-    plans = next.map(windows => Plan.new(windows, draft, site))
+    choices = next.into_list()
   }
 }
 
+// The ways to give `piece` a window, along with these.
+fn widenings(windows: [Rect], piece: Rect, draft: Draft, site: Site) -> List<List<Rect>> {
+  proved require site.parent.encloses(piece) and are_apart(windows)
+  proved require every window in windows { site.fits(window) }
+
+  claim result.size > 0 and every choice in result { are_windows_for(piece, choice, site) }
+  claim every choice in result {
+    every before in windows {
+      any after in choice { after.encloses(before) }
+    }
+  }
+
+  var choices = List<List<Rect>>()
+  for window in windows_around(piece, draft, site) {
+    choices.push(with_window(copy windows, window))
+  }
+
+  choices
+}
+
 fn Plan.new(take windows: List<Rect>, draft: Draft, site: Site) -> Plan {
-  displaced = Set.of(windows.flat_map(window => draft.overlapping(window).keys())).keys()
+  proved require site.suits(draft) and every window in windows { site.parent.encloses(window) }
+
+  claim result.windows == old windows and result.is_worked_out(draft)
+  claim every part in result.remains { site.parent.encloses(part) }
+
+  displaced = in_the_way(windows, draft).keys()
   remains = carve(displaced, windows, site.fit.min_side)
   gained = carve(windows, displaced, 1).flat_map(part => part.points())
   cost = Cost {
     settled: displaced.count(region => site.settled.has(region)),
     displaced: displaced.size,
-    slivers: remains.count(part => not is_no_sliver(part, site.parent, site.fit)),
+    slivers: remains.count(part => site.is_too_thin(part)),
     remains: remains.size,
     waste: gained.count(point => not site.needed.has(point)),
   }
@@ -107,12 +173,41 @@ fn Plan.new(take windows: List<Rect>, draft: Draft, site: Site) -> Plan {
   Plan { windows, displaced, remains, cost }
 }
 
+fn in_the_way(windows: [Rect], draft: Draft) -> Set<Rect> {
+  claim every region: Rect {
+    result.has(region)
+      == (draft.regions.has(region) and any window in windows { region.overlaps(window) })
+  }
+
+  var regions = Set<Rect>()
+  for window in windows { regions.add_all(draft.overlapping(window)) }
+  regions
+}
+
 fn Plan.sliver(self, site: Site) -> Rect? {
-  @remains.first_where(part => not is_no_sliver(part, site.parent, site.fit))
+  claim (result is none) == @is_finished(site)
+  claim if result is some(sliver) { @remains.has(sliver) }
+
+  @remains.first_where(part => site.is_too_thin(part))
 }
 
 // Windows that would overlap are joined into one.
 fn with_window(take windows: List<Rect>, take window: Rect) -> List<Rect> {
+  proved require are_apart(windows)
+
+  claim are_apart(result) and any after in result { after.encloses(old window) }
+  claim every before in old windows {
+    any after in result { after.encloses(before) }
+  }
+
+  claim every after in result { after.encloses(old window) or (old windows).has(after) }
+
+  claim every outer: Rect {
+    if outer.encloses(old window) and every before in old windows { outer.encloses(before) } {
+      every after in result { outer.encloses(after) }
+    }
+  }
+
   while windows.find_where(other => other.overlaps(window)) is some(at) {
     window = window.joined(windows.remove(at))
   }
@@ -123,6 +218,10 @@ fn with_window(take windows: List<Rect>, take window: Rect) -> List<Rect> {
 // The ways to widen `piece` to the minimum size that are worth trying. If any way is clear of the
 // draft's regions, then one of these is.
 fn windows_around(piece: Rect, draft: Draft, site: Site) -> List<Rect> {
+  proved require site.parent.encloses(piece)
+
+  claim result.size > 0 and every window in result { window.encloses(piece) and site.fits(window) }
+
   neighbors = draft.overlapping(reach_of(piece, site)).keys()
   rows = spans_along(:left, piece, neighbors, site)
   columns = spans_along(:top, piece, neighbors, site)
@@ -133,6 +232,8 @@ fn windows_around(piece: Rect, draft: Draft, site: Site) -> List<Rect> {
 
 // The cells that a window around `piece` could have.
 fn reach_of(piece: Rect, site: Site) -> Rect {
+  proved require site.parent.encloses(piece)
+
   min_side = site.fit.min_side
   Rect {
     left: (piece.right - min_side).clamp(site.parent.left, piece.left),
@@ -144,6 +245,16 @@ fn reach_of(piece: Rect, site: Site) -> Rect {
 
 // A window goes as far as it can one way, or else lines up with a neighbor's edge.
 fn spans_along(side: Direction, piece: Rect, neighbors: [Rect], site: Site) -> List<Span> {
+  spec room = site.parent.span(side)
+
+  proved require site.parent.encloses(piece)
+
+  claim result.size > 0 and every span in result {
+    room.start <= span.start <= piece.span(side).start
+      and piece.span(side).end <= span.end <= room.end
+      and span.end - span.start >= min(site.fit.min_side, room.end - room.start)
+  }
+
   (inner, outer) = (piece.span(side), reach_of(piece, site).span(side))
   length = site.fit.min_side.clamp(inner.end - inner.start, outer.end - outer.start)
   edges = neighbors.flat_map(neighbor => [neighbor.span(side).start, neighbor.span(side).end])
@@ -155,4 +266,37 @@ fn spans_along(side: Direction, piece: Rect, neighbors: [Rect], site: Site) -> L
   }
 
   starts.map(start => Span { start, end: start + length })
+}
+
+pub spec fn Site.fits(self, region: Rect) -> Bool {
+  @parent.encloses(region) and is_no_sliver(region, @parent, @fit)
+}
+
+spec fn are_windows_for(cell: Rect, windows: [Rect], site: Site) -> Bool {
+  are_apart(windows)
+    and every window in windows { site.fits(window) }
+    and any window in windows { window.encloses(cell) }
+}
+
+// What it says is displaced, and what remains, follow from its windows.
+spec fn Plan.is_worked_out(self, draft: Draft) -> Bool {
+  is_carved(@remains, @displaced, @windows) and every region: Rect {
+    @displaced.has(region)
+      == (draft.regions.has(region) and any window in @windows { region.overlaps(window) })
+  }
+}
+
+spec fn Plan.is_for(self, cell: Rect, draft: Draft, site: Site) -> Bool {
+  are_windows_for(cell, @windows, site)
+    and @is_worked_out(draft)
+    and every part in @remains { site.parent.encloses(part) }
+}
+
+spec fn Plan.is_finished(self, site: Site) -> Bool {
+  every part in @remains { is_no_sliver(part, site.parent, site.fit) }
+}
+
+// Each region fits on the parent, or is wholly off it.
+pub spec fn Site.suits(self, draft: Draft) -> Bool {
+  every region in draft.regions { @fits(region) or not region.overlaps(@parent) }
 }
