@@ -100,6 +100,8 @@ pub fn add_detail_conserves(edit grid: Grid<Int>, flags: [Cell], cell: Cell) {
 
   proof levels_agree(grid, cell)
   grid.add_detail(flags)
+
+  // Both sums equal the cell's own amount, which stays.
   proof levels_agree(grid, cell)
 }
 

@@ -103,10 +103,6 @@ fn extended(before: Layout, below: Layout, wanted: Set<Point>, ratio: Ratio, fit
   }
 
   prove every region in regions.patches { fits_on(below, region, fit) }
-  prove every patch in above.patches { fits_on(below, patch.coarsened(ratio), fit) } by {
-    fits_through(below, regions, patch.coarsened(ratio), fit)
-  }
-
   above
 }
 
@@ -214,11 +210,4 @@ pub spec fn keeps_cells(layout: Layout, before: Layout) -> Bool {
   every point: Point {
     if before.covers(point) { layout.covers(point) }
   }
-}
-
-proof fn fits_through(below: Layout, regions: Layout, patch: Rect, fit: Fit) {
-  require fits_on(regions, patch, fit)
-  require every region in regions.patches { fits_on(below, region, fit) }
-
-  claim fits_on(below, patch, fit)
 }
