@@ -41,14 +41,12 @@
   no option for the most cells.
 - A write adds up its block again on each level, so its time depends on the ratio, and the sums of
   floats never drift from their cells.
-- A flag that's given twice counts once.
+- A flag that's given twice counts once, and the order of flags doesn't matter.
 - A patch lies within a single patch of the level below, so a cluster that spans two gets two.
 - A patch is trimmed to its flags, and then grown back around them to the minimum size. It's thinner
   only if the whole grid is, in cells of the level below.
 - A cut goes through a gap in the flags if there is one, or else along their sharpest edge, or else
   through the middle. It stays out of the outer eighth of a side.
-- Where adding detail divides a patch, the patches on it are divided along the same lines. A piece
-  that's too thin grows to the minimum size.
 - Sums are taken row by row, and `Overflow` is reported if any sum on the way doesn't fit, even when
   later negative amounts would bring it back. So the total of the largest Int, 1 and -1 fails.
 - A sum of finite floats that would be infinite is an `Overflow`. An infinity or a NaN that you put

@@ -55,6 +55,7 @@ finer cells.
 | Call | What it does |
 |-|-|
 | `regrid(flags)` | Replaces **all** the patches with ones that cover these cells, so flag again what you want to keep. A flagged cell needn't exist yet. |
+| `add_detail(flags)` | Covers these cells too, and keeps every cell that the grid has. See below. |
 | `flags_where(test)` | Lists the cells, covered or not, that pass a test and aren't on the last level. |
 | `finest_at(location)`, `amount_at(location)` | The finest cell there, or its amount. None outside the grid. |
 | `get(cell)`, `is_covered(cell)` | A cell's amount, or none if no patch has it, and whether finer cells lie on it. |
@@ -72,6 +73,31 @@ level), `NotFinest`, `Outside`, `Overflow`, and `TooLarge` (over 2^31 locations 
 These mistakes are panics, so check any such number that comes from outside:
 - A width or height below 1, or an option that's out of its range.
 - Giving `patches`, `bounds` or `cell_at` a level that the grid doesn't have.
+
+## Adding detail
+`add_detail(flags)` is for when one place needs finer cells and the rest should stay:
+
+```stet
+var water = Grid<Int>.new(12, 8, 16, Options { levels: 3 })
+water.regrid([Cell { level: 0, x: 1, y: 1 }])
+
+// A levee breaks. Level 1 keeps its patch and gains a second, which gets one on level 2.
+breach = Point { x: 36, y: 20 }
+water.add_detail([water.cell_at(1, breach)])
+```
+
+- It takes and refuses the same flags as `regrid`, and new cells get their shares in the same way.
+- Every cell stays, with its amount. A later `regrid` replaces all the patches, these included.
+- A flag on a covered cell asks for nothing, so the same call a second time changes nothing.
+- The new patches are those that a regrid with just the other flags would make, except that they go
+  around old patches, and each stays on one patch of the level below. On a grid with no finer cells,
+  they're exactly a regrid's.
+
+Old patches stay as they are, unless a flag is in a gap that has no room for a patch of the minimum
+size. Then a neighbor grows over it if that adds few unflagged cells. Otherwise a new patch takes
+over some cells from its neighbors, which are divided around it. The patches on a divided one are
+divided too, and a piece that's too thin grows to the minimum size. If that piece is long, one flag
+adds cells all along it, which can be many times what a regrid would add.
 
 ## Borders and flow
 Two finest cells have one border if they share a stretch of edge, whatever their levels or patches.
@@ -158,8 +184,8 @@ minute 3: 39268 liters in the yard, 960732 drained
 **Memory runs out long before `TooLarge`, and no call checks for that.** 2^31 on a side only limits
 how locations are numbered. Every coarse cell is stored, and so is every cell of every patch. An
 `Int` cell takes about 10 bytes, so 8,192 by 8,192 took 600 MiB. Small or thin patches take more.
-`map` makes a second grid, and `regrid` keeps each old level while it fills the new one. A step
-takes up to about 200 bytes for each finest cell while it runs.
+`map` makes a second grid, and `regrid` and `add_detail` keep each old level while they fill the new
+one. A step takes up to about 200 bytes for each finest cell while it runs.
 
 A few flags can ask for a great many cells:
 - One flag gets up to `(min_side * ratio)^2` cells on each level that it needs. At a ratio of 8,192
@@ -226,9 +252,14 @@ These hold for every call that returns. The claims are in patchgrid.stet and pro
   target or is too small to cut. The cells under a finer flag count as flagged.
 - No such patch has a side below the minimum, unless the whole grid does on the level below. Nor is
   it wider or taller than its flags or that minimum make it.
-- A patch that meets the fill target is never cut, whether it's the first or came from an earlier
-  cut. The flags on each patch of the level below are covered apart from the others.
-- A grid keeps the size and options that `new` was given, and only `regrid` changes its patches.
+- A regrid never cuts a patch that meets the fill target, whether it's the first or came from an
+  earlier cut. The flags on each patch of the level below are covered apart from the others.
+- After `add_detail`, every flagged cell is covered, and it refuses just the flags that a regrid does.
+  If they were all covered already, as on a second call, it changes nothing.
+- If it does change the grid, then no patch is below the minimum size, in the same sense, and each
+  meets the fill target or is too small to cut. Cells that were covered already count as flagged.
+- A grid keeps the size and options that `new` was given, and only `regrid` and `add_detail` change
+  its patches.
 
 **Amounts**
 - `new` puts its amount in every coarse cell, and makes no finer ones. It fails just when there
@@ -237,9 +268,10 @@ These hold for every call that returns. The claims are in patchgrid.stet and pro
 - With whole numbers, every covered cell holds exactly the sum of the finest cells on it. Regridding
   never makes or loses a unit, or moves one to another coarse cell.
 - A cell that's there before and after a regrid keeps its amount.
+- `add_detail` never takes a cell away, or changes the amount in one that was there.
 - `set` puts its amount in the cell, and `add_at` adds to the finest cell at the location. Neither
   changes another finest cell. With whole numbers, the total changes by exactly what that cell does.
-- A `set`, `add_at` or `regrid` that fails changes nothing.
+- A `set`, `add_at`, `regrid` or `add_detail` that fails changes nothing.
 - `map` puts in each finest cell what your closure gives for that cell and its amount.
 - `each_finest` visits each finest cell once, with its amount, and no other cell, unless your closure
   fails first. With whole numbers, those cells add up to the total.
@@ -274,6 +306,8 @@ These hold for every call that returns. The claims are in patchgrid.stet and pro
 
 ## What's only tested
 - Where cuts fall, and which way a small patch grows.
+- How few cells `add_detail` adds, which old patches it leaves alone, that it matches a regrid on a
+  grid with no finer cells, and that its search for room ends.
 - Which finer cell gets which share, which cells `flags_where` lists, and the order of visits and
   of borders.
 - That a step asks your rule once for each border, with the amounts from before, and moves just what
@@ -290,6 +324,7 @@ These hold for every call that returns. The claims are in patchgrid.stet and pro
 
 tests/model.tests runs random steps against a plain model, and compares every cell after each call.
 It draws refused calls, amounts near both ends of an `Int`, and ratios from 2 to 17.
+tests/detail.tests fills grids one flag at a time, and limits what each flag adds and disturbs.
 tests/floats.tests checks the sums of floats, from tiny ones to those that overflow.
 tests/borders.tests and tests/limited.tests have models of their own, and tests/limited_floats.tests
 compares floats with whole numbers at every scale.
@@ -308,6 +343,11 @@ a grid of 1024 by 1024 coarse cells and four levels, and one run of it gave:
 That's at a ratio of 2. `set` and `add_at` add up `ratio^2` cells again for each level under the one
 that they change. So a write took about 2 µs at a ratio of 100, and 0.5 ms at 1,000. For many
 writes, use more levels of a smaller ratio, or one `map`.
+
+`add_detail` fills every finer level again, so its time goes with all the finer cells, even for one
+flag. Give it all your flags at once. On 128,000 patches, test/detail_speed.stet took 0.5 s for one
+flag, and 3.2 s for 500,000 at random, many of them in thin gaps. A regrid of the same cells took
+0.2 to 0.3 s. A call whose flags are all covered only looks those up.
 
 A step's time goes with the number of borders, and not with their lengths. test/flow_speed.stet times
 one step over a million finest cells, with a rule that does next to nothing. The better of two was:
