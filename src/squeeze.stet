@@ -7,7 +7,7 @@
 import ./carving { carve, is_carved, without }
 import ./cluster { Fit, is_no_sliver }
 import ./draft { Draft }
-import ./geometry { Direction, Point, Rect, Side, Span, are_apart, is_in_any }
+import ./geometry { Direction, Edge, Point, Rect, Side, Span, are_apart, is_in_any }
 
 // How many unfinished plans are followed.
 const beam_width = 8
@@ -258,14 +258,29 @@ fn spans_along(side: Direction, piece: Rect, neighbors: [Rect], site: Site) -> L
   (inner, outer) = (piece.span(side), reach_of(piece, site).span(side))
   length = site.fit.min_side.clamp(inner.end - inner.start, outer.end - outer.start)
   edges = neighbors.flat_map(neighbor => [neighbor.span(side).start, neighbor.span(side).end])
-  var starts: List<Int> = [outer.end - length]
-  for edge in edges + [outer.start] {
-    for start in [edge, edge - length] {
-      if outer.start <= start <= outer.end - length { starts.push_unique(start) }
+  spans_within(outer, length, edges + [outer.start])
+}
+
+// The last span of this length, and any that start or end on one of the edges.
+fn spans_within(outer: Span, length: Int, edges: [Edge]) -> List<Span> {
+  require 0 < length <= outer.end - outer.start
+
+  claim result.size > 0 and every span in result {
+    outer.start <= span.start and span.start + length == span.end and span.end <= outer.end
+  }
+
+  var spans: List<Span> = [Span { start: outer.end - length, end: outer.end }]
+  for edge in edges {
+    if outer.start <= edge <= outer.end - length {
+      spans.push_unique(Span { start: edge, end: edge + length })
+    }
+
+    if outer.start + length <= edge <= outer.end {
+      spans.push_unique(Span { start: edge - length, end: edge })
     }
   }
 
-  starts.map(start => Span { start, end: start + length })
+  spans
 }
 
 pub spec fn Site.fits(self, region: Rect) -> Bool {
