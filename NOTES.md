@@ -6,6 +6,9 @@
   otherwise. That reads rule 8's "never cut" as being about how flags are covered, since a regrid
   recuts old patches too. Always growing would add a whole side of a large patch for one flag, and
   would break rule 4 where long patches meet around a hole.
+- **Could a patch lie across two patches of the level below?** Here it can't, so dividing a patch
+  divides those on it. A long, thin piece then grows to the minimum size, which adds more cells than
+  a regrid with just those flags would.
 
 ## Rules that must always hold
 1. Every cell that I flag is covered by finer cells.
