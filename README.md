@@ -250,13 +250,13 @@ These hold for every call that returns. The claims are in patchgrid.stet and pro
   outside the grid or on the last level.
 - After a regrid, every patch above the coarse grid has a flagged cell under it, and meets the fill
   target or is too small to cut. The cells under a finer flag count as flagged.
-- No such patch has a side below the minimum, unless the whole grid does on the level below. Nor is
-  it wider or taller than its flags or that minimum make it.
-- A regrid never cuts a patch that meets the fill target, whether it's the first or came from an
-  earlier cut. The flags on each patch of the level below are covered apart from the others.
+- A regrid makes no patch thinner than the minimum size, unless the whole grid is that thin on the
+  level below. Nor is a patch wider or taller than its flags or that minimum make it.
+- A regrid never cuts a patch that meets the fill target. But flags that lie on different patches of
+  the level below always get separate patches.
 - After `add_detail`, every flagged cell is covered, and it refuses just the flags that a regrid does.
   If they were all covered already, as on a second call, it changes nothing.
-- If it does change the grid, then no patch is below the minimum size, in the same sense, and each
+- When `add_detail` changes the grid, every patch keeps to the minimum size as after a regrid, and
   meets the fill target or is too small to cut. Cells that were covered already count as flagged.
 - A grid keeps the size and options that `new` was given, and only `regrid` and `add_detail` change
   its patches.
@@ -283,7 +283,8 @@ These hold for every call that returns. The claims are in patchgrid.stet and pro
 - With whole numbers, the total before a step is exactly the total after it plus the net amount that
   it returns, whether or not it's limited.
 - A limited step never takes a finest cell from zero or more to below zero, or lowers one that's
-  below zero already. That holds for floats too.
+  below zero already. That holds for floats too, but a cell can still become NaN, as it does if your
+  rule answers 0.0 / 0.0.
 - A step that fails changes nothing.
 
 **Panics**
@@ -292,6 +293,8 @@ These hold for every call that returns. The claims are in patchgrid.stet and pro
 
 ## Where the proofs stop
 - Nothing is proved about memory or time.
+- `add_detail` is proved to keep your cells, but not to keep your patches or to add little. One flag
+  can recut distant patches, add thousands of cells or take minutes. REVIEWS.md has such cases.
 - What `map` writes is proved only for a closure that edits no variable and uses no port.
 - A claim can't name a closure's calls. So those of `each_finest` are about `show`, a one-line helper
   in src/visiting.stet. That your closure gets just what `show` does is only tested. The same goes
@@ -306,10 +309,10 @@ These hold for every call that returns. The claims are in patchgrid.stet and pro
 
 ## What's only tested
 - Where cuts fall, and which way a small patch grows.
-- How few cells `add_detail` adds, which old patches it leaves alone, that it matches a regrid on a
-  grid with no finer cells, and that its search for room ends.
-- Which finer cell gets which share, which cells `flags_where` lists, and the order of visits and
-  of borders.
+- That `add_detail` ends, that it matches a regrid on a grid with no finer cells, and that it usually
+  adds little and leaves old patches alone.
+- That each new cell gets its own share. The claims only say that the shares add up.
+- Which cells `flags_where` lists, and the order of visits and of borders.
 - That a step asks your rule once for each border, with the amounts from before, and moves just what
   it answers between those cells.
 - The size of a limited step's cuts, and that it cuts nothing else. That no cell gives more than it
