@@ -75,3 +75,60 @@ calls on this grid.
 - 3,000 limited steps on grids that `add_detail` made, against a model of my own, with debts and
   outflows at both ends of an `Int`. The same steps in floats kept the total, and overdrew no cell.
 - demo/flood.stet prints what README.md shows.
+
+## 2027-01-08, a second review of the same code
+I looked where the review above didn't. There's one new bug, and one named gap for the owner to
+decide. Cells and patches are written as above, and options that aren't named are at their defaults.
+
+### 1. A flag at a patch's corner adds cells along its whole side
+**Input.** Make 1,000 by 1,000 coarse cells. Regrid with every coarse cell whose x and y are from 1 to
+998, which gives [2,2,1998,1998]. Then add detail at (0,0,0).
+
+**Right answer.** About the 16 cells that a regrid with that flag gives, and no new patch far from it,
+as the ticket asks. That's possible: adding detail at (0,1,0) and then at (0,0,0) adds 16 cells in all,
+and leaves just [0,0,6,4], [2,4,6,1998] and [6,2,1998,1998].
+
+**What it did.** It added 4,000 cells, which is 250 times as many, and the one patch became 487. It
+refined the whole top row but for its last cell.
+
+It needn't be at the grid's edge. With 3 levels, regrid with every level 1 cell whose x and y are from
+501 to 1,498, which is a square lake in the middle. Then a flag at any of its corners, (1,500,500),
+(1,1499,500), (1,500,1499) or (1,1499,1499), adds 4,000 cells and leaves 487 patches on level 2. A
+regrid with (1,500,500) gives 32 cells, and adding (1,501,500) and then (1,500,500) adds 16.
+
+README.md's warning about a long, thin piece can be read to cover this. But it isn't bug 2 above, or
+the second open question in NOTES.md, since no finer patch lies on the one that's divided. Settling
+that question would leave this as it is.
+
+### 2. One answer of NaN spreads over the grid, and every step succeeds
+README.md and NOTES.md name this gap, so **the owner should decide** whether it may stay.
+
+**Input.** Make 4 by 1 coarse cells of 0.0, and set (0,0,0) to 100.0. Call `flow_limited` twice, with
+walls on the outer borders and `(first - second) / (first + second)` on the others. That's
+0.0 / 0.0 between two dry cells, an easy slip in a flood model.
+
+**Right answer.** A cell that held zero "gives nothing", so a user could expect nothing to cross
+between two dry cells, and the total to stay 100. Or the step could fail and change nothing.
+
+**What it did.** The first step left 99, NaN, NaN and NaN, and the second left only NaN. Both
+succeeded, and returned 0 as the net amount, so a caller who watches that sees nothing wrong.
+
+### What else I tried, and found nothing in
+- A separate program that takes the package by `stet add`. README.md's `Flood` runs, proves and
+  releases there. A type that gives all to its first cell proves with its own `unit_shares`, and so
+  does one with no `units`. Two types that lose units fail their proofs, as README.md says.
+- 9,000 random regrids and additions, against a model of my own: each new cell's share, `flags_where`,
+  the order of borders, and what a plain step asks its rule and moves.
+- 2,000 regrids of 16 separate rectangles, at a fill of 100 and a minimum side of 1. Each gave 16
+  patches, with no spare cell.
+- Times for regrids, visits, maps and limited steps on 14 grids, with checkerboards, stripes, nested
+  squares, a diagonal, sides of a million and 32 levels. The slowest call took 3 s, for 5.4 million
+  finest cells.
+- 12 floods whose fronts spread until they filled the grid, with `add_detail` at each step. No call
+  took over 60 ms, so these don't meet bug 1 above.
+- Memory. A step took 95 to 200 bytes for each finest cell, as README.md says.
+- 5,000 rounds of a regrid and a limited step of floats, at each of the ratios 2, 3 and 7. A total of
+  2.4 drifted by under 1e-13.
+- A regrid and then a step that moves nothing, at both ends of an `Int`. The total stayed. With floats,
+  5e-324 becomes 0, and the largest one makes the step overflow at ratios of 3, 5 and 7. I count those
+  as rounding.
