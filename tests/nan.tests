@@ -1,0 +1,51 @@
+import patchgrid { Border, Grid }
+import ./samples { finest, row }
+
+fn step<E>(
+  edit grid: Grid<F64>,
+  is_limited: Bool,
+  rule: fn(Border, F64, F64?) -> F64 fails E,
+) -> F64 {
+  if is_limited { grid.flow_limited(rule) } else { grid.flow(rule) }
+}
+
+// This is 0.0 / 0.0 between two dry cells.
+fn contrast(first: F64, second: F64?) -> F64 {
+  if second is some(other) { (first - other) / (first + other) } else { 0.0 }
+}
+
+test "an answer of NaN between two dry cells fails the step" {
+  var grid = row([100.0, 0.0, 0.0, 0.0])
+  is_limited = each(false, true)
+  expect step(edit grid, is_limited, (_, first, second) => contrast(first, second)) fails _
+  expect grid == row([100.0, 0.0, 0.0, 0.0])
+
+  left = step(edit grid, is_limited, (_, first, second) => {
+    if first == 0.0 and second == 0.0 { 0.0 } else { contrast(first, second) }
+  })
+
+  expect left == 0.0 and grid == row([99.0, 1.0, 0.0, 0.0])
+}
+
+test "so does one on an outer border" {
+  var grid = row([8.0, 8.0, 8.0])
+  expect step(edit grid, each(false, true), (border, _, _) => {
+    if border.first.x == 2 and border.side == :right { F64.nan() } else { 1.0 }
+  }) fails _
+
+  expect grid == row([8.0, 8.0, 8.0])
+}
+
+test "a cell that holds NaN doesn't" {
+  var grid = row([F64.nan(), 8.0, 8.0])
+  expect grid.flow_limited((_, _, second) => if second is none { 0.0 } else { 1.0 }) == 0.0
+  expect finest(grid).values() is [left, middle, right]
+    and left.is_nan()
+    and (middle, right) == (7.0, 9.0)
+}
+
+test "nor does an infinite answer" {
+  var grid = row([8.0, 8.0])
+  expect grid.flow((_, _, second) => if second is none { 0.0 } else { F64.infinity() }) == 0.0
+  expect grid == row([-F64.infinity(), F64.infinity()])
+}
