@@ -187,6 +187,19 @@ pub fn floats_never_go_below_zero(edit grid: Grid<F64>, answers: Map<Border, F64
   _ = grid.flow_limited((border, _, _) => answers[border])
 }
 
+// An answer of NaN never gets into the grid, or goes unnoticed.
+pub fn nan_stops_a_step(edit grid: Grid<F64>, answers: Map<Border, F64>, is_limited: Bool) {
+  claim every border, answer in answers {
+    if (old grid).is_border(border) and answer.is_nan() { fails and identical(grid, old grid) }
+  }
+
+  if is_limited {
+    _ = grid.flow_limited((border, _, _) => answers[border])
+  } else {
+    _ = grid.flow((border, _, _) => answers[border])
+  }
+}
+
 // No fine cell hangs over a hole in the level below.
 pub proof fn every_cell_has_one_under_it(grid: Grid<Int>, level: Int, location: Point) {
   require 1 <= level < grid.level_count() and grid.get(grid.cell_at(level, location)) is not none
