@@ -32,6 +32,7 @@
 14. A limited step never takes a finest cell from zero or more to below zero.
 15. Adding detail never takes a cell away, or changes the amount in one that was there.
 16. Adding detail with the same flags a second time changes nothing.
+17. A step of floats whose rule answers NaN fails, and changes nothing.
 
 ## Other rules
 - A grid has two dimensions.
@@ -53,11 +54,11 @@
 - Sums are taken row by row, and `Overflow` is reported if any sum on the way doesn't fit, even when
   later negative amounts would bring it back. So the total of the largest Int, 1 and -1 fails.
 - A sum of finite floats that would be infinite is an `Overflow`. An infinity or a NaN that you put
-  in is accepted, and carries into every sum that it's part of.
+  in a cell is accepted, and carries into every sum that it's part of.
 - A step makes its moves in the order of their borders, and adds up the net amount in that order. It
   overflows if a cell's amount or the net amount doesn't fit on the way. A cell's outflows in a
   limited step may add up to any size.
 - In a limited step of floats, a cell's last outflows are trimmed by what rounding would have it give
   beyond what it held. A cell that runs dry may keep a trace.
-- In a limited step, an infinite outflow counts as the largest float. An answer of NaN isn't an
-  outflow, and carries into its cells. A cell that holds NaN gives nothing.
+- In a limited step, an infinite outflow counts as the largest float. A cell that holds NaN gives
+  nothing.

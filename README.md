@@ -68,7 +68,8 @@ finer cells.
 | `cell_at(level, location)`, `footprint(cell)` | From a location to its cell on a level, and from a cell to its locations. |
 
 A call that fails changes nothing. The failures are `BadFlag` (outside the grid, or on the last
-level), `NotFinest`, `Outside`, `Overflow`, and `TooLarge` (over 2^31 locations on a side).
+level), `NotFinest`, `Outside`, `Overflow`, `NanAnswer` (from a step of floats), and `TooLarge` (over
+2^31 locations on a side).
 
 These mistakes are panics, so check any such number that comes from outside:
 - A width or height below 1, or an option that's out of its range.
@@ -122,6 +123,11 @@ negative comes in, and zero is a wall.
 
 If your rule fails, you get its failure. You get `Overflow` if a new amount, a covered cell's sum or
 the net amount doesn't fit, or a sum on the way to one doesn't. Either way, nothing changes.
+
+On a `Grid<F64>`, an answer of NaN, such as 0.0 / 0.0 between two dry cells, fails either kind of step
+with `NanAnswer { border }`, and nothing changes. The first border where your rule fails or answers
+NaN ends the step, and decides the failure. Infinite answers and cells that hold NaN aren't refused,
+and nor is a NaN inside an amount of your own.
 
 `flow` may take a cell below zero. `flow_limited`, for `Int` and `F64`, doesn't:
 - No finest cell gives more than it held before the step, whatever it receives. One that held zero or
@@ -283,8 +289,9 @@ These hold for every call that returns. The claims are in patchgrid.stet and pro
 - With whole numbers, the total before a step is exactly the total after it plus the net amount that
   it returns, whether or not it's limited.
 - A limited step never takes a finest cell from zero or more to below zero, or lowers one that's
-  below zero already. That holds for floats too, but a cell can still become NaN, as it does if your
-  rule answers 0.0 / 0.0.
+  below zero already. That holds for floats too, but a cell can still become NaN, if infinities of
+  both signs meet in it.
+- A step of floats, plain or limited, fails if the rule answers NaN on any border.
 - A step that fails changes nothing.
 
 **Panics**
@@ -295,7 +302,8 @@ These hold for every call that returns. The claims are in patchgrid.stet and pro
 - Nothing is proved about memory or time.
 - `add_detail` is proved to keep your cells, but not to keep your patches or to add little. One flag
   can recut distant patches, add thousands of cells or take minutes. REVIEWS.md has such cases.
-- What `map` writes is proved only for a closure that edits no variable and uses no port.
+- What `map` writes, and that NaN stops a step, are proved only for a closure that edits no variable
+  and uses no port.
 - A claim can't name a closure's calls. So those of `each_finest` are about `show`, a one-line helper
   in src/visiting.stet. That your closure gets just what `show` does is only tested. The same goes
   for `each_border` and `show_border`.
@@ -315,6 +323,8 @@ These hold for every call that returns. The claims are in patchgrid.stet and pro
 - Which cells `flags_where` lists, and the order of visits and of borders.
 - That a step asks your rule once for each border, with the amounts from before, and moves just what
   it answers between those cells.
+- That a step which is answered NaN fails with `NanAnswer`, names the first such border, and never
+  fails that way otherwise.
 - The size of a limited step's cuts, and that it cuts nothing else. That no cell gives more than it
   held is proved of a step's list of moves for `Int`s, and is only tested for floats.
 - That `map` calls your closure once for each finest cell, and for no other.

@@ -33,6 +33,7 @@ pub type Direction = geometry.Direction
 pub type Fit = cluster.Fit
 pub type Point = geometry.Point
 pub type Rect = geometry.Rect
+pub type NanAnswer = amounts.NanAnswer
 pub type Overflow = amounts.Overflow
 pub type TooLarge = frames.TooLarge
 
@@ -303,9 +304,9 @@ pub fn Grid.each_border<T: Amount, E>(self, visit: fn(Border) fails E) fails E {
 // `rule` is asked about each border, in the order of `each_border`. It gets what the first and
 // second cells held before the step, with none for an outer border's second. Its answer is taken
 // from the first cell, and is added to the second or leaves the grid. A negative one flows the
-// other way.
+// other way. With floats, an answer of NaN fails the step at once, with `NanAnswer`.
 pub fn Grid.flow<T: Flowing, E>(edit self, rule: fn(Border, T, T?) -> T fails E) -> T
-    fails E | Overflow {
+    fails E | Overflow | T.BadAnswer {
   claim if fails { identical(self, old self) }
   claim @has_same_shape(old self)
   claim if succeeds { (old self).total_units() == @total_units() + result.units() }
@@ -317,7 +318,7 @@ pub fn Grid.flow<T: Flowing, E>(edit self, rule: fn(Border, T, T?) -> T fails E)
 // The same as `flow`, for the built-in amounts, but no cell gives more than it held beforehand. If
 // one is asked for more, its outflows are all cut in proportion. What comes from outside never is.
 pub fn Grid.flow_limited<T: Limited, E>(edit self, rule: fn(Border, T, T?) -> T fails E) -> T
-    fails E | Overflow {
+    fails E | Overflow | T.BadAnswer {
   claim if fails { identical(self, old self) }
   claim @has_same_shape(old self)
   claim if succeeds { (old self).total_units() == @total_units() + result.units() }

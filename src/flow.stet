@@ -1,7 +1,7 @@
 // A flow step asks how much crosses each border, and then makes all of those moves.
 
 import ./amount { Flowing, Overflow }
-import ./borders { Border, borders_from, corner_border }
+import ./borders { Border, borders_from, corner_border, is_border }
 import ./frame { Cell, Frame }
 import ./geometry { Ratio }
 import ./hierarchy { are_balanced, are_nested, have_same_layouts, is_finest }
@@ -21,12 +21,16 @@ pub fn plan_step<T: Flowing, E>(
   levels: [Level<T>],
   frame: Frame,
   rule: fn(Border, T, T?) -> T fails E,
-) -> Step<T> fails E {
+) -> Step<T> fails E | T.BadAnswer {
   proved require fill_frame(levels, frame)
 
   claim if succeeds { result.starts_from(levels, frame.ratio) }
   claim if succeeds {
     stay_among(result.moves, result.held.size) and has_outer(result.moves)
+  }
+
+  claim every border: Border {
+    if succeeds and is_border(levels, frame, border) { is_answered_well(border, levels, rule) }
   }
 
   numbering = Numbering.new(levels, frame.ratio)
@@ -39,6 +43,11 @@ pub fn plan_step<T: Flowing, E>(
   for first, cell in numbering.cells {
     invariant stay_among(moves, held.size)
     invariant if numbering.cells[..first].count_of(corner.first) > 0 { has_outer(moves) }
+    invariant every other: Border {
+      if is_border(levels, frame, other) and numbering.cells[..first].count_of(other.first) > 0 {
+        is_answered_well(other, levels, rule)
+      }
+    }
 
     prove numbering.cells.count_of(cell) > 0
     borders = borders_from(levels, frame, cell)
@@ -49,10 +58,15 @@ pub fn plan_step<T: Flowing, E>(
         has_outer(moves)
       }
 
+      invariant every other: Border {
+        if borders[..done].count_of(other) > 0 { is_answered_well(other, levels, rule) }
+      }
+
       prove borders.count_of(border) > 0
       prove if border.second is some(neighbor) { is_finest(levels, neighbor, frame.ratio) }
       second = border.second.map(neighbor => numbering.number_of(neighbor))
       amount = rule(border, held[first], second.map(number => held[number]))
+      amount.check_as_answer(border)
       moves.push(Move { first, second, amount })
     }
   }
@@ -142,6 +156,22 @@ fn with_amounts<T: Flowing>(
 
 pub spec fn Step.starts_from(self, levels: [Level<T>], ratio: Ratio) -> Bool {
   @numbering.fits(levels, ratio) and hold(levels, @numbering.cells, @held)
+}
+
+// Given what the border's cells hold, the rule has an answer that its type doesn't refuse.
+spec fn is_answered_well<T: Flowing, E>(
+  border: Border,
+  levels: [Level<T>],
+  rule: fn(Border, T, T?) -> T fails E,
+) -> Bool {
+  held_by(border.first, levels) is some(first)
+    and rule(border, first, held_by(border.second, levels)) returns answer
+    and answer.check_as_answer(border) succeeds
+}
+
+spec fn held_by<T: Flowing>(cell: Cell?, levels: [Level<T>]) -> T? {
+  known = try cell
+  (try levels.get(known.level)).get(known.point())
 }
 
 // Each of these cells holds the amount at its position.

@@ -1,5 +1,5 @@
 import math
-import patchgrid { Border, Grid, Overflow }
+import patchgrid { Border, Grid, NanAnswer, Overflow }
 import random
 import ./samples { Shape, all_borders, cell, finest, row }
 
@@ -31,11 +31,7 @@ test "the cut is the same though its products or its sum would overflow or vanis
   expect drain_middle(held, 3.0 * unit, unit) == [0.75 * held, 0.0, 0.25 * held]
 }
 
-test "an answer of NaN carries into its cells, and a cell of NaN gives nothing" {
-  expect drain_middle(1.0, F64.nan(), 3.0) is [left, middle, right]
-    and left.is_nan()
-    and middle.is_nan()
-    and right == 1.0
+test "a cell of NaN gives nothing" {
   expect drain_middle(F64.nan(), 3.0, 1.0).count(amount => amount == 0.0) == 2
 }
 
@@ -49,7 +45,8 @@ test "no mix of odd floats panics, or takes a cell below zero" {
           outer
         } else {
           inner
-        }) catch Overflow(_) {
+        }) catch failure {
+          expect (failure is NanAnswer(_)) == (inner.is_nan() or outer.is_nan())
           0.0
         }
 

@@ -1,6 +1,6 @@
 // Amounts such as a user might write. A program that has its own proves the package's claims again
 // for that type, so this does too, and a proof that wouldn't carry over fails here first.
-import patchgrid { Amount, Cell, Flowing, Grid, Options, Point }
+import patchgrid { Amount, Cell, Flowing, Grid, Options, Overflow, Point }
 
 pub data Flood { liters: Int, silt: F64 }
 
@@ -64,6 +64,12 @@ pub fn use_every_flow(edit ints: Grid<Int>, edit floats: Grid<F64>, edit floods:
   use_flow(edit floods)
   _ = ints.flow_limited((border, _, _) => border.length)
   _ = floats.flow_limited((_, first, _) => first)
+}
+
+// Only floats add to the ways that a step can fail.
+pub fn use_listed_failures(edit ints: Grid<Int>, edit floods: Grid<Flood>) fails Overflow {
+  _ = ints.flow_limited((_, first, _) => first)
+  _ = floods.flow((_, first, _) => first)
 }
 
 data Dry { cell: Cell }
