@@ -1,0 +1,82 @@
+// Adds one flag to large grids where it has no room, and limits what that changes and its time.
+import patchgrid { Cell, Grid, Options, Rect }
+
+// Cells and patches are counted over all the levels above the coarse grid.
+data Limits { added_cells: Int = 160, replaced_patches: Int = 100, patches_left: Int? = none }
+
+const few_patches = Limits { patches_left: 20 }
+
+fn cell(level: Int, x: Int, y: Int) -> Cell { Cell { level, x, y } }
+
+fn block(level: Int, left: Int, top: Int, right: Int, bottom: Int) -> List<Cell> {
+  var cells = List<Cell>()
+  for y in top..bottom {
+    for x in left..right { cells.push(Cell { level, x, y }) }
+  }
+
+  cells
+}
+
+fn regridded(width: Int, height: Int, levels: Int, flags: [Cell]) -> Grid<Int> {
+  var grid = Grid<Int>.new(width, height, 16, Options { levels })
+  grid.regrid(flags)
+  grid
+}
+
+fn all_patches(grid: Grid<Int>) -> Set<(Int, Rect)> {
+  var patches = Set<(Int, Rect)>()
+  for level in 1..grid.level_count() {
+    patches.extend(grid.patches(level).map(patch => (level, patch)))
+  }
+
+  patches
+}
+
+fn cell_count(patches: Set<(Int, Rect)>) -> Int { patches.keys().sum(((_, patch)) => patch.area()) }
+
+fn keeps_every_cell(before: Grid<Int>, after: Grid<Int>) -> Bool {
+  var changed = 0
+  before.each_finest((at, amount) => changed += Int(after.get(at) != amount))
+  changed == 0
+}
+
+fn time_to_add(edit grid: Grid<Int>, flag: Cell) -> Duration {
+  start = Clock.monotonic()
+  grid.add_detail([flag])
+  Clock.monotonic() - start
+}
+
+// Tries each flag alone, and returns how many break a limit.
+fn failures(name: Str, before: Grid<Int>, flags: [Cell], limits: Limits) -> Int {
+  flags.count(flag => {
+    // The better of two times counts, since other scripts run beside this one.
+    var after = copy before, again = copy before
+    time = min(time_to_add(edit after, flag), time_to_add(edit again, flag))
+    (old_patches, patches) = (all_patches(before), all_patches(after))
+    added = cell_count(patches) - cell_count(old_patches)
+    replaced = old_patches.difference(patches).size
+    Console.print("{name} at {(flag.level, flag.x, flag.y)}: {time.ms()} ms, {added} cells added,")
+    Console.print("  {replaced} of {old_patches.size} patches replaced, {patches.size} left")
+
+    time >= 1s
+      or added > limits.added_cells
+      or replaced > limits.replaced_patches
+      or (limits.patches_left is some(most) and patches.size > most)
+      or not (after.is_covered(flag) and keeps_every_cell(before, after))
+  })
+}
+
+fn corners(level: Int, low: Int, high: Int) -> List<Cell> {
+  [cell(level, low, low), cell(level, high, low), cell(level, low, high), cell(level, high, high)]
+}
+
+fn at_corners() -> Int {
+  square = regridded(1000, 1000, 2, block(0, 1, 1, 999, 999))
+  finer_square = regridded(1000, 1000, 3, block(1, 501, 501, 1499, 1499))
+  failures("square", square, corners(0, 0, 999), few_patches)
+    + failures("finer square", finer_square, corners(1, 500, 1499), few_patches)
+}
+
+fn main() -> u8 {
+  if at_corners() == 0 { 0 } else { 1 }
+}
