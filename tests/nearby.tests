@@ -1,0 +1,73 @@
+// What one flag changes stays near it, on grids where there's much more that it could change.
+import patchgrid { Cell, Fit, Grid, Options, Rect }
+import random
+import ./samples { cell, cells_in }
+
+// How far from the flag the farthest new cell is, in cells of the flag's level.
+fn farthest_added(before: Grid<Int>, after: Grid<Int>, flag: Cell) -> Int {
+  var farthest = 0
+  for patch in patches_only_in(after, before, flag.level + 1) {
+    for at in cells_in(flag.level, patch.coarsened(after.ratio())) {
+      if before.is_covered(at) { continue }
+      farthest = max(farthest, max((at.x - flag.x).abs(), (at.y - flag.y).abs()))
+    }
+  }
+
+  farthest
+}
+
+fn patches_only_in(grid: Grid<Int>, other: Grid<Int>, level: Int) -> Set<Rect> {
+  Set.of(grid.patches(level)).difference(Set.of(other.patches(level)))
+}
+
+// A place that's close to one end of a side, or to its middle.
+fn near_a_junction(side: Int, min_side: Int, edit rng: random.Rng) -> Int {
+  room = 2 * min_side
+  rng.below(3) * (side - room) / 2 + rng.below(room)
+}
+
+// Their corners crowd together, which makes long, thin gaps and long, thin patches.
+fn with_long_patches(side: Int, options: Options, edit rng: random.Rng) -> Grid<Int> {
+  var grid = Grid<Int>.new(side, side, 1, options)
+  for _ in 0..=rng.below(8) {
+    places = List.filled_by(4, _ => near_a_junction(side, options.fit.min_side, edit rng))
+    (across, down) = (places[..2].sorted(), places[2..].sorted())
+    patch = Rect { left: across[0], top: down[0], right: across[1] + 1, bottom: down[1] + 1 }
+    grid.add_detail(cells_in(0, patch))
+  }
+
+  grid
+}
+
+test "beside long patches, a flag adds nothing far away, and makes few patches" {
+  (min_side, fill_percent, seed) = (each(2, 3, 4), each(0, 70, 100), each(0..20))
+  side = 40 * min_side
+  var rng = random.new(seed + fill_percent)
+  var grid = with_long_patches(side, Options { fit: Fit { min_side, fill_percent } }, edit rng)
+  for _ in 0..40 {
+    x = near_a_junction(side, min_side, edit rng)
+    flag = cell(0, x, near_a_junction(side, min_side, edit rng))
+    before = copy grid
+    grid.add_detail([flag])
+    expect farthest_added(before, grid, flag) <= 5 * min_side
+    expect patches_only_in(grid, before, 1).size <= 20
+  }
+}
+
+// The patch stops short of the grid's edges by these margins, and the flag is in a corner.
+fn added_at_corner(side: Int, margins: (Int, Int), corner: (Int, Int), min_side: Int) -> Int {
+  var grid = Grid<Int>.new(side, side, 1, Options { fit: Fit { min_side } })
+  (left, top) = margins
+  patch = Rect { left, top, right: side - left, bottom: side - top }
+  grid.regrid(cells_in(0, patch))
+  grid.add_detail([cell(0, corner.0 * (side - 1), corner.1 * (side - 1))])
+  grid.patches(1).sum(after => after.coarsened(2).area()) - patch.area()
+}
+
+test "at any corner, a longer patch never makes a flag add more" {
+  min_side = each(2..=5)
+  margins = (each(0..min_side), each(0..min_side))
+  corner = (each(0, 1), each(0, 1))
+  added = [5, 10, 20].map(length => added_at_corner(length * min_side, margins, corner, min_side))
+  expect added.sorted() == added.reversed() and added[0] <= 3 * min_side.pow(2)
+}
