@@ -53,6 +53,13 @@ internal fn Point.part(self, ratio: Ratio) -> Int {
   @y.floor_mod(ratio) * ratio + @x.floor_mod(ratio)
 }
 
+// The rectangle that has just this cell.
+internal fn Point.cell(self) -> Rect {
+  require @is_in_range()
+
+  Rect { left: @x, top: @y, right: @x + 1, bottom: @y + 1 }
+}
+
 // Whether any rectangle could have this cell.
 internal fn Point.is_in_range(self) -> Bool { 0 <= @x < max_side and 0 <= @y < max_side }
 

@@ -45,8 +45,7 @@ pub fn squeeze_in(edit draft: Draft, point: Point, site: Site) {
 
   claim every region in draft.regions { (old draft).regions.has(region) or site.fits(region) }
 
-  cell = Rect { left: point.x, top: point.y, right: point.x + 1, bottom: point.y + 1 }
-  plan = best_plan(draft, cell, site)
+  plan = best_plan(draft, point.cell(), site)
 
   // A displaced region's cells are in a window, or in what remains of it.
   spec added = plan.windows + plan.remains
@@ -124,13 +123,24 @@ fn search(draft: Draft, cell: Rect, site: Site) -> Plan {
       match plan.sliver(site) {
         none => next.add(plan.windows)
         some(sliver) => if rank < beam_width {
-          next.extend(widenings(plan.windows, sliver, draft, site))
+          next.extend(widenings(plan.windows, near_end(sliver, cell, site), draft, site))
         }
       }
     }
 
     choices = next.into_list()
   }
+}
+
+// A long sliver gets a window only at its nearest cell, which lets the rest be cut another way.
+fn near_end(sliver: Rect, cell: Rect, site: Site) -> Rect {
+  claim sliver.encloses(result)
+
+  if max(sliver.width(), sliver.height()) < 2 * site.fit.min_side { return sliver }
+
+  x = cell.left.clamp(sliver.left, sliver.right - 1)
+  y = cell.top.clamp(sliver.top, sliver.bottom - 1)
+  Point { x, y }.cell()
 }
 
 // The ways to give `piece` a window, along with these.
