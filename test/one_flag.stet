@@ -1,5 +1,5 @@
 // Adds one flag to large grids where it has no room, and limits what that changes and its time.
-import patchgrid { Cell, Grid, Options, Rect }
+import patchgrid { Cell, Fit, Grid, Options, Rect }
 
 // Cells and patches are counted over all the levels above the coarse grid.
 data Limits { added_cells: Int = 160, replaced_patches: Int = 100, patches_left: Int? = none }
@@ -77,6 +77,37 @@ fn at_corners() -> Int {
     + failures("finer square", finer_square, corners(1, 500, 1499), few_patches)
 }
 
+// Each site gets the patch that a flag there would. Adding a row of them at a time is much quicker.
+fn lattice(side: Int, min_side: Int, is_site: fn(Int, Int) -> Bool) -> Grid<Int> {
+  var grid = Grid<Int>.new(side, side, 16, Options { fit: Fit { min_side } })
+  margin = (min_side - 1) / 2
+  for top in 0..=side - min_side {
+    var flags = List<Cell>()
+    for left in 0..=side - min_side {
+      if not is_site(left + margin, top + margin) { continue }
+      flags.append(block(0, left, top, left + min_side, top + min_side))
+    }
+
+    grid.add_detail(flags)
+  }
+
+  grid
+}
+
+fn lattice_of_fives(side: Int) -> Grid<Int> {
+  lattice(side, 5, (x, y) => (x - 5 * y + 8) % 27 == 0)
+}
+
+fn lattice_of_twos(side: Int) -> Grid<Int> { lattice(side, 2, (x, y) => (x - 2 * y) % 5 == 0) }
+
+fn in_lattices() -> Int {
+  wider = Limits { added_cells: 1000 }
+  failures("160 of fives", lattice_of_fives(160), [cell(0, 90, 71)], wider)
+    + failures("80 of fives", lattice_of_fives(80), [cell(0, 38, 39), cell(0, 36, 44)], wider)
+    + failures("100 of twos", lattice_of_twos(100), [cell(0, 52, 50)], Limits {})
+    + failures("200 of twos", lattice_of_twos(200), [cell(0, 102, 100)], Limits {})
+}
+
 fn main() -> u8 {
-  if at_corners() == 0 { 0 } else { 1 }
+  if at_corners() + in_lattices() == 0 { 0 } else { 1 }
 }
