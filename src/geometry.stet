@@ -20,6 +20,13 @@ internal data Span { start: Edge, end: Edge }
 
 internal spec fn Span.has(self, at: Int) -> Bool { @start <= at < @end }
 
+// A rectangle for each row and column, row by row.
+internal fn rects_of(rows: [Span], columns: [Span]) -> List<Rect> {
+  rows.flat_map(down => columns.map(across => {
+    Rect { left: across.start, top: down.start, right: across.end, bottom: down.end }
+  }))
+}
+
 // One of a rectangle's four sides.
 pub type Direction = left | right | top | bottom
 

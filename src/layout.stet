@@ -1,5 +1,6 @@
 // Where one level's patches are, apart from what their cells hold.
 
+import ./carving { carve }
 import ./geometry { Point, Ratio, Rect, are_disjoint }
 
 // Smaller tiles have fewer patches to search, but take more memory.
@@ -88,6 +89,12 @@ pub fn Layout.has(self, point: Point) -> Bool {
   claim result == @covers(point)
 
   @find(point) is not none
+}
+
+// Whether the patches have all of these cells between them.
+pub fn Layout.has_all(self, cells: Rect) -> Bool {
+  index = @find(Point { x: cells.left, y: cells.top }) else return false
+  @patches[index].encloses(cells) or carve([cells], @overlapping(cells), 1).is_empty()
 }
 
 pub fn Layout.overlapping(self, cells: Rect) -> List<Rect> {

@@ -7,7 +7,7 @@
 import ./carving { carve, is_carved, without }
 import ./cluster { Fit, is_no_sliver }
 import ./draft { Draft }
-import ./geometry { Direction, Edge, Point, Rect, Side, Span, are_apart, is_in_any }
+import ./geometry { Direction, Edge, Point, Rect, Side, Span, are_apart, is_in_any, rects_of }
 
 // How many unfinished plans are followed.
 const beam_width = 8
@@ -235,9 +235,7 @@ fn windows_around(piece: Rect, draft: Draft, site: Site) -> List<Rect> {
   neighbors = draft.overlapping(reach_of(piece, site)).keys()
   rows = spans_along(:left, piece, neighbors, site)
   columns = spans_along(:top, piece, neighbors, site)
-  rows.flat_map(down => columns.map(across => {
-    Rect { left: across.start, top: down.start, right: across.end, bottom: down.end }
-  }))
+  rects_of(rows, columns)
 }
 
 // The cells that a window around `piece` could have.
