@@ -15,7 +15,8 @@ import ./plan {
   cells_to_refine, covers_block, has_no_slivers, has_room_to_refine, is_fitted_to,
   is_no_sliver_when_refined, stays_in_bounds,
 }
-import ./squeeze { Site, squeeze_in }
+import ./site { Site }
+import ./squeeze { squeeze_in }
 import ./transfer { covers_whole_blocks, has_block, refines }
 
 // Returns a layout for each level, which covers the flags and has every cell that it had `before`.

@@ -107,6 +107,18 @@ internal fn Rect.joined(self, other: Rect) -> Rect {
   }
 }
 
+// Adds this many columns and rows on each side, as far as `bounds` has room.
+internal fn Rect.grown(self, columns: Int, rows: Int, bounds: Rect) -> Rect {
+  require columns >= 0 and rows >= 0 and bounds.encloses(self)
+
+  Rect {
+    left: @left - min(columns, @left - bounds.left),
+    top: @top - min(rows, @top - bounds.top),
+    right: @right + min(columns, bounds.right - @right),
+    bottom: @bottom + min(rows, bounds.bottom - @bottom),
+  }
+}
+
 // The line that a side lies on.
 internal fn Rect.edge(self, side: Direction) -> Edge {
   match side {

@@ -2,30 +2,24 @@
 //
 // The cell gets a new region, here called a window, which is carved out of any that are in its way.
 // If that leaves a sliver of one, the sliver gets a window in turn. A poor choice of windows can
-// ripple through a whole crowded level, so several are followed at once.
+// ripple through a whole crowded level, so several are followed at once, and only for a few steps.
+// If none of them ends, the regions along a seam are swapped for new ones.
 
 import ./carving { carve, is_carved, without }
-import ./cluster { Fit, is_no_sliver }
+import ./cluster { is_no_sliver }
 import ./draft { Draft }
 import ./geometry { Direction, Edge, Point, Rect, Side, Span, are_apart, is_in_any, rects_of }
+import ./layout { Layout }
+import ./seams { seams_near }
+import ./site { Site }
+import ./swapping { swap_around }
 
-// How many unfinished plans are followed.
+// How many unfinished plans are followed, and for how many windows.
 const beam_width = 8
+const beam_depth = 12
 
-pub data Site {
-  // The patch of the level below that's being worked on.
-  parent: Rect,
-  fit: Fit,
-  // Every cell that has to be in a region in the end.
-  needed: read Set<Point>,
-  // The patches from before, which are to be disturbed least.
-  settled: read Set<Rect>,
-}
-
-pub fn Site.is_too_thin(self, part: Rect) -> Bool {
-  (part.width() < @fit.min_side and part.width() < @parent.width())
-    or (part.height() < @fit.min_side and part.height() < @parent.height())
-}
+// How many windows a swap may have at first.
+const first_budget = 8
 
 // The windows replace the regions that they displace, along with what remains of those.
 data Plan { windows: List<Rect>, displaced: List<Rect>, remains: List<Rect>, cost: Cost }
@@ -64,14 +58,14 @@ fn best_plan(draft: Draft, cell: Rect, site: Site) -> Plan {
 
   claim result.is_for(cell, draft, site) and result.is_finished(site)
 
-  var best = search(draft, cell, site)
+  var best = search(draft, cell, site) else best_swap(draft, cell, site)
   if best.displaced.is_empty() { return best }
 
   for neighbor in draft.overlapping(reach_of(cell, site)) {
     window = neighbor.joined(cell)
     if not are_mostly_needed(without(window, neighbor, 1), draft, site) { continue }
 
-    grown = Plan.new([window], draft, site)
+    grown = Plan.new([window], [window], draft, site)
     if grown.sliver(site) is none and grown.cost < best.cost { best = grown }
   }
 
@@ -93,22 +87,21 @@ fn are_mostly_needed(strips: [Rect], draft: Draft, site: Site) -> Bool {
   })
 }
 
-// A sliver is outside the windows, so they grow in each round. At worst they fill the parent, which
-// leaves no sliver.
-fn search(draft: Draft, cell: Rect, site: Site) -> Plan {
+// Each round adds one small window beside the others, so a plan stays near the cell.
+fn search(draft: Draft, cell: Rect, site: Site) -> Plan? {
   proved require site.parent.encloses(cell) and site.suits(draft)
 
-  claim result.is_for(cell, draft, site) and result.is_finished(site)
+  claim if result is some(plan) { plan.is_for(cell, draft, site) and plan.is_finished(site) }
 
   var choices = widenings([], cell, draft, site)
-  loop {
+  for _ in 0..beam_depth {
     invariant choices.size > 0 and every windows in choices { are_windows_for(cell, windows, site) }
 
     var plans = List<Plan>()
     for at, windows in choices {
       invariant plans.size == at and every plan in plans { plan.is_for(cell, draft, site) }
 
-      plans.push(Plan.new(copy windows, draft, site))
+      plans.push(Plan.new(copy windows, windows, draft, site))
     }
 
     plans.sort_by(plan => plan.cost)
@@ -130,6 +123,25 @@ fn search(draft: Draft, cell: Rect, site: Site) -> Plan {
 
     choices = next.into_list()
   }
+
+  none
+}
+
+// The budget doubles until some swap is within it, so the work goes with the shortest one.
+fn best_swap(draft: Draft, cell: Rect, site: Site) -> Plan {
+  var budget = first_budget
+  loop {
+    plans = seams_near(cell, budget.saturating_mul(site.fit.min_side), draft, site)
+      .filter_map(seam => swap_plan(seam.pattern(draft, site), budget, draft, cell, site))
+
+    if plans.min_by(plan => (plan.cost.waste, plan.cost)) is some(best) { return best }
+    budget = budget.saturating_mul(2)
+  }
+}
+
+fn swap_plan(pattern: Layout, budget: Int, draft: Draft, cell: Rect, site: Site) -> Plan? {
+  found = try swap_around(cell, draft, pattern, site.fit.min_side, budget)
+  Plan.new(found.windows, found.bites, draft, site)
 }
 
 // A long sliver gets a window only at its nearest cell, which lets the rest be cut another way.
@@ -163,14 +175,15 @@ fn widenings(windows: [Rect], piece: Rect, draft: Draft, site: Site) -> List<Lis
   choices
 }
 
-fn Plan.new(take windows: List<Rect>, draft: Draft, site: Site) -> Plan {
+// The bites say how to cut the windows' cells out of the regions that have them.
+fn Plan.new(take windows: List<Rect>, bites: [Rect], draft: Draft, site: Site) -> Plan {
   proved require site.suits(draft) and every window in windows { site.parent.encloses(window) }
 
   claim result.windows == old windows and result.is_worked_out(draft)
   claim every part in result.remains { site.parent.encloses(part) }
 
   displaced = in_the_way(windows, draft).keys()
-  remains = carve(displaced, windows, site.fit.min_side)
+  remains = carve(displaced, bites, site.fit.min_side)
   gained = carve(windows, displaced, 1).flat_map(part => part.points())
   cost = Cost {
     settled: displaced.count(region => site.settled.has(region)),
@@ -291,10 +304,6 @@ fn spans_within(outer: Span, length: Int, edges: [Edge]) -> List<Span> {
   spans
 }
 
-pub spec fn Site.fits(self, region: Rect) -> Bool {
-  @parent.encloses(region) and is_no_sliver(region, @parent, @fit)
-}
-
 spec fn are_windows_for(cell: Rect, windows: [Rect], site: Site) -> Bool {
   are_apart(windows)
     and every window in windows { site.fits(window) }
@@ -317,9 +326,4 @@ spec fn Plan.is_for(self, cell: Rect, draft: Draft, site: Site) -> Bool {
 
 spec fn Plan.is_finished(self, site: Site) -> Bool {
   every part in @remains { is_no_sliver(part, site.parent, site.fit) }
-}
-
-// Each region fits on the parent, or is wholly off it.
-pub spec fn Site.suits(self, draft: Draft) -> Bool {
-  every region in draft.regions { @fits(region) or not region.overlaps(@parent) }
 }

@@ -1,3 +1,4 @@
+import ./cluster { Fit }
 import ./pictures { rect }
 
 fn regions_after(x: Int, y: Int, before: [Rect]) -> Set<Rect> {

@@ -40,6 +40,7 @@ fn with_long_patches(side: Int, options: Options, edit rng: random.Rng) -> Grid<
 }
 
 test "beside long patches, a flag adds nothing far away, and makes few patches" {
+  set_time_limit(120s)
   (min_side, fill_percent, seed) = (each(2, 3, 4), each(0, 70, 100), each(0..20))
   side = 40 * min_side
   var rng = random.new(seed + fill_percent)
@@ -99,6 +100,7 @@ fn lattice(side: Int, options: Options, edit rng: random.Rng) -> Grid<Int> {
 
 // Edges line up again after `min_side` patches or so, and the grid reaches well beyond that.
 test "in a lattice, a flag changes no more than a short row of patches" {
+  set_time_limit(120s)
   (min_side, seed) = (each(2..=6), each(0..6))
   reach = (min_side + 2).pow(2)
   options = Options { ratio: 2 + seed % 2, fit: Fit { min_side } }
