@@ -108,6 +108,16 @@ fn in_lattices() -> Int {
     + failures("200 of twos", lattice_of_twos(200), [cell(0, 102, 100)], Limits {})
 }
 
+fn under_finer_levels() -> Int {
+  (flooded, origin) = (block(0, 1, 0, 1000, 8), [cell(0, 0, 0)])
+  strip = regridded(1000, 8, 3, flooded + block(1, 4, 3, 2000, 5))
+  deep_strip = regridded(1000, 8, 5, flooded + block(3, 16, 15, 8000, 17))
+  lake = regridded(256, 256, 3, block(0, 1, 1, 256, 256) + block(1, 3, 3, 9, 512))
+  failures("strip", strip, origin, few_patches)
+    + failures("deep strip", deep_strip, origin, few_patches)
+    + failures("lake", lake, origin, few_patches)
+}
+
 fn main() -> u8 {
-  if at_corners() + in_lattices() == 0 { 0 } else { 1 }
+  if at_corners() + in_lattices() + under_finer_levels() == 0 { 0 } else { 1 }
 }
