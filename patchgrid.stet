@@ -416,6 +416,11 @@ pub fn Grid.add_detail(edit self, flags: [Cell]) fails BadFlag {
 
   claim identical(@levels[0], (old @levels)[0])
 
+  // A level that's finer than any flag asks for keeps its patches.
+  claim every n in 1..@levels.size {
+    if flags.all(flag => flag.level + 1 < n) { @patches(n) == (old self).patches(n) }
+  }
+
   // Every patch meets the fill target, or is too small to cut. Covered cells count as flagged.
   claim identical(self, old self) or every n in 1..@levels.size {
     if cells_to_refine(@frame, asking) returns wanted
