@@ -1,15 +1,5 @@
 # Notes
 
-## Open questions
-- **May adding detail divide an old patch?** A flag in a gap that's thinner than the minimum size
-  can't get a patch of its own. Here a neighbor grows over it if that adds few cells, and is divided
-  otherwise. That reads rule 8's "never cut" as being about how flags are covered, since a regrid
-  recuts old patches too. Always growing would add a whole side of a large patch for one flag, and
-  would break rule 4 where long patches meet around a hole.
-- **Could a patch lie across two patches of the level below?** Here it can't, so dividing a patch
-  divides those on it. A long, thin piece then grows to the minimum size, which adds more cells than
-  a regrid with just those flags would.
-
 ## Rules that must always hold
 1. Every cell that I flag is covered by finer cells.
 2. Patches on one level never overlap.
@@ -19,8 +9,8 @@
 5. With whole numbers, refining and coarsening never lose or invent anything.
 6. Reading a location gives me the finest cell there.
 7. Regridding leaves my amounts alone in every cell that's still there.
-8. A patch that meets the fill target is never cut, and none is below the minimum size if the grid
-   has room for it.
+8. When a regrid covers its flags, it never cuts a patch that meets the fill target. No patch is
+   below the minimum size if the grid has room for it.
 9. My grid keeps the size and options that I gave it.
 10. What I add at a location goes to the finest cell there and to the total, and to no other finest
     cell.
@@ -46,7 +36,9 @@
 - A write adds up its block again on each level, so its time depends on the ratio, and the sums of
   floats never drift from their cells.
 - A flag that's given twice counts once, and the order of flags doesn't matter.
-- A patch lies within a single patch of the level below, so a cluster that spans two gets two.
+- Adding detail may grow, divide or replace old patches where a flag has no room otherwise.
+- Adding detail may leave a patch lying across several patches of the level below. A regrid puts
+  each on a single one, so a cluster that spans two gets two.
 - A patch is trimmed to its flags, and then grown back around them to the minimum size. It's thinner
   only if the whole grid is, in cells of the level below.
 - A cut goes through a gap in the flags if there is one, or else along their sharpest edge, or else

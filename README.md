@@ -251,7 +251,8 @@ Flood is Flowing {
 These hold for every call that returns. The claims are in patchgrid.stet and proved.stet.
 
 **Patches**
-- Patches on one level never overlap, and each lies within a patch of the level below.
+- Patches on one level never overlap, and each lies within the level below. After a regrid, each
+  lies within a single patch of it.
 - After a regrid, every flagged cell is covered by finer cells. It refuses only a flag that's
   outside the grid or on the last level.
 - After a regrid, every patch above the coarse grid has a flagged cell under it, and meets the fill

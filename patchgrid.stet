@@ -18,7 +18,7 @@ import ./src/hierarchy {
 import ./src/layout { Layout }
 import ./src/level { Level }
 import ./src/limiting { Limited }
-import ./src/nesting { has_no_needless_cuts }
+import ./src/nesting { has_no_needless_cuts, has_single_parents }
 import ./src/plan { cells_to_refine, covers_block, has_no_slivers, is_fitted_to, plan_layouts }
 import ./src/tiling { is_in_frame }
 import ./src/totals
@@ -367,6 +367,13 @@ pub fn Grid.regrid(edit self, flags: [Cell]) fails BadFlag {
   claim if succeeds {
     every n in 1..@levels.size {
       is_fitted_to(@levels[n].layout, cells_to_refine(@frame, flags)[n - 1], @frame.ratio, @fit)
+    }
+  }
+
+  // Every patch lies on a single patch of the level below.
+  claim if succeeds {
+    every n in 1..@levels.size {
+      has_single_parents(@levels[n].layout, @levels[n - 1].layout, @frame.ratio)
     }
   }
 

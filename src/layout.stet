@@ -107,6 +107,12 @@ pub spec fn Layout.covers(self, point: Point) -> Bool {
   any patch in @patches { patch.has(point) }
 }
 
+pub spec fn Layout.covers_all(self, cells: Rect) -> Bool {
+  every point: Point {
+    if cells.has(point) { @covers(point) }
+  }
+}
+
 pub spec fn Layout.is_aligned(self, ratio: Ratio) -> Bool {
   every patch in @patches { patch.is_aligned(ratio) }
 }

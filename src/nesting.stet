@@ -13,7 +13,7 @@ pub fn layout_above(below: Layout, flags: [Point], ratio: Ratio, fit: Fit) -> La
     if flags.has(point.coarsened(ratio)) { result.covers(point) }
   }
 
-  claim is_nested(result, below, ratio)
+  claim is_nested(result, below, ratio) and has_single_parents(result, below, ratio)
   claim every patch in result.patches { is_well_fitted(patch.coarsened(ratio), flags, fit) }
   claim every patch in result.patches { fits_on(below, patch.coarsened(ratio), fit) }
   claim has_no_needless_cuts(result.coarsened(ratio), below, flags, fit)
@@ -84,11 +84,17 @@ fn flags_by_patch(layout: Layout, flags: [Point]) -> List<List<Point>> {
   groups
 }
 
-// Each patch lies within one patch of the level below, and covers whole cells of it.
+// Each patch lies within the level below, and covers whole cells of it.
 pub spec fn is_nested(above: Layout, below: Layout, ratio: Ratio) -> Bool {
   every patch in above.patches {
-    patch.is_aligned(ratio)
-      and any parent in below.patches { parent.encloses(patch.coarsened(ratio)) }
+    patch.is_aligned(ratio) and below.covers_all(patch.coarsened(ratio))
+  }
+}
+
+// Each lies within just one patch of the level below.
+pub spec fn has_single_parents(above: Layout, below: Layout, ratio: Ratio) -> Bool {
+  every patch in above.patches {
+    any parent in below.patches { parent.encloses(patch.coarsened(ratio)) }
   }
 }
 

@@ -4,7 +4,7 @@ import ./cluster { Fit, is_no_sliver, is_well_fitted }
 import ./frame { Cell, Frame }
 import ./geometry { Point, Ratio, Rect, max_side }
 import ./layout { Layout }
-import ./nesting { has_no_needless_cuts, is_nested, layout_above }
+import ./nesting { has_no_needless_cuts, has_single_parents, is_nested, layout_above }
 
 // Returns a layout for each of the frame's levels.
 pub fn plan_layouts(frame: Frame, flags: [Cell], fit: Fit) -> List<Layout> {
@@ -12,6 +12,10 @@ pub fn plan_layouts(frame: Frame, flags: [Cell], fit: Fit) -> List<Layout> {
 
   claim result.size == frame.bounds.size and result[0].patches == [frame.bounds[0]]
   claim every level in 1..result.size { is_nested(result[level], result[level - 1], frame.ratio) }
+  claim every level in 1..result.size {
+    has_single_parents(result[level], result[level - 1], frame.ratio)
+  }
+
   claim every flag in flags {
     covers_block(result[flag.level + 1], flag.point(), frame.ratio)
   }
@@ -155,5 +159,9 @@ pub proof fn stays_in_bounds(above: Layout, below: Layout, bounds: Rect, ratio: 
   require bounds.is_aligned(ratio) and is_nested(above, below, ratio)
   require every patch in below.patches { bounds.coarsened(ratio).encloses(patch) }
 
-  claim every patch in above.patches { bounds.encloses(patch) }
+  claim every patch in above.patches { bounds.encloses(patch) } by {
+    cells = patch.coarsened(ratio)
+    prove below.covers(Point { x: cells.left, y: cells.top })
+    prove below.covers(Point { x: cells.right - 1, y: cells.bottom - 1 })
+  }
 }

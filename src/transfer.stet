@@ -105,7 +105,7 @@ pub fn coarsen<T: Amount>(edit coarse: Level<T>, fine: Level<T>, ratio: Ratio) f
 
 fn coarsen_rect<T: Amount>(edit coarse: Level<T>, parents: Rect, fine: Level<T>, ratio: Ratio)
     fails Overflow {
-  proved require any patch in coarse.layout.patches { patch.encloses(parents) }
+  proved require coarse.layout.covers_all(parents)
   proved require fine.layout.is_aligned(ratio)
   proved require any patch in fine.layout.patches { patch.coarsened(ratio) == parents }
 
