@@ -10,7 +10,7 @@ import ./draft { Draft }
 import ./frame { Cell, Frame }
 import ./geometry { Point, Ratio, Rect, max_side }
 import ./layout { Layout }
-import ./nesting { cover_each_patch, fits_on, is_nested, layout_above }
+import ./nesting { cover_each_patch, is_nested, layout_above }
 import ./plan {
   cells_to_refine, covers_block, has_no_slivers, has_room_to_refine, is_fitted_to,
   is_no_sliver_when_refined, stays_in_bounds,
@@ -58,7 +58,8 @@ pub fn extend_layouts(before: [Layout], frame: Frame, flags: [Cell], fit: Fit) -
     }
 
     proof has_room_to_refine(layouts[level - 1], frame.bounds[level], frame.ratio)
-    layouts.push(extended(before[level], layouts[level - 1], wanted[level - 1], frame.ratio, fit))
+    (below, bounds) = (layouts[level - 1], frame.bounds[level - 1])
+    layouts.push(extended(before[level], below, bounds, wanted[level - 1], frame.ratio, fit))
     proof stays_in_bounds(layouts[level], layouts[level - 1], frame.bounds[level], frame.ratio)
 
     prove every point in wanted[level] { layouts[level].covers(point) } by {
@@ -76,7 +77,14 @@ pub fn extend_layouts(before: [Layout], frame: Frame, flags: [Cell], fit: Fit) -
   layouts
 }
 
-fn extended(before: Layout, below: Layout, wanted: Set<Point>, ratio: Ratio, fit: Fit) -> Layout {
+fn extended(
+  before: Layout,
+  below: Layout,
+  bounds: Rect,
+  wanted: Set<Point>,
+  ratio: Ratio,
+  fit: Fit,
+) -> Layout {
   proved require before.is_aligned(ratio)
   proved require every point: Point {
     if wanted.has(point) or refines(before, point, ratio) { below.covers(point) }
@@ -88,13 +96,15 @@ fn extended(before: Layout, below: Layout, wanted: Set<Point>, ratio: Ratio, fit
   claim every point in wanted { covers_block(result, point, ratio) }
   claim is_nested(result, below, ratio)
   claim is_fitted_to(result, with_covered(wanted, before, ratio), ratio, fit)
-  claim every patch in result.patches { fits_on(below, patch.coarsened(ratio), fit) }
+  claim has_no_slivers(result, bounds, ratio, fit)
 
   proof covers_whole_blocks(before, ratio)
-  settled = Set.of(before.patches.map(patch => patch.coarsened(ratio)))
   flags = wanted.keys().filter(point => not has_block(before, point, ratio))
+  if flags.is_empty() { return copy before }
+
+  settled = Set.of(before.patches.map(patch => patch.coarsened(ratio)))
   needed = with_covered(wanted, before, ratio)
-  regions = draft_regions(below, settled, flags, needed, fit).layout()
+  regions = draft_regions(flags, Site { below, bounds, fit, needed, settled }).layout()
   above = layout_above(regions, needed.keys(), ratio, fit)
 
   prove every point: Point {
@@ -103,51 +113,33 @@ fn extended(before: Layout, below: Layout, wanted: Set<Point>, ratio: Ratio, fit
     prove needed.keys().has(point.coarsened(ratio))
   }
 
-  prove every region in regions.patches { fits_on(below, region, fit) }
   above
 }
 
-fn draft_regions(
-  below: Layout,
-  settled: Set<Rect>,
-  flags: [Point],
-  needed: Set<Point>,
-  fit: Fit,
-) -> Draft {
-  proved require every flag in flags { below.covers(flag) }
-  proved require every point in needed { below.covers(point) }
+fn draft_regions(flags: [Point], site: Site) -> Draft {
+  proved require every flag in flags { site.below.covers(flag) }
+  proved require every point in site.needed { site.below.covers(point) }
 
-  claim every point in needed { result.covers(point) }
-  claim every region in result.regions { fits_on(below, region, fit) }
+  claim every point in site.needed { result.covers(point) }
+  claim site.suits(result)
 
   var draft = Draft.new()
-
-  // An old patch lies on several parents if its own was just divided.
-  for patch in settled {
-    invariant every region in draft.regions { fits_on(below, region, fit) }
-
-    for parent in below.overlapping(patch) {
-      invariant every region in draft.regions { fits_on(below, region, fit) }
-
-      add_free_parts(edit draft, patch.intersection(parent), Site { parent, fit, needed, settled })
-    }
-  }
+  for patch in site.settled { draft.add(patch) }
 
   // These are the patches that a regrid would make.
-  for patch in cover_each_patch(below, flags, fit) {
-    invariant every region in draft.regions { fits_on(below, region, fit) }
+  for patch in cover_each_patch(site.below, flags, site.fit) {
+    invariant site.suits(draft)
 
-    parent = parent_of(Point { x: patch.left, y: patch.top }, below)
-    add_free_parts(edit draft, patch, Site { parent, fit, needed, settled })
+    add_free_parts(edit draft, patch, site)
   }
 
-  left_out = needed.keys().filter(point => not draft.has(point)).sorted_by(point => turn_of(point))
+  left_out =
+    site.needed.keys().filter(point => not draft.has(point)).sorted_by(point => turn_of(point))
   for at, point in left_out {
-    invariant every region in draft.regions { fits_on(below, region, fit) }
-    invariant every other in needed { draft.covers(other) or left_out[at..].has(other) }
+    invariant site.suits(draft)
+    invariant every other in site.needed { draft.covers(other) or left_out[at..].has(other) }
 
-    if draft.has(point) { continue }
-    squeeze_in(edit draft, point, Site { parent: parent_of(point, below), fit, needed, settled })
+    if not draft.has(point) { squeeze_in(edit draft, point, site) }
   }
 
   draft
@@ -170,24 +162,15 @@ fn turn_of(point: Point) -> (Int, Int, Int) {
   ((block.x + block.y) *% 0x4F1B_BCDC_BFA5_3E0B, point.y, point.x)
 }
 
-fn parent_of(point: Point, below: Layout) -> Rect {
-  proved require below.covers(point)
-
-  claim below.patches.has(result) and result.has(point)
-  claim every other in below.patches { other == result or not other.overlaps(result) }
-
-  below.patches[below.find(point) else panic("the cell is in a patch")]
-}
-
 // Adds the parts of `cells` that no region has yet, unless they're too thin or aren't needed.
 fn add_free_parts(edit draft: Draft, cells: Rect, site: Site) {
-  proved require site.parent.encloses(cells)
+  proved require site.holds(cells)
 
   claim every region in draft.regions { (old draft).regions.has(region) or site.fits(region) }
 
   var waiting: List<Rect> = [cells]
   while waiting.pop() is some(part) {
-    invariant every other in waiting { site.parent.encloses(other) }
+    invariant every other in waiting { site.holds(other) }
     invariant every region in draft.regions { (old draft).regions.has(region) or site.fits(region) }
 
     if site.is_too_thin(part) { continue }

@@ -22,9 +22,9 @@ pub data Seam { side: Direction, line: Edge, area: Rect }
 pub fn seams_near(cell: Rect, length: Int, draft: Draft, site: Site) -> List<Seam> {
   var seams = Set<Seam>()
   for side in [Direction.top, Direction.left] {
-    close = band_around(cell, side, length, site.fit.min_side - 1, site.parent)
-    area = band_around(cell, side, length, bar_reach * site.fit.min_side, site.parent)
-    for rect in [cell, site.parent].list() + draft.overlapping(close).keys() {
+    close = band_around(cell, side, length, site.fit.min_side - 1, site.bounds)
+    area = band_around(cell, side, length, bar_reach * site.fit.min_side, site.bounds)
+    for rect in [cell].list() + site.below.overlapping(close) + draft.overlapping(close).keys() {
       for line in [rect.edge(side), rect.edge(side.opposite())] {
         if close.edge(side) <= line <= close.edge(side.opposite()) {
           seams.add(Seam { side, line, area })
@@ -48,8 +48,11 @@ pub fn Seam.pattern(self, draft: Draft, site: Site) -> Layout {
   var pattern = Draft.new()
   for side in [@side, @side.opposite()] {
     strip = @strip_on(side, site) else continue
-    for bar in with_gaps_closed(@parts_along(strip, side, draft), side, site) {
-      if not site.is_too_thin(bar) and pattern.overlapping(bar).is_empty() { pattern.add(bar) }
+    bars = on_the_level_below(strip, side, site)
+      .flat_map(stretch => with_gaps_closed(@parts_along(stretch, side, draft), side, site))
+
+    for bar in bars {
+      if site.allows(bar) and pattern.overlapping(bar).is_empty() { pattern.add(bar) }
     }
   }
 
@@ -71,6 +74,13 @@ fn Seam.strip_on(self, side: Direction, site: Site) -> Rect? {
   } else {
     Rect { ..@area, top: low, bottom: high }
   }
+}
+
+// The stretches of a strip for which the level below has its whole depth.
+fn on_the_level_below(strip: Rect, side: Direction, site: Site) -> List<Rect> {
+  missing = carve([strip], site.below.overlapping(strip), 1)
+  (near, far) = (strip.edge(side.opposite()), strip.edge(side))
+  carve([strip], missing.map(cells => stretched(stretched(cells, side, near), side, far)), 1)
 }
 
 // The regions that reach a strip's far side, moved to start at the line, and the gaps between them.

@@ -21,7 +21,8 @@ test "on a rectangle, some seam makes room for any cell, and none leaves a slive
   }
 
   needed = Set<Point>()
-  site = Site { parent: bounds, fit: Fit { min_side }, needed, settled: draft.regions }
+  below = Layout.new([bounds])
+  site = Site { below, bounds, fit: Fit { min_side }, needed, settled: draft.regions }
   swaps = seams_near(cell, 16, draft, site)
     .filter_map(seam => swap_around(cell, draft, seam.pattern(draft, site), min_side, 100))
 

@@ -3,10 +3,12 @@
 import ./cluster { Fit, is_no_sliver }
 import ./draft { Draft }
 import ./geometry { Point, Rect }
+import ./layout { Layout }
 
 pub data Site {
-  // The patch of the level below that's being worked on.
-  parent: Rect,
+  // The level below, and the whole grid in its cells.
+  below: read Layout,
+  bounds: Rect,
   fit: Fit,
   // Every cell that has to be in a region in the end.
   needed: read Set<Point>,
@@ -15,15 +17,23 @@ pub data Site {
 }
 
 pub fn Site.is_too_thin(self, part: Rect) -> Bool {
-  (part.width() < @fit.min_side and part.width() < @parent.width())
-    or (part.height() < @fit.min_side and part.height() < @parent.height())
+  (part.width() < @fit.min_side and part.width() < @bounds.width())
+    or (part.height() < @fit.min_side and part.height() < @bounds.height())
+}
+
+// Whether a region may go here, were no other in its way.
+pub fn Site.allows(self, region: Rect) -> Bool {
+  @bounds.encloses(region) and not @is_too_thin(region) and @below.has_all(region)
 }
 
 pub spec fn Site.fits(self, region: Rect) -> Bool {
-  @parent.encloses(region) and is_no_sliver(region, @parent, @fit)
+  @holds(region) and is_no_sliver(region, @bounds, @fit)
 }
 
-// Each region fits on the parent, or is wholly off it.
+pub spec fn Site.holds(self, cells: Rect) -> Bool {
+  @bounds.encloses(cells) and @below.covers_all(cells)
+}
+
 pub spec fn Site.suits(self, draft: Draft) -> Bool {
-  every region in draft.regions { @fits(region) or not region.overlaps(@parent) }
+  every region in draft.regions { @fits(region) }
 }

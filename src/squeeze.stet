@@ -30,7 +30,7 @@ data Cost { settled: Int, displaced: Int, slivers: Int, remains: Int, waste: Int
 Cost is Ordered
 
 pub fn squeeze_in(edit draft: Draft, point: Point, site: Site) {
-  proved require site.parent.has(point) and site.suits(draft)
+  proved require site.bounds.has(point) and site.suits(draft)
 
   claim draft.covers(point)
   claim every other: Point {
@@ -54,7 +54,7 @@ pub fn squeeze_in(edit draft: Draft, point: Point, site: Site) {
 
 // It's better to grow a neighbor than to divide it, but not if that adds a long, empty side to it.
 fn best_plan(draft: Draft, cell: Rect, site: Site) -> Plan {
-  proved require site.parent.encloses(cell) and site.suits(draft)
+  proved require site.bounds.encloses(cell) and site.suits(draft)
 
   claim result.is_for(cell, draft, site) and result.is_finished(site)
 
@@ -64,6 +64,7 @@ fn best_plan(draft: Draft, cell: Rect, site: Site) -> Plan {
   for neighbor in draft.overlapping(reach_of(cell, site)) {
     window = neighbor.joined(cell)
     if not are_mostly_needed(without(window, neighbor, 1), draft, site) { continue }
+    if not site.allows(window) { continue }
 
     grown = Plan.new([window], [window], draft, site)
     if grown.sliver(site) is none and grown.cost < best.cost { best = grown }
@@ -89,7 +90,7 @@ fn are_mostly_needed(strips: [Rect], draft: Draft, site: Site) -> Bool {
 
 // Each round adds one small window beside the others, so a plan stays near the cell.
 fn search(draft: Draft, cell: Rect, site: Site) -> Plan? {
-  proved require site.parent.encloses(cell) and site.suits(draft)
+  proved require site.bounds.encloses(cell) and site.suits(draft)
 
   claim if result is some(plan) { plan.is_for(cell, draft, site) and plan.is_finished(site) }
 
@@ -98,14 +99,15 @@ fn search(draft: Draft, cell: Rect, site: Site) -> Plan? {
     invariant choices.size > 0 and every windows in choices { are_windows_for(cell, windows, site) }
 
     var plans = List<Plan>()
-    for at, windows in choices {
-      invariant plans.size == at and every plan in plans { plan.is_for(cell, draft, site) }
+    for windows in choices {
+      invariant every plan in plans { plan.is_for(cell, draft, site) }
 
+      if not windows.all(window => site.allows(window)) { continue }
       plans.push(Plan.new(copy windows, windows, draft, site))
     }
 
     plans.sort_by(plan => plan.cost)
-    if plans[0].sliver(site) is none { return plans[0] }
+    if (try plans.first()).sliver(site) is none { return plans[0] }
 
     // A finished plan is kept, in case those ahead of it end up costing more.
     var next = Set<List<Rect>>()
@@ -131,9 +133,11 @@ fn search(draft: Draft, cell: Rect, site: Site) -> Plan? {
 fn best_swap(draft: Draft, cell: Rect, site: Site) -> Plan {
   var budget = first_budget
   loop {
-    plans = seams_near(cell, budget.saturating_mul(site.fit.min_side), draft, site)
+    var plans = seams_near(cell, budget.saturating_mul(site.fit.min_side), draft, site)
       .filter_map(seam => swap_plan(seam.pattern(draft, site), budget, draft, cell, site))
 
+    // A seam may run off the level below, but that level's own patches always make a pattern.
+    if swap_plan(site.below, budget, draft, cell, site) is some(plan) { plans.push(plan) }
     if plans.min_by(plan => (plan.cost.waste, plan.cost)) is some(best) { return best }
     budget = budget.saturating_mul(2)
   }
@@ -157,7 +161,7 @@ fn near_end(sliver: Rect, cell: Rect, site: Site) -> Rect {
 
 // The ways to give `piece` a window, along with these.
 fn widenings(windows: [Rect], piece: Rect, draft: Draft, site: Site) -> List<List<Rect>> {
-  proved require site.parent.encloses(piece) and are_apart(windows)
+  proved require site.bounds.encloses(piece) and are_apart(windows)
   proved require every window in windows { site.fits(window) }
 
   claim result.size > 0 and every choice in result { are_windows_for(piece, choice, site) }
@@ -177,10 +181,10 @@ fn widenings(windows: [Rect], piece: Rect, draft: Draft, site: Site) -> List<Lis
 
 // The bites say how to cut the windows' cells out of the regions that have them.
 fn Plan.new(take windows: List<Rect>, bites: [Rect], draft: Draft, site: Site) -> Plan {
-  proved require site.suits(draft) and every window in windows { site.parent.encloses(window) }
+  proved require site.suits(draft) and every window in windows { site.bounds.encloses(window) }
 
   claim result.windows == old windows and result.is_worked_out(draft)
-  claim every part in result.remains { site.parent.encloses(part) }
+  claim every part in result.remains { site.bounds.encloses(part) }
 
   displaced = in_the_way(windows, draft).keys()
   remains = carve(displaced, bites, site.fit.min_side)
@@ -238,14 +242,15 @@ fn with_window(take windows: List<Rect>, take window: Rect) -> List<Rect> {
   windows + [window]
 }
 
-// The ways to widen `piece` to the minimum size that are worth trying. If any way is clear of the
-// draft's regions, then one of these is.
+// The ways to widen `piece` to the minimum size that are worth trying. If any way is on one patch
+// of the level below, and is clear of the draft's regions, then one of these is.
 fn windows_around(piece: Rect, draft: Draft, site: Site) -> List<Rect> {
-  proved require site.parent.encloses(piece)
+  proved require site.bounds.encloses(piece)
 
   claim result.size > 0 and every window in result { window.encloses(piece) and site.fits(window) }
 
-  neighbors = draft.overlapping(reach_of(piece, site)).keys()
+  reach = reach_of(piece, site)
+  neighbors = draft.overlapping(reach).keys() + site.below.overlapping(reach)
   rows = spans_along(:left, piece, neighbors, site)
   columns = spans_along(:top, piece, neighbors, site)
   rects_of(rows, columns)
@@ -253,22 +258,22 @@ fn windows_around(piece: Rect, draft: Draft, site: Site) -> List<Rect> {
 
 // The cells that a window around `piece` could have.
 fn reach_of(piece: Rect, site: Site) -> Rect {
-  proved require site.parent.encloses(piece)
+  proved require site.bounds.encloses(piece)
 
   min_side = site.fit.min_side
   Rect {
-    left: (piece.right - min_side).clamp(site.parent.left, piece.left),
-    top: (piece.bottom - min_side).clamp(site.parent.top, piece.top),
-    right: (piece.left + min_side).clamp(piece.right, site.parent.right),
-    bottom: (piece.top + min_side).clamp(piece.bottom, site.parent.bottom),
+    left: (piece.right - min_side).clamp(site.bounds.left, piece.left),
+    top: (piece.bottom - min_side).clamp(site.bounds.top, piece.top),
+    right: (piece.left + min_side).clamp(piece.right, site.bounds.right),
+    bottom: (piece.top + min_side).clamp(piece.bottom, site.bounds.bottom),
   }
 }
 
 // A window goes as far as it can one way, or else lines up with a neighbor's edge.
 fn spans_along(side: Direction, piece: Rect, neighbors: [Rect], site: Site) -> List<Span> {
-  spec room = site.parent.span(side)
+  spec room = site.bounds.span(side)
 
-  proved require site.parent.encloses(piece)
+  proved require site.bounds.encloses(piece)
 
   claim result.size > 0 and every span in result {
     room.start <= span.start <= piece.span(side).start
@@ -321,9 +326,9 @@ spec fn Plan.is_worked_out(self, draft: Draft) -> Bool {
 spec fn Plan.is_for(self, cell: Rect, draft: Draft, site: Site) -> Bool {
   are_windows_for(cell, @windows, site)
     and @is_worked_out(draft)
-    and every part in @remains { site.parent.encloses(part) }
+    and every part in @remains { site.bounds.encloses(part) }
 }
 
 spec fn Plan.is_finished(self, site: Site) -> Bool {
-  every part in @remains { is_no_sliver(part, site.parent, site.fit) }
+  every part in @remains { is_no_sliver(part, site.bounds, site.fit) }
 }

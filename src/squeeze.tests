@@ -1,13 +1,16 @@
 import ./cluster { Fit }
 import ./pictures { rect }
 
-fn regions_after(x: Int, y: Int, before: [Rect]) -> Set<Rect> {
+const bounds = rect(0, 0, 21, 21)
+
+fn regions_after(x: Int, y: Int, before: [Rect], parents: List<Rect> = [bounds]) -> Set<Rect> {
   var draft = Draft.new()
   for region in before { draft.add(region) }
 
   point = Point { x, y }
   (needed, settled) = (Set.of([point]), Set.of(before))
-  squeeze_in(edit draft, point, Site { parent: rect(0, 0, 21, 21), fit: Fit {}, needed, settled })
+  below = Layout.new(parents)
+  squeeze_in(edit draft, point, Site { below, bounds, fit: Fit {}, needed, settled })
   draft.regions
 }
 
@@ -35,4 +38,15 @@ test "a hole between four long arms costs one cell, and the ends of two arms" {
   expect after.sum(region => region.area()) == 4 * 22 + 1
   expect after.map(region => min(region.width(), region.height())).sorted() == [2, 2, 2, 2, 3]
   expect arms.count(arm => after.has(arm)) == 2
+}
+
+test "a window may lie across two patches of the level below" {
+  (region, parents) = (rect(0, 0, 3, 4), [rect(0, 0, 4, 4), rect(4, 0, 8, 4)].list())
+  expect regions_after(3, 0, [region], parents) == Set.of([region, rect(3, 0, 5, 2)])
+}
+
+test "a neighbor doesn't grow off the level below" {
+  parents: List<Rect> = [rect(0, 0, 5, 2), rect(1, 2, 5, 4)]
+  expect regions_after(0, 0, [rect(1, 0, 5, 4)], parents)
+    .all(region => region.left > 0 or region.bottom <= 2)
 }

@@ -102,13 +102,13 @@ test "a patch grows into a thin gap that's all flagged" {
   expect patches(grid, 1) == [[0, 0, 24, 16]]
 }
 
-test "a patch that's divided for one flag divides the patch on it too" {
+test "a patch that's divided for one flag leaves the patch on it whole" {
   var grid = new_grid()
   grid.regrid(block(0, 1, 0, 12, 8) + block(1, 10, 2, 14, 8))
   grid.set(cell(2, 20, 8), 50)
   grid.add_detail([cell(0, 0, 0)])
   expect patches(grid, 1) == [[0, 0, 4, 4], [2, 4, 24, 16], [4, 0, 24, 4]]
-  expect patches(grid, 2) == [[20, 4, 28, 8], [20, 8, 28, 16]]
+  expect patches(grid, 2) == [[20, 4, 28, 16]]
   expect grid.get(cell(2, 20, 8)) == 50
 }
 
