@@ -23,6 +23,9 @@
 15. Adding detail never takes a cell away, or changes the amount in one that was there.
 16. Adding detail with the same flags a second time changes nothing.
 17. A step of floats whose rule answers NaN fails, and changes nothing.
+18. What one flag adds stays near it, however large the grid or the patches beside it are, but for
+    the limits that README.md gives.
+19. A lone flag that has room changes no old patch.
 
 ## Other rules
 - A grid has two dimensions.

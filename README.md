@@ -91,14 +91,13 @@ water.add_detail([water.cell_at(1, breach)])
 - Every cell stays, with its amount. A later `regrid` replaces all the patches, these included.
 - A flag on a covered cell asks for nothing, so the same call a second time changes nothing.
 - The new patches are those that a regrid with just the other flags would make, except that they go
-  around old patches, and each stays on one patch of the level below. On a grid with no finer cells,
-  they're exactly a regrid's.
+  around old patches. On a grid with no finer cells, they're exactly a regrid's.
+- A lone flag on a cell that exists changes no old patch, if there's room around it, on the patch
+  that has that cell, for a new one of the minimum size.
+- Several flags in one call may take each other's room, and then an old patch may change.
 
-Old patches stay as they are, unless a flag is in a gap that has no room for a patch of the minimum
-size. Then a neighbor grows over it if that adds few unflagged cells. Otherwise a new patch takes
-over some cells from its neighbors, which are divided around it. The patches on a divided one are
-divided too, and a piece that's too thin grows to the minimum size. If that piece is long, one flag
-adds cells all along it, which can be many times what a regrid would add.
+Where a flag has no room, old patches grow, or are divided or replaced. Patches on finer levels stay
+as they are, so one may then lie across several patches of the level below, as may a new one.
 
 ## Borders and flow
 Two finest cells have one border if they share a stretch of edge, whatever their levels or patches.

@@ -145,12 +145,13 @@ test "each distant flag adds 48 cells to a ring, and changes none of its patches
   expect changed_patches(ring, grid, 1) == 0 and changed_patches(ring, grid, 2) == 0
 }
 
-// Whether some square of uncovered coarse cells has the flag in it.
+// Whether some square of uncovered cells has the flag in it, on the patch that has the flag.
 fn has_room(grid: Grid<Int>, flag: Cell, side: Int) -> Bool {
-  corners = block(0, max(flag.x - side + 1, 0), max(flag.y - side + 1, 0), flag.x + 1, flag.y + 1)
-  corners.any(corner => {
-    square = block(0, corner.x, corner.y, corner.x + side, corner.y + side)
-    square.all(at => grid.get(at) is not none and not grid.is_covered(at))
+  parent = grid.patches(flag.level).first_where(patch => patch.has(flag.point())) else return false
+  (left, top) = (max(flag.x - side + 1, 0), max(flag.y - side + 1, 0))
+  block(flag.level, left, top, flag.x + 1, flag.y + 1).any(corner => {
+    square = block(flag.level, corner.x, corner.y, corner.x + side, corner.y + side)
+    square.all(at => parent.has(at.point()) and not grid.is_covered(at))
   })
 }
 
@@ -170,6 +171,41 @@ test "filling a grid one flag at a time never adds or disturbs much" {
       expect added == in_a_regrid and changed == 0
     } else {
       expect added <= 2 * in_a_regrid and changed <= 8
+    }
+  }
+}
+
+fn two_patches() -> Grid<Int> {
+  var grid = Grid<Int>.new(8, 6, 16)
+  grid.regrid([cell(0, 7, 3), cell(0, 3, 5)])
+  grid
+}
+
+test "either of two flags has room by itself" {
+  var grid = two_patches()
+  (y, left, top) = each((1, 10, 2), (3, 8, 4))
+  grid.add_detail([cell(0, 5, y)])
+  expect patches(grid, 1) == [[6, 8, 10, 12], [left, top, left + 4, top + 4], [12, 6, 16, 10]]
+}
+
+test "together they may take each other's room, but every cell stays" {
+  var grid = two_patches()
+  grid.add_detail([cell(0, 5, 1), cell(0, 5, 3)])
+  expect grid.is_covered(cell(0, 5, 1)) and grid.is_covered(cell(0, 5, 3))
+  two_patches().each_finest((at, amount) => { expect grid.get(at) == amount })
+}
+
+test "on any level, a lone flag that has room changes no old patch" {
+  (min_side, ratio, fill_percent) = (each(2, 3), each(2, 3), each(0, 70, 100))
+  options = Options { levels: 4, ratio, fit: Fit { min_side, fill_percent } }
+  var grid = Grid<Int>.new(4 * min_side, 3 * min_side, 1, options), rng = random.new(fill_percent)
+  for _ in 0..200 {
+    level = rng.below(3)
+    flag = cell(level, rng.below(grid.bounds(level).right), rng.below(grid.bounds(level).bottom))
+    before = copy grid
+    grid.add_detail([flag])
+    if has_room(before, flag, min_side) {
+      expect [1, 2, 3].all(finer => changed_patches(before, grid, finer) == 0)
     }
   }
 }
