@@ -3,16 +3,25 @@
 import ./geometry { Point, Rect, Side, are_apart, is_in_any }
 
 // Returns rectangles that have just the cells of `wholes` that are in no hole.
-pub fn carve(take wholes: List<Rect>, holes: [Rect], min_side: Side) -> List<Rect> {
-  claim is_carved(result, old wholes, holes)
+pub fn carve(wholes: [Rect], holes: [Rect], min_side: Side) -> List<Rect> {
+  claim is_carved(result, wholes, holes)
 
+  wholes.flat_map(whole => carve_one(whole, holes, min_side))
+}
+
+fn carve_one(whole: Rect, holes: [Rect], min_side: Side) -> List<Rect> {
+  claim is_carved(result, [whole], holes)
+
+  var parts: List<Rect> = [whole]
   for at, hole in holes {
-    invariant is_carved(wholes, old wholes, holes[..at])
+    invariant is_carved(parts, [whole], holes[..at])
 
-    wholes = wholes.flat_map(whole => without(whole, hole, min_side))
+    if whole.overlaps(hole) {
+      parts = parts.flat_map(part => without(part, hole, min_side))
+    }
   }
 
-  wholes
+  parts
 }
 
 // Of the two ways to cut around a hole, this takes the one that leaves less in thin parts, or else

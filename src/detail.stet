@@ -133,8 +133,7 @@ fn draft_regions(flags: [Point], site: Site) -> Draft {
     add_free_parts(edit draft, patch, site)
   }
 
-  left_out =
-    site.needed.keys().filter(point => not draft.has(point)).sorted_by(point => turn_of(point))
+  left_out = flags.filter(point => not draft.has(point)).sorted_by(point => turn_of(point))
   for at, point in left_out {
     invariant site.suits(draft)
     invariant every other in site.needed { draft.covers(other) or left_out[at..].has(other) }
