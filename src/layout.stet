@@ -91,10 +91,14 @@ pub fn Layout.has(self, point: Point) -> Bool {
   @find(point) is not none
 }
 
+// Whether a single patch has all of these cells.
+pub fn Layout.has_in_one(self, cells: Rect) -> Bool {
+  @find(Point { x: cells.left, y: cells.top }) is some(index) and @patches[index].encloses(cells)
+}
+
 // Whether the patches have all of these cells between them.
 pub fn Layout.has_all(self, cells: Rect) -> Bool {
-  index = @find(Point { x: cells.left, y: cells.top }) else return false
-  @patches[index].encloses(cells) or carve([cells], @overlapping(cells), 1).is_empty()
+  @has_in_one(cells) or carve([cells], @overlapping(cells), 1).is_empty()
 }
 
 pub fn Layout.overlapping(self, cells: Rect) -> List<Rect> {

@@ -24,8 +24,18 @@ const first_budget = 8
 // The windows replace the regions that they displace, along with what remains of those.
 data Plan { windows: List<Rect>, displaced: List<Rect>, remains: List<Rect>, cost: Cost }
 
-// The lesser cost wins, and earlier fields count first. Waste is new cells that aren't needed.
-data Cost { settled: Int, displaced: Int, slivers: Int, remains: Int, waste: Int }
+// The lesser cost wins, and earlier fields count first.
+data Cost {
+  // Windows that lie across patches of the level below. Where there are many such regions, a later
+  // flag by a hole in that level may have to recut them all.
+  across: Int,
+  settled: Int,
+  displaced: Int,
+  slivers: Int,
+  remains: Int,
+  // New cells that aren't needed.
+  waste: Int,
+}
 
 Cost is Ordered
 
@@ -95,6 +105,7 @@ fn search(draft: Draft, cell: Rect, site: Site) -> Plan? {
   claim if result is some(plan) { plan.is_for(cell, draft, site) and plan.is_finished(site) }
 
   var choices = widenings([], cell, draft, site)
+  var finished: Plan? = none
   for _ in 0..beam_depth {
     invariant choices.size > 0 and every windows in choices { are_windows_for(cell, windows, site) }
 
@@ -110,6 +121,7 @@ fn search(draft: Draft, cell: Rect, site: Site) -> Plan? {
     if (try plans.first()).sliver(site) is none { return plans[0] }
 
     // A finished plan is kept, in case those ahead of it end up costing more.
+    finished = plans.first_where(plan => plan.sliver(site) is none)
     var next = Set<List<Rect>>()
     for rank, plan in plans {
       invariant rank == 0 or next.size > 0
@@ -126,7 +138,7 @@ fn search(draft: Draft, cell: Rect, site: Site) -> Plan? {
     choices = next.into_list()
   }
 
-  none
+  finished
 }
 
 // The budget doubles until some swap is within it, so the work goes with the shortest one.
@@ -190,6 +202,7 @@ fn Plan.new(take windows: List<Rect>, bites: [Rect], draft: Draft, site: Site) -
   remains = carve(displaced, bites, site.fit.min_side)
   gained = carve(windows, displaced, 1).flat_map(part => part.points())
   cost = Cost {
+    across: windows.count(window => not site.below.has_in_one(window)),
     settled: displaced.count(region => site.settled.has(region)),
     displaced: displaced.size,
     slivers: remains.count(part => site.is_too_thin(part)),

@@ -40,9 +40,11 @@ test "a hole between four long arms costs one cell, and the ends of two arms" {
   expect arms.count(arm => after.has(arm)) == 2
 }
 
-test "a window may lie across two patches of the level below" {
-  (region, parents) = (rect(0, 0, 3, 4), [rect(0, 0, 4, 4), rect(4, 0, 8, 4)].list())
-  expect regions_after(3, 0, [region], parents) == Set.of([region, rect(3, 0, 5, 2)])
+test "a window stays on one patch of the level below if it can" {
+  parents: List<Rect> = [rect(0, 0, 4, 2), rect(4, 0, 8, 2)]
+  expect regions_after(3, 0, [rect(0, 0, 3, 2)], parents) == Set.of([rect(0, 0, 4, 2)])
+  expect regions_after(0, 0, [rect(1, 0, 3, 2), rect(3, 0, 5, 2)], parents)
+    == Set.of([rect(0, 0, 3, 2), rect(3, 0, 5, 2)])
 }
 
 test "a neighbor doesn't grow off the level below" {
