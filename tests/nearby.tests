@@ -55,6 +55,33 @@ test "beside long patches, a flag adds nothing far away, and makes few patches" 
   }
 }
 
+test "nor does one beside long patches that lie across those of the level below" {
+  set_time_limit(120s)
+  (min_side, seed) = (each(2, 3), each(0..20))
+  side = 20 * min_side
+  var rng = random.new(seed)
+  var grid = with_long_patches(side, Options { levels: 3, fit: Fit { min_side } }, edit rng)
+  for patch in copy grid.patches(1) {
+    inner = Rect {
+      ..patch,
+      left: patch.left + rng.below(min_side),
+      top: patch.top + rng.below(min_side),
+    }
+
+    grid.add_detail(cells_in(1, inner))
+  }
+
+  for _ in 0..60 {
+    level = rng.below(2)
+    x = near_a_junction(side << level, min_side << level, edit rng)
+    flag = cell(level, x, near_a_junction(side << level, min_side << level, edit rng))
+    before = copy grid
+    grid.add_detail([flag])
+    expect farthest_added(before, grid, flag) <= 5 * min_side
+    expect patches_only_in(grid, before, 2).size <= 20 * level
+  }
+}
+
 // The patch stops short of the grid's edges by these margins, and the flag is in a corner.
 fn added_at_corner(side: Int, margins: (Int, Int), corner: (Int, Int), min_side: Int) -> Int {
   var grid = Grid<Int>.new(side, side, 1, Options { fit: Fit { min_side } })
