@@ -78,6 +78,10 @@ pub type Grid<T: Amount> { frame: Frame, fit: Fit, levels: List<Level<T>> }
   claim every level in @levels { are_disjoint(level.layout.patches) }
   // Each lies within the level below.
   claim are_nested(@levels, @frame.ratio)
+  // None is below the minimum size, unless the whole grid is.
+  claim every n in 1..@levels.size {
+    has_no_slivers(@levels[n].layout, @frame.bounds[n - 1], @frame.ratio, @fit)
+  }
   // With whole numbers, a covered cell holds exactly what its finer cells do.
   claim are_balanced(@levels, @frame.ratio)
   // Its size and options are always those that it was made with.
@@ -389,13 +393,6 @@ pub fn Grid.regrid(edit self, flags: [Cell]) fails BadFlag {
     }
   }
 
-  // No patch is below the minimum size, unless the whole grid is.
-  claim if succeeds {
-    every n in 1..@levels.size {
-      has_no_slivers(@levels[n].layout, @frame.bounds[n - 1], @frame.ratio, @fit)
-    }
-  }
-
   // Every cell that stays keeps its amount, and all the coarse cells stay.
   claim every n, level in @levels { level.agrees_with((old @levels)[n]) }
   claim identical(@levels[0], (old @levels)[0])
@@ -434,11 +431,6 @@ pub fn Grid.add_detail(edit self, flags: [Cell]) fails BadFlag {
         and with_covered(wanted[n - 1], (old @levels)[n].layout, @frame.ratio) returns flagged {
       is_fitted_to(@levels[n].layout, flagged, @frame.ratio, @fit)
     }
-  }
-
-  // No patch is below the minimum size, unless the whole grid is.
-  claim identical(self, old self) or every n in 1..@levels.size {
-    has_no_slivers(@levels[n].layout, @frame.bounds[n - 1], @frame.ratio, @fit)
   }
 
   if flags.first_where(flag => not @frame.can_refine(flag)) is some(cell) { fail BadFlag { cell } }

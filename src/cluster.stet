@@ -173,3 +173,21 @@ pub proof fn full_cluster_stays_whole(
     prove whole.width() <= around.width() and whole.height() <= around.height()
   }
 }
+
+pub spec fn is_all_flagged(patch: Rect, flags: [Point]) -> Bool {
+  every point: Point {
+    if patch.has(point) { flags.has(point) }
+  }
+}
+
+pub proof fn counts_every_cell(patch: Rect, flags: [Point]) {
+  require is_all_flagged(patch, flags)
+
+  claim flags.count(flag => patch.has(flag)) >= patch.area()
+
+  pigeonhole(
+    range_list(0, patch.area()),
+    offset => patch.point_at(offset),
+    flags.filter(flag => patch.has(flag)),
+  )
+}

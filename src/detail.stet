@@ -5,15 +5,15 @@
 // that's a region by itself comes out as it was.
 
 import ./carving { without }
-import ./cluster { Fit, is_no_sliver }
+import ./cluster { Fit, counts_every_cell, is_no_sliver, is_well_fitted }
 import ./draft { Draft }
 import ./frame { Cell, Frame }
-import ./geometry { Point, Ratio, Rect, max_side }
+import ./geometry { Point, Ratio, Rect, are_apart, max_side }
 import ./layout { Layout }
 import ./nesting { cover_each_patch, is_nested, layout_above }
 import ./plan {
-  cells_to_refine, covers_block, has_no_slivers, has_room_to_refine, is_fitted_to,
-  is_no_sliver_when_refined, stays_in_bounds,
+  cells_to_refine, covers_block, has_no_slivers, is_fitted_to, is_no_sliver_when_refined,
+  stays_in_bounds, wants_nothing_finer,
 }
 import ./site { Site }
 import ./squeeze { squeeze_in }
@@ -25,6 +25,7 @@ pub fn extend_layouts(before: [Layout], frame: Frame, flags: [Cell], fit: Fit) -
   proved require before.size == frame.bounds.size and before[0].patches == [frame.bounds[0]]
   proved require every level in 1..before.size {
     is_nested(before[level], before[level - 1], frame.ratio)
+      and has_no_slivers(before[level], frame.bounds[level - 1], frame.ratio, fit)
   }
 
   claim result.size == before.size and result[0].patches == before[0].patches
@@ -35,12 +36,18 @@ pub fn extend_layouts(before: [Layout], frame: Frame, flags: [Cell], fit: Fit) -
   }
 
   claim every level in 1..result.size {
-    flagged = with_covered(cells_to_refine(frame, flags)[level - 1], before[level], frame.ratio)
-    is_fitted_to(result[level], flagged, frame.ratio, fit)
+    if cells_to_refine(frame, flags) returns asked
+        and with_covered(asked[level - 1], before[level], frame.ratio) returns flagged {
+      is_fitted_to(result[level], flagged, frame.ratio, fit)
+    }
   }
 
   claim every level in 1..result.size {
     has_no_slivers(result[level], frame.bounds[level - 1], frame.ratio, fit)
+  }
+
+  claim every level in 1..result.size {
+    if flags.all(flag => flag.level + 1 < level) { result[level].patches == before[level].patches }
   }
 
   wanted = cells_to_refine(frame, flags)
@@ -52,12 +59,17 @@ pub fn extend_layouts(before: [Layout], frame: Frame, flags: [Cell], fit: Fit) -
       every point in wanted[done - 1] { covers_block(layouts[done], point, frame.ratio) }
     }
 
+    invariant every done in 1..level {
+      if are_covered(wanted[done - 1], before[done], frame.ratio) {
+        layouts[done].patches == before[done].patches
+      }
+    }
+
     invariant every point in wanted[level - 1] { layouts[level - 1].covers(point) }
     invariant every patch in layouts[level - 1].patches {
       frame.bounds[level - 1].encloses(patch) and is_no_sliver(patch, frame.bounds[level - 1], fit)
     }
 
-    proof has_room_to_refine(layouts[level - 1], frame.bounds[level], frame.ratio)
     (below, bounds) = (layouts[level - 1], frame.bounds[level - 1])
     layouts.push(extended(before[level], below, bounds, wanted[level - 1], frame.ratio, fit))
     proof stays_in_bounds(layouts[level], layouts[level - 1], frame.bounds[level], frame.ratio)
@@ -74,6 +86,14 @@ pub fn extend_layouts(before: [Layout], frame: Frame, flags: [Cell], fit: Fit) -
     }
   }
 
+  prove every level in 1..before.size {
+    if flags.all(flag => flag.level + 1 < level) {
+      are_covered(wanted[level - 1], before[level], frame.ratio)
+    }
+  } by {
+    wants_nothing_finer(wanted, frame, flags, level - 1)
+  }
+
   layouts
 }
 
@@ -85,50 +105,107 @@ fn extended(
   ratio: Ratio,
   fit: Fit,
 ) -> Layout {
-  proved require before.is_aligned(ratio)
+  proved require before.is_aligned(ratio) and has_no_slivers(before, bounds, ratio, fit)
+  proved require every patch in below.patches {
+    bounds.encloses(patch) and is_no_sliver(patch, bounds, fit)
+  }
+
   proved require every point: Point {
     if wanted.has(point) or refines(before, point, ratio) { below.covers(point) }
   }
 
-  proved require every patch in below.patches { max(patch.right, patch.bottom) * ratio <= max_side }
+  proved require max(bounds.right, bounds.bottom) * ratio <= max_side
 
   claim keeps_cells(result, before)
   claim every point in wanted { covers_block(result, point, ratio) }
   claim is_nested(result, below, ratio)
-  claim is_fitted_to(result, with_covered(wanted, before, ratio), ratio, fit)
   claim has_no_slivers(result, bounds, ratio, fit)
+  claim if with_covered(wanted, before, ratio) returns flagged {
+    is_fitted_to(result, flagged, ratio, fit)
+  }
+
+  claim if are_covered(wanted, before, ratio) { result.patches == before.patches }
 
   proof covers_whole_blocks(before, ratio)
   flags = wanted.keys().filter(point => not has_block(before, point, ratio))
-  if flags.is_empty() { return copy before }
+  if flags.is_empty() {
+    proof if with_covered(wanted, before, ratio) returns flagged {
+      is_fitted_to_itself(before, flagged, ratio, fit)
+    }
 
-  settled = Set.of(before.patches.map(patch => patch.coarsened(ratio)))
+    return copy before
+  }
+
+  settled = regions_of(before, ratio)
+  prove every patch in settled { bounds.encloses(patch) } by { below.keeps_within(bounds, patch) }
   needed = with_covered(wanted, before, ratio)
-  regions = draft_regions(flags, Site { below, bounds, fit, needed, settled }).layout()
-  above = layout_above(regions, needed.keys(), ratio, fit)
+  prove every point in needed { flags.has(point) or refines(before, point, ratio) } by {
+    prove wanted.keys().has(point) == wanted.has(point)
+  }
+
+  layout_over(flags, Site { below, bounds, fit, needed, settled }, ratio)
+}
+
+// A layout's patches, in cells of the level below.
+fn regions_of(layout: Layout, ratio: Ratio) -> Set<Rect> {
+  proved require layout.is_aligned(ratio)
+
+  claim every region: Rect {
+    result.has(region) == any patch in layout.patches { patch.coarsened(ratio) == region }
+  }
+
+  claim are_apart(result.keys())
+
+  prove every one in layout.patches {
+    every other in layout.patches {
+      one == other or not one.coarsened(ratio).overlaps(other.coarsened(ratio))
+    }
+  } by {
+    prove one == other or not one.overlaps(other)
+  }
+
+  Set.of(layout.patches.map(patch => patch.coarsened(ratio)))
+}
+
+fn layout_over(flags: [Point], site: Site, ratio: Ratio) -> Layout {
+  proved require site.is_ready_for(flags)
+  proved require max(site.bounds.right, site.bounds.bottom) * ratio <= max_side
+
+  claim every point: Point {
+    if site.needed.has(point.coarsened(ratio)) { result.covers(point) }
+  }
+
+  claim every patch in result.patches {
+    patch.is_aligned(ratio) and site.fits(patch.coarsened(ratio))
+  }
+
+  claim is_fitted_to(result, site.needed, ratio, site.fit)
+
+  regions = draft_regions(flags, site).layout()
+  prove every region in regions.patches { site.fits(region) }
+  above = layout_above(regions, site.needed.keys(), ratio, site.fit)
 
   prove every point: Point {
-    if needed.has(point.coarsened(ratio)) { above.covers(point) }
+    if site.needed.has(point.coarsened(ratio)) { above.covers(point) }
   } by {
-    prove needed.keys().has(point.coarsened(ratio))
+    prove site.needed.keys().has(point.coarsened(ratio))
   }
 
   above
 }
 
 fn draft_regions(flags: [Point], site: Site) -> Draft {
-  proved require every flag in flags { site.below.covers(flag) }
-  proved require every point in site.needed { site.below.covers(point) }
+  proved require site.is_ready_for(flags)
 
   claim every point in site.needed { result.covers(point) }
   claim site.suits(result)
 
   var draft = Draft.new()
-  for patch in site.settled { draft.add(patch) }
+  draft.replace([], site.settled.keys())
 
   // These are the patches that a regrid would make.
   for patch in cover_each_patch(site.below, flags, site.fit) {
-    invariant site.suits(draft)
+    invariant site.suits(draft) and draft.regions.has_all(site.settled)
 
     add_free_parts(edit draft, patch, site)
   }
@@ -165,6 +242,7 @@ fn turn_of(point: Point) -> (Int, Int, Int) {
 fn add_free_parts(edit draft: Draft, cells: Rect, site: Site) {
   proved require site.holds(cells)
 
+  claim draft.regions.has_all((old draft).regions)
   claim every region in draft.regions { (old draft).regions.has(region) or site.fits(region) }
 
   var waiting: List<Rect> = [cells]
@@ -189,8 +267,27 @@ fn distance(one: Rect, other: Rect) -> Int {
     + (one.top + one.bottom - other.top - other.bottom).abs()
 }
 
+spec fn are_covered(points: Set<Point>, above: Layout, ratio: Ratio) -> Bool {
+  every point in points { refines(above, point, ratio) }
+}
+
 pub spec fn keeps_cells(layout: Layout, before: Layout) -> Bool {
   every point: Point {
     if before.covers(point) { layout.covers(point) }
+  }
+}
+
+// A patch is full if all of its own cells count as flagged.
+proof fn is_fitted_to_itself(layout: Layout, flagged: Set<Point>, ratio: Ratio, fit: Fit) {
+  require every point: Point {
+    if refines(layout, point, ratio) { flagged.has(point) }
+  }
+
+  claim is_fitted_to(layout, flagged, ratio, fit)
+
+  prove every patch in layout.patches {
+    is_well_fitted(patch.coarsened(ratio), flagged.keys(), fit)
+  } by {
+    counts_every_cell(patch.coarsened(ratio), flagged.keys())
   }
 }

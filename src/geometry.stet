@@ -22,6 +22,10 @@ internal spec fn Span.has(self, at: Int) -> Bool { @start <= at < @end }
 
 // A rectangle for each row and column, row by row.
 internal fn rects_of(rows: [Span], columns: [Span]) -> List<Rect> {
+  claim every rect: Rect {
+    result.has(rect) == (rows.has(rect.span(:left)) and columns.has(rect.span(:top)))
+  }
+
   rows.flat_map(down => columns.map(across => {
     Rect { left: across.start, top: down.start, right: across.end, bottom: down.end }
   }))

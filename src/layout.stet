@@ -93,16 +93,25 @@ pub fn Layout.has(self, point: Point) -> Bool {
 
 // Whether a single patch has all of these cells.
 pub fn Layout.has_in_one(self, cells: Rect) -> Bool {
+  claim result == any patch in @patches { patch.encloses(cells) }
+
   @find(Point { x: cells.left, y: cells.top }) is some(index) and @patches[index].encloses(cells)
 }
 
 // Whether the patches have all of these cells between them.
 pub fn Layout.has_all(self, cells: Rect) -> Bool {
+  claim if result { @covers_all(cells) } else { not @has_in_one(cells) }
+
   @has_in_one(cells) or carve([cells], @overlapping(cells), 1).is_empty()
 }
 
 pub fn Layout.overlapping(self, cells: Rect) -> List<Rect> {
-  claim every patch in result { @patches.has(patch) and patch.overlaps(cells) }
+  claim every patch: Rect {
+    result.has(patch) == (@patches.has(patch) and patch.overlaps(cells))
+  } by {
+    corner = Point { x: max(patch.left, cells.left), y: max(patch.top, cells.top) }
+    prove if patch.overlaps(cells) { patch.has(corner) and cells.has(corner) }
+  }
 
   listed_near(@tiles, cells).map(index => @patches[index]).filter(patch => patch.overlaps(cells))
 }
@@ -115,6 +124,15 @@ pub spec fn Layout.covers_all(self, cells: Rect) -> Bool {
   every point: Point {
     if cells.has(point) { @covers(point) }
   }
+}
+
+pub proof fn Layout.keeps_within(self, bounds: Rect, cells: Rect) {
+  require @covers_all(cells) and every patch in @patches { bounds.encloses(patch) }
+
+  claim bounds.encloses(cells)
+
+  prove @covers(Point { x: cells.left, y: cells.top })
+  prove @covers(Point { x: cells.right - 1, y: cells.bottom - 1 })
 }
 
 pub spec fn Layout.is_aligned(self, ratio: Ratio) -> Bool {

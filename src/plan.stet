@@ -141,6 +141,16 @@ spec fn are_all_needed(wanted: [Set<Point>], frame: Frame, flags: [Cell]) -> Boo
   }
 }
 
+pub proof fn wants_nothing_finer(wanted: [Set<Point>], frame: Frame, flags: [Cell], level: Int) {
+  require wanted.size == frame.bounds.size and are_all_needed(wanted, frame, flags)
+  require 0 <= level < wanted.size and every flag in flags { flag.level < level }
+  decreases wanted.size - level
+
+  claim every point: Point { not wanted[level].has(point) }
+
+  if level + 1 < wanted.size { wants_nothing_finer(wanted, frame, flags, level + 1) }
+}
+
 pub proof fn is_no_sliver_when_refined(patch: Rect, bounds: Rect, ratio: Ratio, fit: Fit) {
   require patch.is_aligned(ratio) and bounds.is_aligned(ratio)
   require is_no_sliver(patch.coarsened(ratio), bounds.coarsened(ratio), fit)
@@ -148,7 +158,7 @@ pub proof fn is_no_sliver_when_refined(patch: Rect, bounds: Rect, ratio: Ratio, 
   claim is_no_sliver(patch, bounds, fit)
 }
 
-pub proof fn has_room_to_refine(below: Layout, bounds: Rect, ratio: Ratio) {
+proof fn has_room_to_refine(below: Layout, bounds: Rect, ratio: Ratio) {
   require bounds.is_aligned(ratio)
   require every patch in below.patches { bounds.coarsened(ratio).encloses(patch) }
 
@@ -160,8 +170,6 @@ pub proof fn stays_in_bounds(above: Layout, below: Layout, bounds: Rect, ratio: 
   require every patch in below.patches { bounds.coarsened(ratio).encloses(patch) }
 
   claim every patch in above.patches { bounds.encloses(patch) } by {
-    cells = patch.coarsened(ratio)
-    prove below.covers(Point { x: cells.left, y: cells.top })
-    prove below.covers(Point { x: cells.right - 1, y: cells.bottom - 1 })
+    below.keeps_within(bounds.coarsened(ratio), patch.coarsened(ratio))
   }
 }

@@ -20,6 +20,8 @@ pub data Seam { side: Direction, line: Edge, area: Rect }
 
 // The seams that pass close to a cell, and go `length` each way. They follow the edges nearby.
 pub fn seams_near(cell: Rect, length: Int, draft: Draft, site: Site) -> List<Seam> {
+  require site.bounds.encloses(cell) and length >= 0
+
   var seams = Set<Seam>()
   for side in [Direction.top, Direction.left] {
     close = band_around(cell, side, length, site.fit.min_side - 1, site.bounds)

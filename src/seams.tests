@@ -11,11 +11,11 @@ test "on a rectangle, some seam makes room for any cell, and none leaves a slive
   flag: (Place, Place),
   min_side: Few,
 ) {
-  (bounds, cell) = (rect(0, 0, 16, 16), Point { x: flag.0, y: flag.1 }.cell())
+  (bounds, point) = (rect(0, 0, 16, 16), Point { x: flag.0, y: flag.1 })
   var draft = Draft.new()
   for (x, y, wider, taller) in boxes {
     box = rect(x, y, x + min_side + wider - 1, y + min_side + taller - 1)
-    if bounds.encloses(box) and not box.overlaps(cell) and draft.overlapping(box).is_empty() {
+    if bounds.encloses(box) and not box.has(point) and draft.overlapping(box).is_empty() {
       draft.add(box)
     }
   }
@@ -23,14 +23,14 @@ test "on a rectangle, some seam makes room for any cell, and none leaves a slive
   needed = Set<Point>()
   below = Layout.new([bounds])
   site = Site { below, bounds, fit: Fit { min_side }, needed, settled: draft.regions }
-  swaps = seams_near(cell, 16, draft, site)
-    .filter_map(seam => swap_around(cell, draft, seam.pattern(draft, site), min_side, 100))
+  swaps = seams_near(point.cell(), 16, draft, site)
+    .filter_map(seam => swap_around(point, draft, seam.pattern(draft, site), min_side, 100))
 
   expect not swaps.is_empty()
   for found in swaps {
     after = found.windows + carve(draft.regions.keys(), found.bites, min_side)
     cells = after.flat_map(region => region.points())
     expect not after.any(region => site.is_too_thin(region)) and Set.of(cells).size == cells.size
-    expect carve(draft.regions.keys() + [cell], after, 1).is_empty()
+    expect carve(draft.regions.keys() + [point.cell()], after, 1).is_empty()
   }
 }

@@ -2,7 +2,7 @@
 
 import ./cluster { Fit, is_no_sliver }
 import ./draft { Draft }
-import ./geometry { Point, Rect }
+import ./geometry { Point, Rect, are_apart }
 import ./layout { Layout }
 
 pub data Site {
@@ -23,6 +23,8 @@ pub fn Site.is_too_thin(self, part: Rect) -> Bool {
 
 // Whether a region may go here, were no other in its way.
 pub fn Site.allows(self, region: Rect) -> Bool {
+  claim if result { @fits(region) }
+
   @bounds.encloses(region) and not @is_too_thin(region) and @below.has_all(region)
 }
 
@@ -36,4 +38,15 @@ pub spec fn Site.holds(self, cells: Rect) -> Bool {
 
 pub spec fn Site.suits(self, draft: Draft) -> Bool {
   every region in draft.regions { @fits(region) }
+}
+
+// The old patches keep the rules, and have every needed cell but for these flags.
+pub spec fn Site.is_ready_for(self, flags: [Point]) -> Bool {
+  are_apart(@settled.keys())
+    and every patch in @settled { @fits(patch) }
+    and every patch in @below.patches { @fits(patch) }
+    and every flag in flags { @below.covers(flag) }
+    and every point in @needed {
+      flags.has(point) or any patch in @settled { patch.has(point) }
+    }
 }

@@ -12,7 +12,7 @@ import ./geometry { Direction, Edge, Point, Rect, Side, Span, are_apart, is_in_a
 import ./layout { Layout }
 import ./seams { seams_near }
 import ./site { Site }
-import ./swapping { swap_around }
+import ./swapping { have_the_same_cells, swap_around }
 
 // How many unfinished plans are followed, and for how many windows.
 const beam_width = 8
@@ -49,7 +49,7 @@ pub fn squeeze_in(edit draft: Draft, point: Point, site: Site) {
 
   claim every region in draft.regions { (old draft).regions.has(region) or site.fits(region) }
 
-  plan = best_plan(draft, point.cell(), site)
+  plan = best_plan(draft, point, site)
 
   // A displaced region's cells are in a window, or in what remains of it.
   spec added = plan.windows + plan.remains
@@ -63,16 +63,16 @@ pub fn squeeze_in(edit draft: Draft, point: Point, site: Site) {
 }
 
 // It's better to grow a neighbor than to divide it, but not if that adds a long, empty side to it.
-fn best_plan(draft: Draft, cell: Rect, site: Site) -> Plan {
-  proved require site.bounds.encloses(cell) and site.suits(draft)
+fn best_plan(draft: Draft, point: Point, site: Site) -> Plan {
+  proved require site.bounds.has(point) and site.suits(draft)
 
-  claim result.is_for(cell, draft, site) and result.is_finished(site)
+  claim result.is_for(point, draft, site) and result.is_finished(site)
 
-  var best = search(draft, cell, site) else best_swap(draft, cell, site)
+  var best = search(draft, point, site) else best_swap(draft, point, site)
   if best.displaced.is_empty() { return best }
 
-  for neighbor in draft.overlapping(reach_of(cell, site)) {
-    window = neighbor.joined(cell)
+  for neighbor in draft.overlapping(reach_of(point.cell(), site)) {
+    window = neighbor.joined(point.cell())
     if not are_mostly_needed(without(window, neighbor, 1), draft, site) { continue }
     if not site.allows(window) { continue }
 
@@ -99,19 +99,23 @@ fn are_mostly_needed(strips: [Rect], draft: Draft, site: Site) -> Bool {
 }
 
 // Each round adds one small window beside the others, so a plan stays near the cell.
-fn search(draft: Draft, cell: Rect, site: Site) -> Plan? {
-  proved require site.bounds.encloses(cell) and site.suits(draft)
+fn search(draft: Draft, point: Point, site: Site) -> Plan? {
+  proved require site.bounds.has(point) and site.suits(draft)
 
-  claim if result is some(plan) { plan.is_for(cell, draft, site) and plan.is_finished(site) }
+  claim if result is some(plan) { plan.is_for(point, draft, site) and plan.is_finished(site) }
 
-  var choices = widenings([], cell, draft, site)
+  var choices = widenings([], point.cell(), draft, site)
   var finished: Plan? = none
   for _ in 0..beam_depth {
-    invariant choices.size > 0 and every windows in choices { are_windows_for(cell, windows, site) }
+    invariant if finished is some(plan) {
+      plan.is_for(point, draft, site) and plan.is_finished(site)
+    }
+
+    invariant every windows in choices { are_windows_for(point, windows) }
 
     var plans = List<Plan>()
     for windows in choices {
-      invariant every plan in plans { plan.is_for(cell, draft, site) }
+      invariant every plan in plans { plan.is_for(point, draft, site) }
 
       if not windows.all(window => site.allows(window)) { continue }
       plans.push(Plan.new(copy windows, windows, draft, site))
@@ -124,13 +128,12 @@ fn search(draft: Draft, cell: Rect, site: Site) -> Plan? {
     finished = plans.first_where(plan => plan.sliver(site) is none)
     var next = Set<List<Rect>>()
     for rank, plan in plans {
-      invariant rank == 0 or next.size > 0
-      invariant every windows in next { are_windows_for(cell, windows, site) }
+      invariant every windows in next { are_windows_for(point, windows) }
 
       match plan.sliver(site) {
         none => next.add(plan.windows)
         some(sliver) => if rank < beam_width {
-          next.extend(widenings(plan.windows, near_end(sliver, cell, site), draft, site))
+          next.extend(widenings(plan.windows, near_end(sliver, point, site), draft, site))
         }
       }
     }
@@ -142,41 +145,60 @@ fn search(draft: Draft, cell: Rect, site: Site) -> Plan? {
 }
 
 // The budget doubles until some swap is within it, so the work goes with the shortest one.
-fn best_swap(draft: Draft, cell: Rect, site: Site) -> Plan {
+fn best_swap(draft: Draft, point: Point, site: Site) -> Plan {
+  proved require site.bounds.has(point) and site.suits(draft)
+
+  claim result.is_for(point, draft, site) and result.is_finished(site)
+
   var budget = first_budget
   loop {
-    var plans = seams_near(cell, budget.saturating_mul(site.fit.min_side), draft, site)
-      .filter_map(seam => swap_plan(seam.pattern(draft, site), budget, draft, cell, site))
+    var plans = List<Plan>()
+    for seam in seams_near(point.cell(), budget.saturating_mul(site.fit.min_side), draft, site) {
+      invariant every plan in plans { plan.is_for(point, draft, site) and plan.is_finished(site) }
+
+      pattern = seam.pattern(draft, site)
+      if swap_plan(pattern, budget, draft, point, site) is some(plan) { plans.push(plan) }
+    }
 
     // A seam may run off the level below, but that level's own patches always make a pattern.
-    if swap_plan(site.below, budget, draft, cell, site) is some(plan) { plans.push(plan) }
+    if swap_plan(site.below, budget, draft, point, site) is some(plan) { plans.push(plan) }
     if plans.min_by(plan => (plan.cost.waste, plan.cost)) is some(best) { return best }
     budget = budget.saturating_mul(2)
   }
 }
 
-fn swap_plan(pattern: Layout, budget: Int, draft: Draft, cell: Rect, site: Site) -> Plan? {
-  found = try swap_around(cell, draft, pattern, site.fit.min_side, budget)
-  Plan.new(found.windows, found.bites, draft, site)
+fn swap_plan(pattern: Layout, budget: Int, draft: Draft, point: Point, site: Site) -> Plan? {
+  proved require site.bounds.has(point) and site.suits(draft)
+
+  claim if result is some(plan) { plan.is_for(point, draft, site) and plan.is_finished(site) }
+
+  found = try swap_around(point, draft, pattern, site.fit.min_side, budget)
+  plan = Plan.new(found.windows, found.bites, draft, site)
+
+  // This always holds, but it's much easier to check than to prove.
+  is_sound = plan.windows.all(window => site.allows(window)) and plan.sliver(site) is none
+  if is_sound { plan } else { none }
 }
 
 // A long sliver gets a window only at its nearest cell, which lets the rest be cut another way.
-fn near_end(sliver: Rect, cell: Rect, site: Site) -> Rect {
+fn near_end(sliver: Rect, point: Point, site: Site) -> Rect {
   claim sliver.encloses(result)
 
   if max(sliver.width(), sliver.height()) < 2 * site.fit.min_side { return sliver }
 
-  x = cell.left.clamp(sliver.left, sliver.right - 1)
-  y = cell.top.clamp(sliver.top, sliver.bottom - 1)
+  x = point.x.clamp(sliver.left, sliver.right - 1)
+  y = point.y.clamp(sliver.top, sliver.bottom - 1)
   Point { x, y }.cell()
 }
 
 // The ways to give `piece` a window, along with these.
 fn widenings(windows: [Rect], piece: Rect, draft: Draft, site: Site) -> List<List<Rect>> {
   proved require site.bounds.encloses(piece) and are_apart(windows)
-  proved require every window in windows { site.fits(window) }
 
-  claim result.size > 0 and every choice in result { are_windows_for(piece, choice, site) }
+  claim every choice in result {
+    are_apart(choice) and any window in choice { window.encloses(piece) }
+  }
+
   claim every choice in result {
     every before in windows {
       any after in choice { after.encloses(before) }
@@ -193,13 +215,21 @@ fn widenings(windows: [Rect], piece: Rect, draft: Draft, site: Site) -> List<Lis
 
 // The bites say how to cut the windows' cells out of the regions that have them.
 fn Plan.new(take windows: List<Rect>, bites: [Rect], draft: Draft, site: Site) -> Plan {
-  proved require site.suits(draft) and every window in windows { site.bounds.encloses(window) }
+  proved require site.suits(draft) and have_the_same_cells(bites, windows, draft)
 
   claim result.windows == old windows and result.is_worked_out(draft)
-  claim every part in result.remains { site.bounds.encloses(part) }
+  claim every part in result.remains { site.holds(part) }
 
   displaced = in_the_way(windows, draft).keys()
   remains = carve(displaced, bites, site.fit.min_side)
+  prove every part in remains {
+    every window in windows { not part.overlaps(window) }
+  } by {
+    corner = Point { x: max(part.left, window.left), y: max(part.top, window.top) }
+    prove if part.has(corner) { draft.covers(corner) and not is_in_any(bites, corner) }
+    prove not (part.has(corner) and window.has(corner))
+  }
+
   gained = carve(windows, displaced, 1).flat_map(part => part.points())
   cost = Cost {
     across: windows.count(window => not site.below.has_in_one(window)),
@@ -240,14 +270,6 @@ fn with_window(take windows: List<Rect>, take window: Rect) -> List<Rect> {
     any after in result { after.encloses(before) }
   }
 
-  claim every after in result { after.encloses(old window) or (old windows).has(after) }
-
-  claim every outer: Rect {
-    if outer.encloses(old window) and every before in old windows { outer.encloses(before) } {
-      every after in result { outer.encloses(after) }
-    }
-  }
-
   while windows.find_where(other => other.overlaps(window)) is some(at) {
     window = window.joined(windows.remove(at))
   }
@@ -260,7 +282,8 @@ fn with_window(take windows: List<Rect>, take window: Rect) -> List<Rect> {
 fn windows_around(piece: Rect, draft: Draft, site: Site) -> List<Rect> {
   proved require site.bounds.encloses(piece)
 
-  claim result.size > 0 and every window in result { window.encloses(piece) and site.fits(window) }
+  claim result.size > 0
+    and every window in result { window.encloses(piece) and site.bounds.encloses(window) }
 
   reach = reach_of(piece, site)
   neighbors = draft.overlapping(reach).keys() + site.below.overlapping(reach)
@@ -322,10 +345,8 @@ fn spans_within(outer: Span, length: Int, edges: [Edge]) -> List<Span> {
   spans
 }
 
-spec fn are_windows_for(cell: Rect, windows: [Rect], site: Site) -> Bool {
-  are_apart(windows)
-    and every window in windows { site.fits(window) }
-    and any window in windows { window.encloses(cell) }
+spec fn are_windows_for(point: Point, windows: [Rect]) -> Bool {
+  are_apart(windows) and is_in_any(windows, point)
 }
 
 // What it says is displaced, and what remains, follow from its windows.
@@ -336,10 +357,11 @@ spec fn Plan.is_worked_out(self, draft: Draft) -> Bool {
   }
 }
 
-spec fn Plan.is_for(self, cell: Rect, draft: Draft, site: Site) -> Bool {
-  are_windows_for(cell, @windows, site)
+spec fn Plan.is_for(self, point: Point, draft: Draft, site: Site) -> Bool {
+  are_windows_for(point, @windows)
+    and every window in @windows { site.fits(window) }
     and @is_worked_out(draft)
-    and every part in @remains { site.bounds.encloses(part) }
+    and every part in @remains { site.holds(part) }
 }
 
 spec fn Plan.is_finished(self, site: Site) -> Bool {

@@ -5,7 +5,7 @@
 // until the two have an outline in common. Only whole pieces are swapped, so no sliver is left.
 
 import ./draft { Draft }
-import ./geometry { Edge, Point, Rect, Side, Span, rects_of }
+import ./geometry { Edge, Point, Rect, Side, Span, are_apart, is_in_any, rects_of }
 import ./layout { Layout }
 
 // The windows go in, and the bites come out of the draft's regions.
@@ -13,19 +13,40 @@ pub data Swap { windows: List<Rect>, bites: List<Rect> }
 
 // Returns none if that would take over `budget` windows, or a cell that the pattern doesn't have.
 pub fn swap_around(
-  cell: Rect,
+  point: Point,
   draft: Draft,
   pattern: Layout,
   min_side: Side,
   budget: Int,
 ) -> Swap? {
-  mesh = Mesh { x: cell.left, y: cell.top, min_side }
-  var windows = Set<Rect>(), bites = Set<Rect>(), bare = Set.of([cell])
+  require point.is_in_range()
+
+  claim if result is some(found) { are_apart(found.windows) and is_in_any(found.windows, point) }
+  claim if result is some(found) { have_the_same_cells(found.bites, found.windows, draft) }
+
+  mesh = Mesh { x: point.x, y: point.y, min_side }
+  var windows = Set<Rect>(), bites = Set<Rect>()
+
+  // These still need windows.
+  var bare = Set.of([point.cell()])
   while not bare.is_empty() {
+    invariant every window in windows {
+      any patch in pattern.patches { mesh.is_piece(window, patch) }
+    }
+
+    invariant is_in(windows, point) or is_in(bare, point)
+    invariant every other: Point {
+      if is_in(bites, other) { is_in(windows, other) or is_in(bare, other) }
+    }
+
+    invariant every other: Point {
+      if is_in(windows, other) and draft.covers(other) { is_in(bites, other) }
+    }
+
     if not bare.all(piece => pattern.has_all(piece)) { return none }
 
-    fresh = mesh.pieces_on(bare, cells => pattern.overlapping(cells)).difference(windows)
-    bare = mesh.pieces_on(fresh, cells => draft.overlapping(cells).keys())
+    fresh = mesh.pieces_over(bare, pattern).difference(windows)
+    bare = mesh.pieces_under(fresh, draft)
     windows.add_all(fresh)
     bites.add_all(bare)
     if windows.size > budget { return none }
@@ -38,17 +59,70 @@ pub fn swap_around(
 // same ones, or else a swap would run the whole length of two long ones.
 data Mesh { x: Edge, y: Edge, min_side: Side }
 
-// The pieces that overlap these areas, of the rectangles that `wholes_on` finds there.
-fn Mesh.pieces_on(self, areas: Set<Rect>, wholes_on: fn(Rect) -> List<Rect>) -> Set<Rect> {
+fn Mesh.pieces_over(self, areas: Set<Rect>, pattern: Layout) -> Set<Rect> {
+  claim every piece in result {
+    any patch in pattern.patches { @is_piece(piece, patch) }
+  }
+
+  claim every point: Point {
+    if is_in(areas, point) and pattern.covers(point) { is_in(result, point) }
+  }
+
+  var pieces = Set<Rect>()
+  for area in areas { @add_pieces(edit pieces, area, pattern.overlapping(area)) }
+  pieces
+}
+
+fn Mesh.pieces_under(self, areas: Set<Rect>, draft: Draft) -> Set<Rect> {
+  claim every point: Point {
+    if is_in(areas, point) and draft.covers(point) { is_in(result, point) }
+  }
+
   var pieces = Set<Rect>()
   for area in areas {
-    for whole in wholes_on(area) { pieces.extend(@pieces_of(whole, whole.intersection(area))) }
+    invariant every done in areas {
+      every point: Point {
+        if not _rest.has(done) and done.has(point) and draft.covers(point) { is_in(pieces, point) }
+      }
+    }
+
+    regions = draft.overlapping(area).keys()
+    prove every region in draft.regions { regions.has(region) == region.overlaps(area) }
+    @add_pieces(edit pieces, area, regions)
   }
 
   pieces
 }
 
+// Adds the pieces of these wholes that overlap `area`.
+fn Mesh.add_pieces(self, edit pieces: Set<Rect>, area: Rect, wholes: [Rect]) {
+  claim every piece in old pieces { pieces.has(piece) }
+  claim every piece in pieces {
+    (old pieces).has(piece) or any whole in wholes { @is_piece(piece, whole) }
+  }
+
+  claim every point: Point {
+    if area.has(point) and is_in_any(wholes, point) { is_in(pieces, point) }
+  }
+
+  for at, whole in wholes {
+    invariant every piece in old pieces { pieces.has(piece) }
+    invariant every point: Point {
+      if area.has(point) and is_in_any(wholes[..at], point) { is_in(pieces, point) }
+    }
+
+    pieces.extend(@pieces_of(whole, whole.intersection(area)))
+  }
+}
+
 fn Mesh.pieces_of(self, whole: Rect, part: Rect) -> List<Rect> {
+  require whole.encloses(part)
+
+  claim every piece in result { @is_piece(piece, whole) }
+  claim every point: Point {
+    if part.has(point) { is_in_any(result, point) }
+  }
+
   rows = spans_of(whole.span(:left), part.span(:left), @y, @min_side)
   columns = spans_of(whole.span(:top), part.span(:top), @x, @min_side)
   rects_of(rows, columns)
@@ -56,11 +130,30 @@ fn Mesh.pieces_of(self, whole: Rect, part: Rect) -> List<Rect> {
 
 // The spans from one cut of `whole` to the next, for those that overlap `part`.
 fn spans_of(whole: Span, part: Span, origin: Edge, min_side: Side) -> List<Span> {
-  var start = part.start
-  while not is_cut(start, whole, origin, min_side) { start -= 1 }
+  require whole.start <= part.start < part.end <= whole.end
 
-  var spans = List<Span>(), end = start
+  claim every span in result { is_between_cuts(span, whole, origin, min_side) }
+  claim every at in part.start..part.end {
+    any span in result { span.has(at) }
+  }
+
+  var start = part.start
+  while not is_cut(start, whole, origin, min_side) {
+    invariant whole.start <= start <= part.start
+    invariant every at in start + 1..=part.start { not is_cut(at, whole, origin, min_side) }
+
+    start -= 1
+  }
+
+  var spans = List<Span>(), end = part.start
   while start < part.end {
+    invariant whole.start <= start <= end <= whole.end and is_cut(start, whole, origin, min_side)
+    invariant every at in start + 1..=end { not is_cut(at, whole, origin, min_side) }
+    invariant every span in spans { is_between_cuts(span, whole, origin, min_side) }
+    invariant every at in part.start..start {
+      any span in spans { span.has(at) }
+    }
+
     end += 1
     if is_cut(end, whole, origin, min_side) {
       spans.push(Span { start, end })
@@ -74,4 +167,27 @@ fn spans_of(whole: Span, part: Span, origin: Edge, min_side: Side) -> List<Span>
 fn is_cut(at: Edge, whole: Span, origin: Edge, min_side: Side) -> Bool {
   leaves_no_sliver = whole.start + min_side <= at <= whole.end - min_side
   at == whole.start or at == whole.end or (leaves_no_sliver and (at - origin) % min_side == 0)
+}
+
+spec fn is_between_cuts(span: Span, whole: Span, origin: Edge, min_side: Side) -> Bool {
+  whole.start <= span.start < span.end <= whole.end
+    and is_cut(span.start, whole, origin, min_side)
+    and is_cut(span.end, whole, origin, min_side)
+    and every at in span.start + 1..span.end { not is_cut(at, whole, origin, min_side) }
+}
+
+spec fn Mesh.is_piece(self, piece: Rect, whole: Rect) -> Bool {
+  is_between_cuts(piece.span(:left), whole.span(:left), @y, @min_side)
+    and is_between_cuts(piece.span(:top), whole.span(:top), @x, @min_side)
+}
+
+spec fn is_in(rects: Set<Rect>, point: Point) -> Bool {
+  any rect in rects { rect.has(point) }
+}
+
+// Only the draft's cells count.
+pub spec fn have_the_same_cells(bites: [Rect], windows: [Rect], draft: Draft) -> Bool {
+  every point: Point {
+    if draft.covers(point) { is_in_any(bites, point) == is_in_any(windows, point) }
+  }
 }

@@ -4,7 +4,7 @@ fn swap_at_origin(regions: [Rect], pattern: [Rect], budget: Int = 100) -> Swap? 
   var draft = Draft.new()
   for region in regions { draft.add(region) }
 
-  swap_around(rect(0, 0, 1, 1), draft, Layout.new(copy pattern), 2, budget)
+  swap_around(Point { x: 0, y: 0 }, draft, Layout.new(copy pattern), 2, budget)
 }
 
 test "only the end of a long region is swapped" {
