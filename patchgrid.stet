@@ -8,7 +8,7 @@ pub module
 import ./src/amount as amounts { add_up }
 import ./src/borders { borders_around, show_border, visit_borders }
 import ./src/cluster
-import ./src/detail { extend_layouts, with_covered }
+import ./src/detail { extend_layouts, has_room, with_covered }
 import ./src/flow { plan_step, take_step }
 import ./src/frame as frames { Frame }
 import ./src/geometry { are_disjoint, max_side }
@@ -420,6 +420,13 @@ pub fn Grid.add_detail(edit self, flags: [Cell]) fails BadFlag {
 
   claim identical(@levels[0], (old @levels)[0])
 
+  // A lone flag changes no old patch, if its own has room around it for a new one.
+  claim if flags is [flag] and (old self).has_room_at(flag) {
+    every n in 0..@levels.size {
+      every patch in (old self).patches(n) { @patches(n).has(patch) }
+    }
+  }
+
   // A level that's finer than any flag asks for keeps its patches.
   claim every n in 1..@levels.size {
     if flags.all(flag => flag.level + 1 < n) { @patches(n) == (old self).patches(n) }
@@ -457,6 +464,18 @@ pub spec fn Grid.has_same_shape<T: Amount, U: Amount>(self, other: Grid<U>) -> B
 
 pub spec fn Grid.is_finest(self, cell: Cell) -> Bool {
   @get(cell) is not none and not @is_covered(cell)
+}
+
+// Some square of the minimum size has this cell, lies on the same patch, and has no finer cells.
+pub spec fn Grid.has_room_at(self, cell: Cell) -> Bool {
+  @frame.can_refine(cell)
+    and has_room(
+      cell.point(),
+      @levels[cell.level + 1].layout,
+      @levels[cell.level].layout,
+      @ratio(),
+      @fit,
+    )
 }
 
 // Its cells are finest ones, which share just that much edge with each other or with the grid.

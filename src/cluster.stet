@@ -191,3 +191,22 @@ pub proof fn counts_every_cell(patch: Rect, flags: [Point]) {
     flags.filter(flag => patch.has(flag)),
   )
 }
+
+pub proof fn full_region_is_its_own_patch(region: Rect, flags: [Point], patches: [Rect], fit: Fit) {
+  require is_cut_only_as_needed(patches, region, flags, fit)
+  require every flag in flags {
+    region.has(flag) and any patch in patches { patch.has(flag) }
+  }
+
+  require every patch in patches { region.encloses(patch) }
+
+  claim if is_all_flagged(region, flags) { patches.has(region) }
+
+  if is_all_flagged(region, flags) {
+    counts_every_cell(region, flags)
+    full_cluster_stays_whole(patches, region, flags, fit, region)
+    prove flags.has(Point { x: region.left, y: region.top })
+    prove flags.has(Point { x: region.right - 1, y: region.bottom - 1 })
+    prove patches[0] == region
+  }
+}

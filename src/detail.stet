@@ -5,15 +5,15 @@
 // that's a region by itself comes out as it was.
 
 import ./carving { without }
-import ./cluster { Fit, counts_every_cell, is_no_sliver, is_well_fitted }
+import ./cluster { Fit, counts_every_cell, is_all_flagged, is_no_sliver, is_well_fitted }
 import ./draft { Draft }
 import ./frame { Cell, Frame }
 import ./geometry { Point, Ratio, Rect, are_apart, max_side }
 import ./layout { Layout }
 import ./nesting { cover_each_patch, is_nested, layout_above }
 import ./plan {
-  cells_to_refine, covers_block, has_no_slivers, is_fitted_to, is_no_sliver_when_refined,
-  stays_in_bounds, wants_nothing_finer,
+  are_all_needed, cells_to_refine, covers_block, has_no_slivers, is_fitted_to,
+  is_no_sliver_when_refined, stays_in_bounds, wants_nothing_finer,
 }
 import ./site { Site }
 import ./squeeze { squeeze_in }
@@ -50,6 +50,11 @@ pub fn extend_layouts(before: [Layout], frame: Frame, flags: [Cell], fit: Fit) -
     if flags.all(flag => flag.level + 1 < level) { result[level].patches == before[level].patches }
   }
 
+  claim if flags is [flag]
+      and has_room(flag.point(), before[flag.level + 1], before[flag.level], frame.ratio, fit) {
+    every level, layout in result { keeps_patches(layout, before[level]) }
+  }
+
   wanted = cells_to_refine(frame, flags)
   var layouts: List<Layout> = [before[0]]
   for level in 1..before.size {
@@ -62,6 +67,15 @@ pub fn extend_layouts(before: [Layout], frame: Frame, flags: [Cell], fit: Fit) -
     invariant every done in 1..level {
       if are_covered(wanted[done - 1], before[done], frame.ratio) {
         layouts[done].patches == before[done].patches
+      }
+    }
+
+    invariant every done in 1..level {
+      every lone: Point {
+        if has_room(lone, before[done], layouts[done - 1], frame.ratio, fit)
+            and every point in wanted[done - 1] { point == lone } {
+          keeps_patches(layouts[done], before[done])
+        }
       }
     }
 
@@ -92,6 +106,21 @@ pub fn extend_layouts(before: [Layout], frame: Frame, flags: [Cell], fit: Fit) -
     }
   } by {
     wants_nothing_finer(wanted, frame, flags, level - 1)
+  }
+
+  // A lone flag on a cell that exists asks nothing of any other level.
+  proof if flags is [flag]
+      and has_room(flag.point(), before[flag.level + 1], before[flag.level], frame.ratio, fit) {
+    prove every level in 1..before.size {
+      level == flag.level + 1 or are_covered(wanted[level - 1], before[level], frame.ratio)
+    } by {
+      wants_only_its_own_cell(wanted, frame, flags, before, level - 1)
+    }
+
+    wants_only_its_own_cell(wanted, frame, flags, before, flag.level)
+    prove layouts[flag.level].patches == before[flag.level].patches
+    prove has_room(flag.point(), before[flag.level + 1], layouts[flag.level], frame.ratio, fit)
+    prove keeps_patches(layouts[flag.level + 1], before[flag.level + 1])
   }
 
   layouts
@@ -125,6 +154,11 @@ fn extended(
   }
 
   claim if are_covered(wanted, before, ratio) { result.patches == before.patches }
+  claim every lone: Point {
+    if has_room(lone, before, below, ratio, fit) and every point in wanted { point == lone } {
+      keeps_patches(result, before)
+    }
+  }
 
   proof covers_whole_blocks(before, ratio)
   flags = wanted.keys().filter(point => not has_block(before, point, ratio))
@@ -143,7 +177,18 @@ fn extended(
     prove wanted.keys().has(point) == wanted.has(point)
   }
 
-  layout_over(flags, Site { below, bounds, fit, needed, settled }, ratio)
+  site = Site { below, bounds, fit, needed, settled }
+  prove every lone: Point {
+    if has_room(lone, before, below, ratio, fit) and every point in wanted { point == lone } {
+      is_lone_with_room(lone, flags, site)
+    }
+  }
+
+  prove every patch in before.patches {
+    settled.has(patch.coarsened(ratio)) and patch.coarsened(ratio).refined(ratio) == patch
+  }
+
+  layout_over(flags, site, ratio)
 }
 
 // A layout's patches, in cells of the level below.
@@ -180,7 +225,13 @@ fn layout_over(flags: [Point], site: Site, ratio: Ratio) -> Layout {
   }
 
   claim is_fitted_to(result, site.needed, ratio, site.fit)
+  claim every lone: Point {
+    if is_lone_with_room(lone, flags, site) {
+      every region in site.settled { result.patches.has(region.refined(ratio)) }
+    }
+  }
 
+  prove every region in site.settled { is_all_flagged(region, site.needed.keys()) }
   regions = draft_regions(flags, site).layout()
   prove every region in regions.patches { site.fits(region) }
   above = layout_above(regions, site.needed.keys(), ratio, site.fit)
@@ -199,6 +250,9 @@ fn draft_regions(flags: [Point], site: Site) -> Draft {
 
   claim every point in site.needed { result.covers(point) }
   claim site.suits(result)
+  claim every lone: Point {
+    if is_lone_with_room(lone, flags, site) { result.regions.has_all(site.settled) }
+  }
 
   var draft = Draft.new()
   draft.replace([], site.settled.keys())
@@ -206,6 +260,9 @@ fn draft_regions(flags: [Point], site: Site) -> Draft {
   // These are the patches that a regrid would make.
   for patch in cover_each_patch(site.below, flags, site.fit) {
     invariant site.suits(draft) and draft.regions.has_all(site.settled)
+    invariant every region in draft.regions {
+      site.settled.has(region) or any flag in flags { region.has(flag) }
+    }
 
     add_free_parts(edit draft, patch, site)
   }
@@ -214,6 +271,12 @@ fn draft_regions(flags: [Point], site: Site) -> Draft {
   for at, point in left_out {
     invariant site.suits(draft)
     invariant every other in site.needed { draft.covers(other) or left_out[at..].has(other) }
+    invariant every lone: Point {
+      if is_lone_with_room(lone, flags, site) {
+        draft.regions.has_all(site.settled)
+          and (draft.covers(lone) or site.settled.has_all(draft.regions))
+      }
+    }
 
     if not draft.has(point) { squeeze_in(edit draft, point, site) }
   }
@@ -243,12 +306,14 @@ fn add_free_parts(edit draft: Draft, cells: Rect, site: Site) {
   proved require site.holds(cells)
 
   claim draft.regions.has_all((old draft).regions)
-  claim every region in draft.regions { (old draft).regions.has(region) or site.fits(region) }
+  claim every region in draft.regions { (old draft).regions.has(region) or is_of_use(region, site) }
 
   var waiting: List<Rect> = [cells]
   while waiting.pop() is some(part) {
     invariant every other in waiting { site.holds(other) }
-    invariant every region in draft.regions { (old draft).regions.has(region) or site.fits(region) }
+    invariant every region in draft.regions {
+      (old draft).regions.has(region) or is_of_use(region, site)
+    }
 
     if site.is_too_thin(part) { continue }
 
@@ -274,6 +339,62 @@ spec fn are_covered(points: Set<Point>, above: Layout, ratio: Ratio) -> Bool {
 pub spec fn keeps_cells(layout: Layout, before: Layout) -> Bool {
   every point: Point {
     if before.covers(point) { layout.covers(point) }
+  }
+}
+
+spec fn keeps_patches(layout: Layout, before: Layout) -> Bool {
+  every patch in before.patches { layout.patches.has(patch) }
+}
+
+// Some square of the minimum size has this cell, is on one patch, and has no patch on it.
+pub spec fn has_room(point: Point, above: Layout, below: Layout, ratio: Ratio, fit: Fit) -> Bool {
+  any room: Rect {
+    room.has(point)
+      and room.width() == fit.min_side
+      and room.height() == fit.min_side
+      and any parent in below.patches { parent.encloses(room) }
+      and every patch in above.patches { not patch.coarsened(ratio).overlaps(room) }
+  }
+}
+
+spec fn is_lone_with_room(lone: Point, flags: [Point], site: Site) -> Bool {
+  lone.is_in_range()
+    and site.has_room_for(lone.cell(), site.settled)
+    and every flag in flags { flag == lone }
+}
+
+spec fn is_of_use(region: Rect, site: Site) -> Bool {
+  site.fits(region) and any point in site.needed { region.has(point) }
+}
+
+proof fn wants_only_its_own_cell(
+  wanted: [Set<Point>],
+  frame: Frame,
+  flags: [Cell],
+  layouts: [Layout],
+  level: Int,
+) {
+  require wanted.size == frame.bounds.size and are_all_needed(wanted, frame, flags)
+  require layouts.size == wanted.size
+    and every n in 1..layouts.size { is_nested(layouts[n], layouts[n - 1], frame.ratio) }
+  require flags.size == 1
+    and frame.can_refine(flags[0])
+    and layouts[flags[0].level].covers(flags[0].point())
+  require 0 <= level < wanted.size - 1
+  decreases wanted.size - level
+
+  claim every point in wanted[level] { layouts[level].covers(point) }
+  claim if level == flags[0].level {
+    every point in wanted[level] { point == flags[0].point() }
+  } else {
+    are_covered(wanted[level], layouts[level + 1], frame.ratio)
+  }
+
+  if level < flags[0].level {
+    wants_only_its_own_cell(wanted, frame, flags, layouts, level + 1)
+    covers_whole_blocks(layouts[level + 1], frame.ratio)
+  } else {
+    wants_nothing_finer(wanted, frame, flags, max(level, flags[0].level + 1))
   }
 }
 

@@ -1,6 +1,9 @@
 // Places patches on the level below them.
 
-import ./cluster { Fit, cover, is_cut_only_as_needed, is_no_sliver, is_well_fitted }
+import ./cluster {
+  Fit, cover, full_region_is_its_own_patch, is_all_flagged, is_cut_only_as_needed, is_no_sliver,
+  is_well_fitted,
+}
 import ./geometry { Point, Ratio, Rect, are_disjoint, max_side }
 import ./layout { Layout }
 
@@ -17,6 +20,9 @@ pub fn layout_above(below: Layout, flags: [Point], ratio: Ratio, fit: Fit) -> La
   claim every patch in result.patches { is_well_fitted(patch.coarsened(ratio), flags, fit) }
   claim every patch in result.patches { fits_on(below, patch.coarsened(ratio), fit) }
   claim has_no_needless_cuts(result.coarsened(ratio), below, flags, fit)
+  claim every parent in below.patches {
+    if is_all_flagged(parent, flags) { result.patches.has(parent.refined(ratio)) }
+  }
 
   Layout.new(cover_each_patch(below, flags, fit).map(patch => patch.refined(ratio)))
 }
@@ -37,6 +43,9 @@ pub fn cover_each_patch(below: Layout, flags: [Point], fit: Fit) -> List<Rect> {
 
   claim every patch in result { is_well_fitted(patch, flags, fit) }
   claim has_no_needless_cuts(result, below, flags, fit)
+  claim every parent in below.patches {
+    if is_all_flagged(parent, flags) { result.has(parent) }
+  }
 
   groups = flags_by_patch(below, flags)
   var patches = List<Rect>()
@@ -56,7 +65,13 @@ pub fn cover_each_patch(below: Layout, flags: [Point], fit: Fit) -> List<Rect> {
       }
     }
 
+    invariant every done in 0..index {
+      if is_all_flagged(below.patches[done], flags) { patches.has(below.patches[done]) }
+    }
+
+    prove if is_all_flagged(parent, flags) { is_all_flagged(parent, groups[index]) }
     added = cover(parent, groups[index], fit)
+    proof full_region_is_its_own_patch(parent, groups[index], added, fit)
     proof only_one_parent_gains(below.patches, index, patches, added)
     patches.append(added)
   }

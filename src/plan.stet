@@ -130,7 +130,7 @@ spec fn has_parents(below: Set<Point>, above: Set<Point>, ratio: Ratio) -> Bool 
 }
 
 // Each wanted cell is in the frame, and either is flagged or lies under another that's wanted.
-spec fn are_all_needed(wanted: [Set<Point>], frame: Frame, flags: [Cell]) -> Bool {
+pub spec fn are_all_needed(wanted: [Set<Point>], frame: Frame, flags: [Cell]) -> Bool {
   every level in 0..frame.bounds.size {
     wanted.get(level) is some(points) and every point in points {
       frame.bounds[level].has(point)

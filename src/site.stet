@@ -40,13 +40,32 @@ pub spec fn Site.suits(self, draft: Draft) -> Bool {
   every region in draft.regions { @fits(region) }
 }
 
-// The old patches keep the rules, and have every needed cell but for these flags.
+// The old patches keep the rules, and their cells are the needed ones but for these flags.
 pub spec fn Site.is_ready_for(self, flags: [Point]) -> Bool {
   are_apart(@settled.keys())
     and every patch in @settled { @fits(patch) }
+    and every patch in @settled {
+      every point: Point {
+        if patch.has(point) { @needed.has(point) }
+      }
+    }
     and every patch in @below.patches { @fits(patch) }
     and every flag in flags { @below.covers(flag) }
     and every point in @needed {
       flags.has(point) or any patch in @settled { patch.has(point) }
     }
+}
+
+// A free square of the minimum size around `piece`, on one patch of the level below.
+pub spec fn Site.is_room_for(self, piece: Rect, room: Rect, regions: Set<Rect>) -> Bool {
+  room.encloses(piece)
+    and room.width() == @fit.min_side
+    and room.height() == @fit.min_side
+    and @bounds.encloses(room)
+    and any parent in @below.patches { parent.encloses(room) }
+    and every region in regions { not region.overlaps(room) }
+}
+
+pub spec fn Site.has_room_for(self, piece: Rect, regions: Set<Rect>) -> Bool {
+  any room: Rect { @is_room_for(piece, room, regions) }
 }

@@ -28,13 +28,13 @@ data Plan { windows: List<Rect>, displaced: List<Rect>, remains: List<Rect>, cos
 data Cost {
   // Windows that lie across patches of the level below. Where there are many such regions, a later
   // flag by a hole in that level may have to recut them all.
-  across: Int,
-  settled: Int,
-  displaced: Int,
-  slivers: Int,
-  remains: Int,
+  across: Size,
+  settled: Size,
+  displaced: Size,
+  slivers: Size,
+  remains: Size,
   // New cells that aren't needed.
-  waste: Int,
+  waste: Size,
 }
 
 Cost is Ordered
@@ -48,6 +48,10 @@ pub fn squeeze_in(edit draft: Draft, point: Point, site: Site) {
   }
 
   claim every region in draft.regions { (old draft).regions.has(region) or site.fits(region) }
+
+  claim if site.has_room_for(point.cell(), (old draft).regions) {
+    draft.regions.has_all((old draft).regions)
+  }
 
   plan = best_plan(draft, point, site)
 
@@ -67,6 +71,7 @@ fn best_plan(draft: Draft, point: Point, site: Site) -> Plan {
   proved require site.bounds.has(point) and site.suits(draft)
 
   claim result.is_for(point, draft, site) and result.is_finished(site)
+  claim if site.has_room_for(point.cell(), draft.regions) { result.displaced.is_empty() }
 
   var best = search(draft, point, site) else best_swap(draft, point, site)
   if best.displaced.is_empty() { return best }
@@ -103,10 +108,17 @@ fn search(draft: Draft, point: Point, site: Site) -> Plan? {
   proved require site.bounds.has(point) and site.suits(draft)
 
   claim if result is some(plan) { plan.is_for(point, draft, site) and plan.is_finished(site) }
+  claim if site.has_room_for(point.cell(), draft.regions) {
+    result is some(plan) and plan.displaced.is_empty()
+  }
 
   var choices = widenings([], point.cell(), draft, site)
   var finished: Plan? = none
   for _ in 0..beam_depth {
+    invariant if site.has_room_for(point.cell(), draft.regions) {
+      offer_room(choices, point.cell(), draft, site)
+    }
+
     invariant if finished is some(plan) {
       plan.is_for(point, draft, site) and plan.is_finished(site)
     }
@@ -114,7 +126,11 @@ fn search(draft: Draft, point: Point, site: Site) -> Plan? {
     invariant every windows in choices { are_windows_for(point, windows) }
 
     var plans = List<Plan>()
-    for windows in choices {
+    for at, windows in choices {
+      invariant if offer_room(choices[..at], point.cell(), draft, site) {
+        any plan in plans { plan.cost.disturbs_nothing() }
+      }
+
       invariant every plan in plans { plan.is_for(point, draft, site) }
 
       if not windows.all(window => site.allows(window)) { continue }
@@ -205,6 +221,10 @@ fn widenings(windows: [Rect], piece: Rect, draft: Draft, site: Site) -> List<Lis
     }
   }
 
+  claim if windows.is_empty() and site.has_room_for(piece, draft.regions) {
+    offer_room(result, piece, draft, site)
+  }
+
   var choices = List<List<Rect>>()
   for window in windows_around(piece, draft, site) {
     choices.push(with_window(copy windows, window))
@@ -219,6 +239,11 @@ fn Plan.new(take windows: List<Rect>, bites: [Rect], draft: Draft, site: Site) -
 
   claim result.windows == old windows and result.is_worked_out(draft)
   claim every part in result.remains { site.holds(part) }
+  claim every piece: Rect {
+    if result.windows.size == 1 and site.is_room_for(piece, result.windows[0], draft.regions) {
+      result.cost.disturbs_nothing()
+    }
+  }
 
   displaced = in_the_way(windows, draft).keys()
   remains = carve(displaced, bites, site.fit.min_side)
@@ -270,6 +295,8 @@ fn with_window(take windows: List<Rect>, take window: Rect) -> List<Rect> {
     any after in result { after.encloses(before) }
   }
 
+  claim if (old windows).is_empty() { result == [old window] }
+
   while windows.find_where(other => other.overlaps(window)) is some(at) {
     window = window.joined(windows.remove(at))
   }
@@ -285,10 +312,26 @@ fn windows_around(piece: Rect, draft: Draft, site: Site) -> List<Rect> {
   claim result.size > 0
     and every window in result { window.encloses(piece) and site.bounds.encloses(window) }
 
+  claim every room: Rect {
+    if site.is_room_for(piece, room, draft.regions) {
+      any window in result { site.is_room_for(piece, window, draft.regions) }
+    }
+  } by {
+    prove result.has(slid_to_a_corner(room, piece, draft, site))
+  }
+
   reach = reach_of(piece, site)
   neighbors = draft.overlapping(reach).keys() + site.below.overlapping(reach)
   rows = spans_along(:left, piece, neighbors, site)
   columns = spans_along(:top, piece, neighbors, site)
+  prove every region in draft.regions {
+    if region.overlaps(reach) { neighbors.has(region) }
+  }
+
+  prove every parent in site.below.patches {
+    if parent.overlaps(reach) { neighbors.has(parent) }
+  }
+
   rects_of(rows, columns)
 }
 
@@ -308,6 +351,7 @@ fn reach_of(piece: Rect, site: Site) -> Rect {
 // A window goes as far as it can one way, or else lines up with a neighbor's edge.
 fn spans_along(side: Direction, piece: Rect, neighbors: [Rect], site: Site) -> List<Span> {
   spec room = site.bounds.span(side)
+  spec reach = reach_of(piece, site).span(side)
 
   proved require site.bounds.encloses(piece)
 
@@ -315,6 +359,17 @@ fn spans_along(side: Direction, piece: Rect, neighbors: [Rect], site: Site) -> L
     room.start <= span.start <= piece.span(side).start
       and piece.span(side).end <= span.end <= room.end
       and span.end - span.start >= min(site.fit.min_side, room.end - room.start)
+  }
+
+  claim every span: Span {
+    if span.end - span.start == site.fit.min_side
+        and reach.start <= span.start <= piece.span(side).start
+        and piece.span(side).end <= span.end <= reach.end
+        and (span.start == reach.start or any neighbor in neighbors {
+          span.start == neighbor.span(side).start or span.start == neighbor.span(side).end
+        }) {
+      result.has(span)
+    }
   }
 
   (inner, outer) = (piece.span(side), reach_of(piece, site).span(side))
@@ -329,6 +384,12 @@ fn spans_within(outer: Span, length: Int, edges: [Edge]) -> List<Span> {
 
   claim result.size > 0 and every span in result {
     outer.start <= span.start and span.start + length == span.end and span.end <= outer.end
+  }
+
+  claim every edge in edges {
+    if outer.start <= edge <= outer.end - length {
+      any span in result { span.start == edge }
+    }
   }
 
   var spans: List<Span> = [Span { start: outer.end - length, end: outer.end }]
@@ -351,10 +412,12 @@ spec fn are_windows_for(point: Point, windows: [Rect]) -> Bool {
 
 // What it says is displaced, and what remains, follow from its windows.
 spec fn Plan.is_worked_out(self, draft: Draft) -> Bool {
-  is_carved(@remains, @displaced, @windows) and every region: Rect {
-    @displaced.has(region)
-      == (draft.regions.has(region) and any window in @windows { region.overlaps(window) })
-  }
+  is_carved(@remains, @displaced, @windows)
+    and @cost.displaced == @displaced.size
+    and every region: Rect {
+      @displaced.has(region)
+        == (draft.regions.has(region) and any window in @windows { region.overlaps(window) })
+    }
 }
 
 spec fn Plan.is_for(self, point: Point, draft: Draft, site: Site) -> Bool {
@@ -366,4 +429,44 @@ spec fn Plan.is_for(self, point: Point, draft: Draft, site: Site) -> Bool {
 
 spec fn Plan.is_finished(self, site: Site) -> Bool {
   every part in @remains { is_no_sliver(part, site.bounds, site.fit) }
+}
+
+spec fn Cost.disturbs_nothing(self) -> Bool { @across == 0 and @settled == 0 and @displaced == 0 }
+
+spec fn offer_room(choices: [List<Rect>], piece: Rect, draft: Draft, site: Site) -> Bool {
+  any windows in choices {
+    windows.size == 1 and site.is_room_for(piece, windows[0], draft.regions)
+  }
+}
+
+// Slides a room left and up until something stops it both ways.
+spec fn slid_to_a_corner(room: Rect, piece: Rect, draft: Draft, site: Site) -> Rect {
+  spec reach = reach_of(piece, site)
+
+  require site.is_room_for(piece, room, draft.regions)
+  decreases room.left + room.top
+
+  claim site.is_room_for(piece, result, draft.regions) and reach.encloses(result)
+  claim result.left == reach.left
+    or any region in draft.regions { region.overlaps(reach) and region.right == result.left }
+    or any parent in site.below.patches { parent.overlaps(reach) and parent.left == result.left }
+  claim result.top == reach.top
+    or any region in draft.regions { region.overlaps(reach) and region.bottom == result.top }
+    or any parent in site.below.patches { parent.overlaps(reach) and parent.top == result.top }
+
+  if room.left > 0 {
+    further = Rect { ..room, left: room.left - 1, right: room.right - 1 }
+    if site.is_room_for(piece, further, draft.regions) {
+      return slid_to_a_corner(further, piece, draft, site)
+    }
+  }
+
+  if room.top > 0 {
+    further = Rect { ..room, top: room.top - 1, bottom: room.bottom - 1 }
+    if site.is_room_for(piece, further, draft.regions) {
+      return slid_to_a_corner(further, piece, draft, site)
+    }
+  }
+
+  room
 }
