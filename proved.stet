@@ -205,6 +205,13 @@ pub proof fn every_cell_has_one_under_it(grid: Grid<Int>, level: Int, location: 
   require 1 <= level < grid.level_count() and grid.get(grid.cell_at(level, location)) is not none
 
   claim grid.get(grid.cell_at(level - 1, location)) is not none
+
+  point = grid.cell_at(level, location).point()
+  prove every patch in grid.patches(level) {
+    if patch.has(point) {
+      patch.coarsened(grid.ratio()).has(point.coarsened(grid.ratio()))
+    }
+  }
 }
 
 // No cell is in two patches.

@@ -13,9 +13,7 @@ fn carve_one(whole: Rect, holes: [Rect], min_side: Side) -> List<Rect> {
   claim is_carved(result, [whole], holes)
 
   var parts: List<Rect> = [whole]
-  for at, hole in holes {
-    invariant is_carved(parts, [whole], holes[..at])
-
+  for hole in holes {
     if whole.overlaps(hole) {
       parts = parts.flat_map(part => without(part, hole, min_side))
     }

@@ -207,6 +207,5 @@ pub proof fn full_region_is_its_own_patch(region: Rect, flags: [Point], patches:
     full_cluster_stays_whole(patches, region, flags, fit, region)
     prove flags.has(Point { x: region.left, y: region.top })
     prove flags.has(Point { x: region.right - 1, y: region.bottom - 1 })
-    prove patches[0] == region
   }
 }

@@ -234,15 +234,7 @@ fn layout_over(flags: [Point], site: Site, ratio: Ratio) -> Layout {
   prove every region in site.settled { is_all_flagged(region, site.needed.keys()) }
   regions = draft_regions(flags, site).layout()
   prove every region in regions.patches { site.fits(region) }
-  above = layout_above(regions, site.needed.keys(), ratio, site.fit)
-
-  prove every point: Point {
-    if site.needed.has(point.coarsened(ratio)) { above.covers(point) }
-  } by {
-    prove site.needed.keys().has(point.coarsened(ratio))
-  }
-
-  above
+  layout_above(regions, site.needed.keys(), ratio, site.fit)
 }
 
 fn draft_regions(flags: [Point], site: Site) -> Draft {

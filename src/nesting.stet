@@ -65,11 +65,6 @@ pub fn cover_each_patch(below: Layout, flags: [Point], fit: Fit) -> List<Rect> {
       }
     }
 
-    invariant every done in 0..index {
-      if is_all_flagged(below.patches[done], flags) { patches.has(below.patches[done]) }
-    }
-
-    prove if is_all_flagged(parent, flags) { is_all_flagged(parent, groups[index]) }
     added = cover(parent, groups[index], fit)
     proof full_region_is_its_own_patch(parent, groups[index], added, fit)
     proof only_one_parent_gains(below.patches, index, patches, added)

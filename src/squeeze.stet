@@ -255,6 +255,8 @@ fn Plan.new(take windows: List<Rect>, bites: [Rect], draft: Draft, site: Site) -
     prove not (part.has(corner) and window.has(corner))
   }
 
+  prove every region in displaced { site.holds(region) }
+  prove every part in remains { site.holds(part) }
   gained = carve(windows, displaced, 1).flat_map(part => part.points())
   cost = Cost {
     across: windows.count(window => not site.below.has_in_one(window)),

@@ -105,14 +105,7 @@ fn Mesh.add_pieces(self, edit pieces: Set<Rect>, area: Rect, wholes: [Rect]) {
     if area.has(point) and is_in_any(wholes, point) { is_in(pieces, point) }
   }
 
-  for at, whole in wholes {
-    invariant every piece in old pieces { pieces.has(piece) }
-    invariant every point: Point {
-      if area.has(point) and is_in_any(wholes[..at], point) { is_in(pieces, point) }
-    }
-
-    pieces.extend(@pieces_of(whole, whole.intersection(area)))
-  }
+  for whole in wholes { pieces.extend(@pieces_of(whole, whole.intersection(area))) }
 }
 
 fn Mesh.pieces_of(self, whole: Rect, part: Rect) -> List<Rect> {
