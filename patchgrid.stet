@@ -8,13 +8,14 @@ pub module
 import ./src/amount as amounts { add_up }
 import ./src/borders { borders_around, show_border, visit_borders }
 import ./src/cluster
-import ./src/detail { extend_layouts, has_room, with_covered }
+import ./src/detail { extend_layouts, with_covered }
 import ./src/flow { plan_step, take_step }
 import ./src/frame as frames { Frame }
 import ./src/geometry { are_disjoint, max_side }
 import ./src/hierarchy {
   are_balanced, are_nested, has_finer, have_same_layouts, map_finest, move_to_layouts, set_finest,
 }
+import ./src/keeping { has_room }
 import ./src/layout { Layout }
 import ./src/level { Level }
 import ./src/limiting { Limited }
