@@ -1,3 +1,4 @@
+import ./carving { carve }
 import ./pictures { rect }
 
 fn swap_at_origin(regions: [Rect], pattern: [Rect], budget: Int = 100) -> Swap? {
@@ -21,4 +22,38 @@ test "a swap goes on until the outlines agree, if its budget allows" {
 test "there's none if a cell would be lost" {
   expect swap_at_origin([rect(1, 0, 99, 3)], [rect(0, 0, 99, 2)]) is none
   expect swap_at_origin([], [rect(1, 0, 99, 2)]) is none
+}
+
+type Place = Int where 0 <= it < 12
+type Few = Int where 1 <= it <= 4
+
+// Keeps each box that passes the test, unless an earlier one is in its way.
+fn drafted(
+  boxes: [(Place, Place, Few, Few)],
+  min_side: Int,
+  is_allowed: fn(Rect) -> Bool,
+) -> Draft {
+  var draft = Draft.new()
+  for (x, y, wider, taller) in boxes {
+    box = rect(x, y, x + min_side + wider - 1, y + min_side + taller - 1)
+    if is_allowed(box) and draft.overlapping(box).is_empty() { draft.add(box) }
+  }
+
+  draft
+}
+
+// Adding detail ends because of this, with the level below as the pattern.
+test "a pattern that has all of a draft's cells always gives a swap, with no sliver" (
+  patches: [(Place, Place, Few, Few); 40],
+  regions: [(Place, Place, Few, Few); 80],
+  min_side: Few,
+) {
+  pattern = drafted(patches, min_side, _ => true).layout()
+  draft = drafted(regions, min_side, box => pattern.has_all(box))
+  for patch in pattern.patches {
+    expect swap_around(patch.point_at(0), draft, pattern, min_side, 400) is some(found)
+      and (found.windows + carve(draft.regions.keys(), found.bites, min_side)).all(
+        region => min(region.width(), region.height()) >= min_side
+      )
+  }
 }
