@@ -1,5 +1,8 @@
 # Notes
 
+## Open questions
+None.
+
 ## Rules that must always hold
 1. Every cell that I flag is covered by finer cells.
 2. Patches on one level never overlap.

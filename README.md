@@ -68,8 +68,8 @@ finer cells.
 | `cell_at(level, location)`, `footprint(cell)` | From a location to its cell on a level, and from a cell to its locations. |
 
 A call that fails changes nothing. The failures are `BadFlag` (outside the grid, or on the last
-level), `NotFinest`, `Outside`, `Overflow`, `NanAnswer` (from a step of floats), and `TooLarge` (over
-2^31 locations on a side).
+level), `NotFinest`, `Outside`, `Overflow`, `NanAnswer` (from a step of floats), and `TooLarge`
+(over 2^31 locations on a side).
 
 These mistakes are panics, so check any such number that comes from outside:
 - A width or height below 1, or an option that's out of its range.
@@ -96,8 +96,31 @@ water.add_detail([water.cell_at(1, breach)])
   that has that cell, for a new one of the minimum size.
 - Several flags in one call may take each other's room, and then an old patch may change.
 
-Where a flag has no room, old patches grow, or are divided or replaced. Patches on finer levels stay
-as they are, so one may then lie across several patches of the level below, as may a new one.
+Where a flag has no room, old patches grow, or are divided or replaced. Levels that are finer than
+any flag asks for stay as they are. So a patch may then lie across several of the level below, and a
+new one may too, where that makes room. It always lies within that level.
+
+### How much one flag changes
+What one flag adds stays near it, however large the grid or the patches beside it are. It's usually
+about what a regrid with that flag would add. At the corner of a patch over 998 by 998 cells, a flag
+adds 16 cells and makes that patch into three.
+
+Where small patches are packed tightly around thin holes, as in a tilted lattice, no one of them can
+give way. A row of about `3 * min_side` of them is then replaced, and the holes along it are filled.
+With a minimum side of 5 and holes of 2 by 1, that added 80 cells and replaced 14 patches, in 8 ms.
+
+In two kinds of layout, a larger grid can still make one flag add more. test/one_flag.stet builds
+both examples.
+- **A tight lattice whose edges never line up across the flag,** in either direction. The row then
+  runs to the lattice's edge. Take patches over 4 by 4 cells around holes of 2 by 2, but with one
+  row and one column of holes that are only 1 thick, and flag the hole where those cross. On 400 by
+  400 coarse cells, that added 1,580 cells and replaced 119 of 7,902 patches, in 45 ms. On 1,000 by
+  1,000 it added 3,980, in 0.26 s.
+- **A crowded level above level 1, where the flag is hemmed in beside a hole in the level below,**
+  and many patches nearby lie across that level's. All the crowded part may then be recut. After
+  1,354 flags, added one at a time and at random to 50 by 50 coarse cells with 3 levels and a
+  minimum side of 5, the next added 1,264 cells and replaced 32 of 271 patches, in 4 ms. Of 4,000
+  such grids, three had a flag that replaced over 20.
 
 ## Borders and flow
 Two finest cells have one border if they share a stretch of edge, whatever their levels or patches.
@@ -123,10 +146,11 @@ negative comes in, and zero is a wall.
 If your rule fails, you get its failure. You get `Overflow` if a new amount, a covered cell's sum or
 the net amount doesn't fit, or a sum on the way to one doesn't. Either way, nothing changes.
 
-On a `Grid<F64>`, an answer of NaN, such as 0.0 / 0.0 between two dry cells, fails either kind of step
-with `NanAnswer { border }`, and nothing changes. The first border where your rule fails or answers
-NaN ends the step, and decides the failure. Infinite answers and cells that hold NaN aren't refused,
-and nor is a NaN inside an amount of your own.
+On a `Grid<F64>`, an answer of NaN, such as 0.0 / 0.0 between two dry cells, fails either kind of
+step with `NanAnswer { border }`, and nothing changes. The first border where your rule fails or
+answers NaN ends the step, and decides the failure. Infinite answers and cells that hold NaN aren't
+refused, and nor is a NaN inside an amount of your own. A function that steps any `T: Flowing`, and
+lists its failures, names this one as `T.BadAnswer`.
 
 `flow` may take a cell below zero. `flow_limited`, for `Int` and `F64`, doesn't:
 - No finest cell gives more than it held before the step, whatever it receives. One that held zero or
@@ -256,14 +280,17 @@ These hold for every call that returns. The claims are in patchgrid.stet and pro
   outside the grid or on the last level.
 - After a regrid, every patch above the coarse grid has a flagged cell under it, and meets the fill
   target or is too small to cut. The cells under a finer flag count as flagged.
-- A regrid makes no patch thinner than the minimum size, unless the whole grid is that thin on the
-  level below. Nor is a patch wider or taller than its flags or that minimum make it.
+- No patch is thinner than the minimum size, unless the whole grid is that thin on the level below.
+  A regrid makes none wider or taller than its flags or that minimum make it.
 - A regrid never cuts a patch that meets the fill target. But flags that lie on different patches of
   the level below always get separate patches.
 - After `add_detail`, every flagged cell is covered, and it refuses just the flags that a regrid does.
   If they were all covered already, as on a second call, it changes nothing.
-- When `add_detail` changes the grid, every patch keeps to the minimum size as after a regrid, and
-  meets the fill target or is too small to cut. Cells that were covered already count as flagged.
+- When `add_detail` changes the grid, every patch meets the fill target or is too small to cut.
+  Cells that were covered already count as flagged.
+- A lone flag changes no old patch, if the patch that has its cell has room around it for a new one
+  of the minimum size.
+- `add_detail` changes no patch on a level that's finer than any of its flags asks for.
 - A grid keeps the size and options that `new` was given, and only `regrid` and `add_detail` change
   its patches.
 
@@ -300,8 +327,9 @@ These hold for every call that returns. The claims are in patchgrid.stet and pro
 
 ## Where the proofs stop
 - Nothing is proved about memory or time.
-- `add_detail` is proved to keep your cells, but not to keep your patches or to add little. One flag
-  can recut distant patches, add thousands of cells or take minutes. REVIEWS.md has such cases.
+- Nothing is proved about how much `add_detail` adds, or how far from a flag. Where a flag has no
+  room, each way to make some is checked against the rules on every call, and is dropped if it
+  breaks one. That some way always passes is only tested.
 - What `map` writes, and that NaN stops a step, are proved only for a closure that edits no variable
   and uses no port.
 - A claim can't name a closure's calls. So those of `each_finest` are about `show`, a one-line helper
@@ -317,8 +345,8 @@ These hold for every call that returns. The claims are in patchgrid.stet and pro
 
 ## What's only tested
 - Where cuts fall, and which way a small patch grows.
-- That `add_detail` ends, that it matches a regrid on a grid with no finer cells, and that it usually
-  adds little and leaves old patches alone.
+- That `add_detail` ends, that it matches a regrid on a grid with no finer cells, and that what
+  one flag changes is little and stays near it.
 - That each new cell gets its own share. The claims only say that the shares add up.
 - Which cells `flags_where` lists, and the order of visits and of borders.
 - That a step asks your rule once for each border, with the amounts from before, and moves just what
@@ -338,6 +366,8 @@ These hold for every call that returns. The claims are in patchgrid.stet and pro
 tests/model.tests runs random steps against a plain model, and compares every cell after each call.
 It draws refused calls, amounts near both ends of an `Int`, and ratios from 2 to 17.
 tests/detail.tests fills grids one flag at a time, and limits what each flag adds and disturbs.
+tests/nearby.tests does so beside long patches and in lattices, and test/one_flag.stet on large
+grids, with a time limit. tests/nan.tests draws the borders where a rule fails or answers NaN.
 tests/floats.tests checks the sums of floats, from tiny ones to those that overflow.
 tests/borders.tests and tests/limited.tests have models of their own, and tests/limited_floats.tests
 compares floats with whole numbers at every scale.
@@ -358,8 +388,8 @@ that they change. So a write took about 2 µs at a ratio of 100, and 0.5 ms at 1
 writes, use more levels of a smaller ratio, or one `map`.
 
 `add_detail` fills every finer level again, so its time goes with all the finer cells, even for one
-flag. Give it all your flags at once. On 128,000 patches, test/detail_speed.stet took 0.5 s for one
-flag, and 3.2 s for 500,000 at random, many of them in thin gaps. A regrid of the same cells took
+flag. Give it all your flags at once. On 128,000 patches, test/detail_speed.stet took 0.3 s for one
+flag, and 2.3 s for 500,000 at random, many of them in thin gaps. A regrid of the same cells took
 0.2 to 0.3 s. A call whose flags are all covered only looks those up.
 
 A step's time goes with the number of borders, and not with their lengths. test/flow_speed.stet times

@@ -1,5 +1,6 @@
 // Adds one flag to large grids where it has no room, and limits what that changes and its time.
 import patchgrid { Cell, Fit, Grid, Options, Rect }
+import random
 
 // Cells and patches are counted over all the levels above the coarse grid.
 data Limits { added_cells: Int = 160, replaced_patches: Int = 100, patches_left: Int? = none }
@@ -118,6 +119,45 @@ fn under_finer_levels() -> Int {
     + failures("lake", lake, origin, few_patches)
 }
 
+// Each patch is 2 cells out of line with the one before, or just 1 in the middle row and column.
+fn faulted_lattice(side: Int) -> Grid<Int> {
+  var grid = Grid<Int>.new(side, side, 16, Options { fit: Fit { min_side: 4 } })
+  for row in -side / 4..side / 4 {
+    // Patches that touch are added in separate calls, or they would be cut another way.
+    for first in 0..2 {
+      var flags = List<Cell>()
+      for column in first - side / 4..side / 4 by 2 {
+        left = side / 2 + 4 * column - 2 * row + Int(row > 0)
+        top = side / 2 + 4 * row + 2 * column - Int(column > 0)
+        if min(left, top) < 0 or max(left, top) + 4 > side { continue }
+        flags.append(block(0, left, top, left + 4, top + 4))
+      }
+
+      grid.add_detail(flags)
+    }
+  }
+
+  grid
+}
+
+fn crowded_levels() -> Grid<Int> {
+  var grid = Grid<Int>.new(50, 50, 16, Options { levels: 3, fit: Fit { min_side: 5 } })
+  var rng = random.new(3993)
+  for _ in 0..1354 {
+    level = rng.below(2)
+    grid.add_detail([cell(level, rng.below(50 << level), rng.below(50 << level))])
+  }
+
+  grid
+}
+
+// These are README.md's examples of where a flag's changes don't stay near it.
+fn at_the_limits() -> Int {
+  one_row = Limits { added_cells: 1600, replaced_patches: 120 }
+  failures("faulted", faulted_lattice(400), [cell(0, 203, 204)], one_row)
+    + failures("crowded", crowded_levels(), [cell(1, 34, 19)], Limits { added_cells: 1600 })
+}
+
 fn main() -> u8 {
-  if at_corners() + in_lattices() + under_finer_levels() == 0 { 0 } else { 1 }
+  if at_corners() + in_lattices() + under_finer_levels() + at_the_limits() == 0 { 0 } else { 1 }
 }
