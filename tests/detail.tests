@@ -1,4 +1,4 @@
-import patchgrid { BadFlag, Cell, Fit, Grid, Options, Rect }
+import patchgrid { BadFlag, Cell, Fit, Grid, Options, Point, Rect }
 import random
 import ./samples { cell, cells_in }
 
@@ -110,6 +110,52 @@ test "a patch that's divided for one flag leaves the patch on it whole" {
   expect patches(grid, 1) == [[0, 0, 4, 4], [2, 4, 24, 16], [4, 0, 24, 4]]
   expect patches(grid, 2) == [[20, 4, 28, 16]]
   expect grid.get(cell(2, 20, 8)) == 50
+}
+
+test "a patch that lies across two others keeps its sums, its borders and its amounts" {
+  var grid = new_grid()
+  flags = block(0, 1, 0, 12, 8) + block(1, 10, 2, 14, 8)
+  grid.regrid(flags)
+  grid.add_detail([cell(0, 0, 0)])
+  expect patches(grid, 2) == [[20, 4, 28, 16]]
+  expect grid.patches(1).count(patch => patch.overlaps(grid.patches(2)[0].coarsened(2))) == 2
+
+  (upper, lower) = (cell(2, 20, 7), cell(2, 20, 8))
+  grid.set(upper, 30)
+  grid.set(lower, 50)
+  expect grid.get(cell(1, 10, 3)) == 33 and grid.get(cell(1, 10, 4)) == 53 and grid.total() == 1614
+  between = grid.borders_of(upper).filter(border => border.second == lower)
+  expect between.map(border => border.length) == [1]
+
+  grid.regrid(flags)
+  expect patches(grid, 1) == [[2, 0, 24, 16]] and grid.get(upper) == 30 and grid.get(lower) == 50
+
+  grid.regrid([])
+  expect grid.get(cell(0, 5, 1)) == 45 and grid.get(cell(0, 5, 2)) == 65
+}
+
+test "a patch grows into the gap between two, and its new cells share a debt" {
+  var grid = Grid<Int>.new(5, 1, -10, Options { ratio: 3 })
+  grid.regrid([cell(0, 0, 0), cell(0, 4, 0)])
+  expect grid.patches(1).map(patch => edges(patch)) == [[0, 0, 6, 3], [9, 0, 15, 3]]
+
+  grid.add_detail([cell(0, 2, 0)])
+  expect grid.patches(1).map(patch => edges(patch)) == [[0, 0, 6, 3], [6, 0, 15, 3]]
+  expect grid.get(cell(1, 6, 0)) == -1 and grid.get(cell(1, 7, 2)) == -1
+  expect grid.get(cell(1, 8, 2)) == -2 and grid.total() == -50
+}
+
+test "the deepest grid can gain detail in two opposite corners" {
+  var grid = Grid<Int>.new(1, 1, 7, Options { levels: 32 })
+  last = (1 << 31) - 1
+  grid.add_detail([cell(30, 0, 0)])
+  grid.add_detail([cell(30, last / 2, last / 2)])
+  expect List.filled_by(31, below => grid.patches(below + 1).size).sum() == 60
+
+  (near, far) = (Point { x: 0, y: 0 }, Point { x: last, y: last })
+  expect grid.amount_at(near) == 1 and grid.finest_at(near)?.level == 31
+  expect grid.amount_at(far) == 0 and grid.finest_at(far)?.level == 31
+  expect grid.total() == 7
 }
 
 test "flags all around an old patch get a few large patches, and leave it alone" {
