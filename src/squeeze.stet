@@ -10,34 +10,17 @@ import ./cluster { is_no_sliver }
 import ./draft { Draft }
 import ./geometry { Direction, Edge, Point, Rect, Side, Span, are_apart, is_in_any, rects_of }
 import ./layout { Layout }
+import ./proposal { Proposal, are_windows_for }
 import ./seams { seams_near }
 import ./site { Site }
-import ./swapping { have_the_same_cells, swap_around }
+import ./swapping { swap_around }
 
-// How many unfinished plans are followed, and for how many windows.
+// How many unfinished proposals are followed, and for how many windows.
 const beam_width = 8
 const beam_depth = 12
 
 // How many windows a swap may have at first.
 const first_budget = 8
-
-// The windows replace the regions that they displace, along with what remains of those.
-data Plan { windows: List<Rect>, displaced: List<Rect>, remains: List<Rect>, cost: Cost }
-
-// The lesser cost wins, and earlier fields count first.
-data Cost {
-  // Windows that lie across patches of the level below. Where there are many such regions, a later
-  // flag by a hole in that level may have to recut them all.
-  across: Size,
-  settled: Size,
-  displaced: Size,
-  slivers: Size,
-  remains: Size,
-  // New cells that aren't needed.
-  waste: Size,
-}
-
-Cost is Ordered
 
 pub fn squeeze_in(edit draft: Draft, point: Point, site: Site) {
   proved require site.bounds.has(point) and site.suits(draft)
@@ -53,21 +36,21 @@ pub fn squeeze_in(edit draft: Draft, point: Point, site: Site) {
     draft.regions.has_all((old draft).regions)
   }
 
-  plan = best_plan(draft, point, site)
+  proposal = best_proposal(draft, point, site)
 
   // A displaced region's cells are in a window, or in what remains of it.
-  spec added = plan.windows + plan.remains
-  prove every region in plan.windows { added.has(region) }
-  prove every region in plan.remains { added.has(region) }
+  spec added = proposal.windows + proposal.remains
+  prove every region in proposal.windows { added.has(region) }
+  prove every region in proposal.remains { added.has(region) }
   prove every other: Point {
-    if is_in_any(plan.displaced, other) { is_in_any(added, other) }
+    if is_in_any(proposal.displaced, other) { is_in_any(added, other) }
   }
 
-  draft.replace(plan.displaced, plan.windows + plan.remains)
+  draft.replace(proposal.displaced, proposal.windows + proposal.remains)
 }
 
 // It's better to grow a neighbor than to divide it, but not if that adds a long, empty side to it.
-fn best_plan(draft: Draft, point: Point, site: Site) -> Plan {
+fn best_proposal(draft: Draft, point: Point, site: Site) -> Proposal {
   proved require site.bounds.has(point) and site.suits(draft)
 
   claim result.is_for(point, draft, site) and result.is_finished(site)
@@ -81,7 +64,7 @@ fn best_plan(draft: Draft, point: Point, site: Site) -> Plan {
     if not are_mostly_needed(without(window, neighbor, 1), draft, site) { continue }
     if not site.allows(window) { continue }
 
-    grown = Plan.new([window], [window], draft, site)
+    grown = Proposal.new([window], draft, site)
     if grown.sliver(site) is none and grown.cost < best.cost { best = grown }
   }
 
@@ -103,53 +86,56 @@ fn are_mostly_needed(strips: [Rect], draft: Draft, site: Site) -> Bool {
   })
 }
 
-// Each round adds one small window beside the others, so a plan stays near the cell.
-fn search(draft: Draft, point: Point, site: Site) -> Plan? {
+// Each round adds one small window beside the others, so a proposal stays near the cell.
+fn search(draft: Draft, point: Point, site: Site) -> Proposal? {
   proved require site.bounds.has(point) and site.suits(draft)
 
-  claim if result is some(plan) { plan.is_for(point, draft, site) and plan.is_finished(site) }
+  claim if result is some(proposal) {
+    proposal.is_for(point, draft, site) and proposal.is_finished(site)
+  }
+
   claim if site.has_room_for(point.cell(), draft.regions) {
-    result is some(plan) and plan.displaced.is_empty()
+    result is some(proposal) and proposal.displaced.is_empty()
   }
 
   var choices = widenings([], point.cell(), draft, site)
-  var finished: Plan? = none
+  var finished: Proposal? = none
   for _ in 0..beam_depth {
     invariant if site.has_room_for(point.cell(), draft.regions) {
       offer_room(choices, point.cell(), draft, site)
     }
 
-    invariant if finished is some(plan) {
-      plan.is_for(point, draft, site) and plan.is_finished(site)
+    invariant if finished is some(proposal) {
+      proposal.is_for(point, draft, site) and proposal.is_finished(site)
     }
 
     invariant every windows in choices { are_windows_for(point, windows) }
 
-    var plans = List<Plan>()
+    var proposals = List<Proposal>()
     for at, windows in choices {
       invariant if offer_room(choices[..at], point.cell(), draft, site) {
-        any plan in plans { plan.cost.disturbs_nothing() }
+        any proposal in proposals { proposal.cost.disturbs_nothing() }
       }
 
-      invariant every plan in plans { plan.is_for(point, draft, site) }
+      invariant every proposal in proposals { proposal.is_for(point, draft, site) }
 
       if not windows.all(window => site.allows(window)) { continue }
-      plans.push(Plan.new(copy windows, windows, draft, site))
+      proposals.push(Proposal.new(windows, draft, site))
     }
 
-    plans.sort_by(plan => plan.cost)
-    if (try plans.first()).sliver(site) is none { return plans[0] }
+    proposals.sort_by(proposal => proposal.cost)
+    if (try proposals.first()).sliver(site) is none { return proposals[0] }
 
-    // A finished plan is kept, in case those ahead of it end up costing more.
-    finished = plans.first_where(plan => plan.sliver(site) is none)
+    // A finished proposal is kept, in case those ahead of it end up costing more.
+    finished = proposals.first_where(proposal => proposal.sliver(site) is none)
     var next = Set<List<Rect>>()
-    for rank, plan in plans {
+    for rank, proposal in proposals {
       invariant every windows in next { are_windows_for(point, windows) }
 
-      match plan.sliver(site) {
-        none => next.add(plan.windows)
+      match proposal.sliver(site) {
+        none => next.add(proposal.windows)
         some(sliver) => if rank < beam_width {
-          next.extend(widenings(plan.windows, near_end(sliver, point, site), draft, site))
+          next.extend(widenings(proposal.windows, near_end(sliver, point, site), draft, site))
         }
       }
     }
@@ -161,39 +147,57 @@ fn search(draft: Draft, point: Point, site: Site) -> Plan? {
 }
 
 // The budget doubles until some swap is within it, so the work goes with the shortest one.
-fn best_swap(draft: Draft, point: Point, site: Site) -> Plan {
+fn best_swap(draft: Draft, point: Point, site: Site) -> Proposal {
   proved require site.bounds.has(point) and site.suits(draft)
 
   claim result.is_for(point, draft, site) and result.is_finished(site)
 
   var budget = first_budget
   loop {
-    var plans = List<Plan>()
+    var proposals = List<Proposal>()
     for seam in seams_near(point.cell(), budget.saturating_mul(site.fit.min_side), draft, site) {
-      invariant every plan in plans { plan.is_for(point, draft, site) and plan.is_finished(site) }
+      invariant every proposal in proposals {
+        proposal.is_for(point, draft, site) and proposal.is_finished(site)
+      }
 
       pattern = seam.pattern(draft, site)
-      if swap_plan(pattern, budget, draft, point, site) is some(plan) { plans.push(plan) }
+      if swap_proposal(pattern, budget, draft, point, site) is some(proposal) {
+        proposals.push(proposal)
+      }
     }
 
     // A seam may run off the level below, but that level's own patches always make a pattern.
-    if swap_plan(site.below, budget, draft, point, site) is some(plan) { plans.push(plan) }
-    if plans.min_by(plan => (plan.cost.waste, plan.cost)) is some(best) { return best }
+    if swap_proposal(site.below, budget, draft, point, site) is some(proposal) {
+      proposals.push(proposal)
+    }
+
+    if proposals.min_by(proposal => (proposal.cost.waste, proposal.cost)) is some(best) {
+      return best
+    }
+
     budget = budget.saturating_mul(2)
   }
 }
 
-fn swap_plan(pattern: Layout, budget: Int, draft: Draft, point: Point, site: Site) -> Plan? {
+fn swap_proposal(
+  pattern: Layout,
+  budget: Int,
+  draft: Draft,
+  point: Point,
+  site: Site,
+) -> Proposal? {
   proved require site.bounds.has(point) and site.suits(draft)
 
-  claim if result is some(plan) { plan.is_for(point, draft, site) and plan.is_finished(site) }
+  claim if result is some(proposal) {
+    proposal.is_for(point, draft, site) and proposal.is_finished(site)
+  }
 
   found = try swap_around(point, draft, pattern, site.fit.min_side, budget)
-  plan = Plan.new(found.windows, found.bites, draft, site)
+  proposal = Proposal.with_bites(found.windows, found.bites, draft, site)
 
   // This always holds, but it's much easier to check than to prove.
-  is_sound = plan.windows.all(window => site.allows(window)) and plan.sliver(site) is none
-  if is_sound { plan } else { none }
+  is_sound = proposal.windows.all(window => site.allows(window)) and proposal.sliver(site) is none
+  if is_sound { proposal } else { none }
 }
 
 // A long sliver gets a window only at its nearest cell, which lets the rest be cut another way.
@@ -231,61 +235,6 @@ fn widenings(windows: [Rect], piece: Rect, draft: Draft, site: Site) -> List<Lis
   }
 
   choices
-}
-
-// The bites say how to cut the windows' cells out of the regions that have them.
-fn Plan.new(take windows: List<Rect>, bites: [Rect], draft: Draft, site: Site) -> Plan {
-  proved require site.suits(draft) and have_the_same_cells(bites, windows, draft)
-
-  claim result.windows == old windows and result.is_worked_out(draft)
-  claim every part in result.remains { site.holds(part) }
-  claim every piece: Rect {
-    if result.windows.size == 1 and site.is_room_for(piece, result.windows[0], draft.regions) {
-      result.cost.disturbs_nothing()
-    }
-  }
-
-  displaced = in_the_way(windows, draft).keys()
-  remains = carve(displaced, bites, site.fit.min_side)
-  prove every part in remains {
-    every window in windows { not part.overlaps(window) }
-  } by {
-    corner = Point { x: max(part.left, window.left), y: max(part.top, window.top) }
-    prove if part.has(corner) { draft.covers(corner) and not is_in_any(bites, corner) }
-    prove not (part.has(corner) and window.has(corner))
-  }
-
-  prove every region in displaced { site.holds(region) }
-  prove every part in remains { site.holds(part) }
-  gained = carve(windows, displaced, 1).flat_map(part => part.points())
-  cost = Cost {
-    across: windows.count(window => not site.below.has_in_one(window)),
-    settled: displaced.count(region => site.settled.has(region)),
-    displaced: displaced.size,
-    slivers: remains.count(part => site.is_too_thin(part)),
-    remains: remains.size,
-    waste: gained.count(point => not site.needed.has(point)),
-  }
-
-  Plan { windows, displaced, remains, cost }
-}
-
-fn in_the_way(windows: [Rect], draft: Draft) -> Set<Rect> {
-  claim every region: Rect {
-    result.has(region)
-      == (draft.regions.has(region) and any window in windows { region.overlaps(window) })
-  }
-
-  var regions = Set<Rect>()
-  for window in windows { regions.add_all(draft.overlapping(window)) }
-  regions
-}
-
-fn Plan.sliver(self, site: Site) -> Rect? {
-  claim (result is none) == @is_finished(site)
-  claim if result is some(sliver) { @remains.has(sliver) }
-
-  @remains.first_where(part => site.is_too_thin(part))
 }
 
 // Windows that would overlap are joined into one.
@@ -407,33 +356,6 @@ fn spans_within(outer: Span, length: Int, edges: [Edge]) -> List<Span> {
 
   spans
 }
-
-spec fn are_windows_for(point: Point, windows: [Rect]) -> Bool {
-  are_apart(windows) and is_in_any(windows, point)
-}
-
-// What it says is displaced, and what remains, follow from its windows.
-spec fn Plan.is_worked_out(self, draft: Draft) -> Bool {
-  is_carved(@remains, @displaced, @windows)
-    and @cost.displaced == @displaced.size
-    and every region: Rect {
-      @displaced.has(region)
-        == (draft.regions.has(region) and any window in @windows { region.overlaps(window) })
-    }
-}
-
-spec fn Plan.is_for(self, point: Point, draft: Draft, site: Site) -> Bool {
-  are_windows_for(point, @windows)
-    and every window in @windows { site.fits(window) }
-    and @is_worked_out(draft)
-    and every part in @remains { site.holds(part) }
-}
-
-spec fn Plan.is_finished(self, site: Site) -> Bool {
-  every part in @remains { is_no_sliver(part, site.bounds, site.fit) }
-}
-
-spec fn Cost.disturbs_nothing(self) -> Bool { @across == 0 and @settled == 0 and @displaced == 0 }
 
 spec fn offer_room(choices: [List<Rect>], piece: Rect, draft: Draft, site: Site) -> Bool {
   any windows in choices {

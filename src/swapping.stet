@@ -7,6 +7,7 @@
 import ./draft { Draft }
 import ./geometry { Edge, Point, Rect, Side, Span, are_apart, is_in_any, rects_of }
 import ./layout { Layout }
+import ./proposal { have_the_same_cells }
 
 // The windows go in, and the bites come out of the draft's regions.
 pub data Swap { windows: List<Rect>, bites: List<Rect> }
@@ -176,11 +177,4 @@ spec fn Mesh.is_piece(self, piece: Rect, whole: Rect) -> Bool {
 
 spec fn is_in(rects: Set<Rect>, point: Point) -> Bool {
   any rect in rects { rect.has(point) }
-}
-
-// Only the draft's cells count.
-pub spec fn have_the_same_cells(bites: [Rect], windows: [Rect], draft: Draft) -> Bool {
-  every point: Point {
-    if draft.covers(point) { is_in_any(bites, point) == is_in_any(windows, point) }
-  }
 }
