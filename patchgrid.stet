@@ -15,12 +15,12 @@ import ./src/geometry { are_disjoint, max_side }
 import ./src/hierarchy {
   are_balanced, are_nested, has_finer, have_same_layouts, map_finest, move_to_layouts, set_finest,
 }
-import ./src/keeping { has_room }
 import ./src/layout { Layout }
 import ./src/level { Level }
 import ./src/limiting { Limited }
 import ./src/nesting { has_no_needless_cuts, has_single_parents }
 import ./src/plan { cells_to_refine, covers_block, has_no_slivers, is_fitted_to, plan_layouts }
+import ./src/room { has_room }
 import ./src/tiling { is_in_frame }
 import ./src/totals
 import ./src/transfer { block_units, covers_whole_blocks, has_block, is_balanced }

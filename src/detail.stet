@@ -9,15 +9,14 @@ import ./cluster { Fit, is_all_flagged, is_no_sliver }
 import ./draft { Draft }
 import ./frame { Cell, Frame }
 import ./geometry { Point, Ratio, Rect, are_apart, max_side }
-import ./keeping {
-  are_covered, has_room, is_fitted_to_itself, keeps_cells, keeps_patches, wants_only_its_own_cell,
-}
+import ./keeping { are_covered, is_fitted_to_itself, keeps_cells, keeps_patches }
 import ./layout { Layout }
 import ./nesting { cover_each_patch, is_nested, layout_above }
 import ./plan {
   cells_to_refine, covers_block, has_no_slivers, is_fitted_to, is_no_sliver_when_refined,
   stays_in_bounds, wants_nothing_finer,
 }
+import ./room { has_room, is_lone_with_room, wants_only_its_own_cell }
 import ./site { Site }
 import ./squeeze { squeeze_in }
 import ./transfer { covers_whole_blocks, has_block, refines }
@@ -325,12 +324,6 @@ fn add_free_parts(edit draft: Draft, cells: Rect, site: Site) {
 fn distance(one: Rect, other: Rect) -> Int {
   (one.left + one.right - other.left - other.right).abs()
     + (one.top + one.bottom - other.top - other.bottom).abs()
-}
-
-spec fn is_lone_with_room(lone: Point, flags: [Point], site: Site) -> Bool {
-  lone.is_in_range()
-    and site.has_room_for(lone.cell(), site.settled)
-    and every flag in flags { flag == lone }
 }
 
 spec fn is_of_use(region: Rect, site: Site) -> Bool {

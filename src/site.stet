@@ -28,6 +28,18 @@ pub fn Site.allows(self, region: Rect) -> Bool {
   @bounds.encloses(region) and not @is_too_thin(region) and @below.has_all(region)
 }
 
+// The cells that a window around `piece` could have.
+pub fn Site.reach_of(self, piece: Rect) -> Rect {
+  proved require @bounds.encloses(piece)
+
+  Rect {
+    left: (piece.right - @fit.min_side).clamp(@bounds.left, piece.left),
+    top: (piece.bottom - @fit.min_side).clamp(@bounds.top, piece.top),
+    right: (piece.left + @fit.min_side).clamp(piece.right, @bounds.right),
+    bottom: (piece.top + @fit.min_side).clamp(piece.bottom, @bounds.bottom),
+  }
+}
+
 pub spec fn Site.fits(self, region: Rect) -> Bool {
   @holds(region) and is_no_sliver(region, @bounds, @fit)
 }

@@ -11,9 +11,11 @@ import ./draft { Draft }
 import ./geometry { Direction, Edge, Point, Rect, Side, Span, are_apart, is_in_any, rects_of }
 import ./layout { Layout }
 import ./proposal { Proposal, are_windows_for }
+import ./room { offer_room }
 import ./seams { seams_near }
 import ./site { Site }
 import ./swapping { swap_around }
+import ./windows { widenings }
 
 // How many unfinished proposals are followed, and for how many windows.
 const beam_width = 8
@@ -59,7 +61,7 @@ fn best_proposal(draft: Draft, point: Point, site: Site) -> Proposal {
   var best = search(draft, point, site) else best_swap(draft, point, site)
   if best.displaced.is_empty() { return best }
 
-  for neighbor in draft.overlapping(reach_of(point.cell(), site)) {
+  for neighbor in draft.overlapping(site.reach_of(point.cell())) {
     window = neighbor.joined(point.cell())
     if not are_mostly_needed(without(window, neighbor, 1), draft, site) { continue }
     if not site.allows(window) { continue }
@@ -209,188 +211,4 @@ fn near_end(sliver: Rect, point: Point, site: Site) -> Rect {
   x = point.x.clamp(sliver.left, sliver.right - 1)
   y = point.y.clamp(sliver.top, sliver.bottom - 1)
   Point { x, y }.cell()
-}
-
-// The ways to give `piece` a window, along with these.
-fn widenings(windows: [Rect], piece: Rect, draft: Draft, site: Site) -> List<List<Rect>> {
-  proved require site.bounds.encloses(piece) and are_apart(windows)
-
-  claim every choice in result {
-    are_apart(choice) and any window in choice { window.encloses(piece) }
-  }
-
-  claim every choice in result {
-    every before in windows {
-      any after in choice { after.encloses(before) }
-    }
-  }
-
-  claim if windows.is_empty() and site.has_room_for(piece, draft.regions) {
-    offer_room(result, piece, draft, site)
-  }
-
-  var choices = List<List<Rect>>()
-  for window in windows_around(piece, draft, site) {
-    choices.push(with_window(copy windows, window))
-  }
-
-  choices
-}
-
-// Windows that would overlap are joined into one.
-fn with_window(take windows: List<Rect>, take window: Rect) -> List<Rect> {
-  proved require are_apart(windows)
-
-  claim are_apart(result) and any after in result { after.encloses(old window) }
-  claim every before in old windows {
-    any after in result { after.encloses(before) }
-  }
-
-  claim if (old windows).is_empty() { result == [old window] }
-
-  while windows.find_where(other => other.overlaps(window)) is some(at) {
-    window = window.joined(windows.remove(at))
-  }
-
-  windows + [window]
-}
-
-// The ways to widen `piece` to the minimum size that are worth trying. If any way is on one patch
-// of the level below, and is clear of the draft's regions, then one of these is.
-fn windows_around(piece: Rect, draft: Draft, site: Site) -> List<Rect> {
-  proved require site.bounds.encloses(piece)
-
-  claim result.size > 0
-    and every window in result { window.encloses(piece) and site.bounds.encloses(window) }
-
-  claim every room: Rect {
-    if site.is_room_for(piece, room, draft.regions) {
-      any window in result { site.is_room_for(piece, window, draft.regions) }
-    }
-  } by {
-    prove result.has(slid_to_a_corner(room, piece, draft, site))
-  }
-
-  reach = reach_of(piece, site)
-  neighbors = draft.overlapping(reach).keys() + site.below.overlapping(reach)
-  rows = spans_along(:left, piece, neighbors, site)
-  columns = spans_along(:top, piece, neighbors, site)
-  prove every region in draft.regions {
-    if region.overlaps(reach) { neighbors.has(region) }
-  }
-
-  prove every parent in site.below.patches {
-    if parent.overlaps(reach) { neighbors.has(parent) }
-  }
-
-  rects_of(rows, columns)
-}
-
-// The cells that a window around `piece` could have.
-fn reach_of(piece: Rect, site: Site) -> Rect {
-  proved require site.bounds.encloses(piece)
-
-  min_side = site.fit.min_side
-  Rect {
-    left: (piece.right - min_side).clamp(site.bounds.left, piece.left),
-    top: (piece.bottom - min_side).clamp(site.bounds.top, piece.top),
-    right: (piece.left + min_side).clamp(piece.right, site.bounds.right),
-    bottom: (piece.top + min_side).clamp(piece.bottom, site.bounds.bottom),
-  }
-}
-
-// A window goes as far as it can one way, or else lines up with a neighbor's edge.
-fn spans_along(side: Direction, piece: Rect, neighbors: [Rect], site: Site) -> List<Span> {
-  spec room = site.bounds.span(side)
-  spec reach = reach_of(piece, site).span(side)
-
-  proved require site.bounds.encloses(piece)
-
-  claim result.size > 0 and every span in result {
-    room.start <= span.start <= piece.span(side).start
-      and piece.span(side).end <= span.end <= room.end
-      and span.end - span.start >= min(site.fit.min_side, room.end - room.start)
-  }
-
-  claim every span: Span {
-    if span.end - span.start == site.fit.min_side
-        and reach.start <= span.start <= piece.span(side).start
-        and piece.span(side).end <= span.end <= reach.end
-        and (span.start == reach.start or any neighbor in neighbors {
-          span.start == neighbor.span(side).start or span.start == neighbor.span(side).end
-        }) {
-      result.has(span)
-    }
-  }
-
-  (inner, outer) = (piece.span(side), reach_of(piece, site).span(side))
-  length = site.fit.min_side.clamp(inner.end - inner.start, outer.end - outer.start)
-  edges = neighbors.flat_map(neighbor => [neighbor.span(side).start, neighbor.span(side).end])
-  spans_within(outer, length, edges + [outer.start])
-}
-
-// The last span of this length, and any that start or end on one of the edges.
-fn spans_within(outer: Span, length: Int, edges: [Edge]) -> List<Span> {
-  require 0 < length <= outer.end - outer.start
-
-  claim result.size > 0 and every span in result {
-    outer.start <= span.start and span.start + length == span.end and span.end <= outer.end
-  }
-
-  claim every edge in edges {
-    if outer.start <= edge <= outer.end - length {
-      any span in result { span.start == edge }
-    }
-  }
-
-  var spans: List<Span> = [Span { start: outer.end - length, end: outer.end }]
-  for edge in edges {
-    if outer.start <= edge <= outer.end - length {
-      spans.push_unique(Span { start: edge, end: edge + length })
-    }
-
-    if outer.start + length <= edge <= outer.end {
-      spans.push_unique(Span { start: edge - length, end: edge })
-    }
-  }
-
-  spans
-}
-
-spec fn offer_room(choices: [List<Rect>], piece: Rect, draft: Draft, site: Site) -> Bool {
-  any windows in choices {
-    windows.size == 1 and site.is_room_for(piece, windows[0], draft.regions)
-  }
-}
-
-// Slides a room left and up until something stops it both ways.
-spec fn slid_to_a_corner(room: Rect, piece: Rect, draft: Draft, site: Site) -> Rect {
-  spec reach = reach_of(piece, site)
-
-  require site.is_room_for(piece, room, draft.regions)
-  decreases room.left + room.top
-
-  claim site.is_room_for(piece, result, draft.regions) and reach.encloses(result)
-  claim result.left == reach.left
-    or any region in draft.regions { region.overlaps(reach) and region.right == result.left }
-    or any parent in site.below.patches { parent.overlaps(reach) and parent.left == result.left }
-  claim result.top == reach.top
-    or any region in draft.regions { region.overlaps(reach) and region.bottom == result.top }
-    or any parent in site.below.patches { parent.overlaps(reach) and parent.top == result.top }
-
-  if room.left > 0 {
-    further = Rect { ..room, left: room.left - 1, right: room.right - 1 }
-    if site.is_room_for(piece, further, draft.regions) {
-      return slid_to_a_corner(further, piece, draft, site)
-    }
-  }
-
-  if room.top > 0 {
-    further = Rect { ..room, top: room.top - 1, bottom: room.bottom - 1 }
-    if site.is_room_for(piece, further, draft.regions) {
-      return slid_to_a_corner(further, piece, draft, site)
-    }
-  }
-
-  room
 }

@@ -1,0 +1,102 @@
+// Terms and lemmas for the claim that a lone flag with room changes no old patch. None of this
+// runs.
+//
+// Such a flag asks nothing of any other level. On its own, the room can be slid until it's one of
+// the windows that the search tries. That window disturbs nothing, so nothing that does costs less.
+
+import ./cluster { Fit }
+import ./draft { Draft }
+import ./frame { Cell, Frame }
+import ./geometry { Point, Ratio, Rect }
+import ./keeping { are_covered }
+import ./layout { Layout }
+import ./nesting { is_nested }
+import ./plan { are_all_needed, wants_nothing_finer }
+import ./site { Site }
+import ./transfer { covers_whole_blocks }
+
+// Some square of the minimum size has this cell, is on one patch, and has no patch on it.
+pub spec fn has_room(point: Point, above: Layout, below: Layout, ratio: Ratio, fit: Fit) -> Bool {
+  any room: Rect {
+    room.has(point)
+      and room.width() == fit.min_side
+      and room.height() == fit.min_side
+      and any parent in below.patches { parent.encloses(room) }
+      and every patch in above.patches { not patch.coarsened(ratio).overlaps(room) }
+  }
+}
+
+pub spec fn is_lone_with_room(lone: Point, flags: [Point], site: Site) -> Bool {
+  lone.is_in_range()
+    and site.has_room_for(lone.cell(), site.settled)
+    and every flag in flags { flag == lone }
+}
+
+pub spec fn offer_room(choices: [List<Rect>], piece: Rect, draft: Draft, site: Site) -> Bool {
+  any windows in choices {
+    windows.size == 1 and site.is_room_for(piece, windows[0], draft.regions)
+  }
+}
+
+// Slides a room left and up until something stops it both ways.
+pub spec fn slid_to_a_corner(room: Rect, piece: Rect, draft: Draft, site: Site) -> Rect {
+  spec reach = site.reach_of(piece)
+
+  require site.is_room_for(piece, room, draft.regions)
+  decreases room.left + room.top
+
+  claim site.is_room_for(piece, result, draft.regions) and reach.encloses(result)
+  claim result.left == reach.left
+    or any region in draft.regions { region.overlaps(reach) and region.right == result.left }
+    or any parent in site.below.patches { parent.overlaps(reach) and parent.left == result.left }
+  claim result.top == reach.top
+    or any region in draft.regions { region.overlaps(reach) and region.bottom == result.top }
+    or any parent in site.below.patches { parent.overlaps(reach) and parent.top == result.top }
+
+  if room.left > 0 {
+    further = Rect { ..room, left: room.left - 1, right: room.right - 1 }
+    if site.is_room_for(piece, further, draft.regions) {
+      return slid_to_a_corner(further, piece, draft, site)
+    }
+  }
+
+  if room.top > 0 {
+    further = Rect { ..room, top: room.top - 1, bottom: room.bottom - 1 }
+    if site.is_room_for(piece, further, draft.regions) {
+      return slid_to_a_corner(further, piece, draft, site)
+    }
+  }
+
+  room
+}
+
+pub proof fn wants_only_its_own_cell(
+  wanted: [Set<Point>],
+  frame: Frame,
+  flags: [Cell],
+  layouts: [Layout],
+  level: Int,
+) {
+  require wanted.size == frame.bounds.size and are_all_needed(wanted, frame, flags)
+  require layouts.size == wanted.size
+    and every n in 1..layouts.size { is_nested(layouts[n], layouts[n - 1], frame.ratio) }
+  require flags.size == 1
+    and frame.can_refine(flags[0])
+    and layouts[flags[0].level].covers(flags[0].point())
+  require 0 <= level < wanted.size - 1
+  decreases wanted.size - level
+
+  claim every point in wanted[level] { layouts[level].covers(point) }
+  claim if level == flags[0].level {
+    every point in wanted[level] { point == flags[0].point() }
+  } else {
+    are_covered(wanted[level], layouts[level + 1], frame.ratio)
+  }
+
+  if level < flags[0].level {
+    wants_only_its_own_cell(wanted, frame, flags, layouts, level + 1)
+    covers_whole_blocks(layouts[level + 1], frame.ratio)
+  } else {
+    wants_nothing_finer(wanted, frame, flags, max(level, flags[0].level + 1))
+  }
+}
