@@ -114,6 +114,7 @@ spec fn Proposal.is_worked_out(self, draft: Draft) -> Bool {
     }
 }
 
+// It gives the cell a window, and keeps every rule, except that it may leave slivers.
 pub spec fn Proposal.is_for(self, point: Point, draft: Draft, site: Site) -> Bool {
   are_windows_for(point, @windows)
     and every window in @windows { site.fits(window) }
@@ -121,8 +122,12 @@ pub spec fn Proposal.is_for(self, point: Point, draft: Draft, site: Site) -> Boo
     and every part in @remains { site.holds(part) }
 }
 
-pub spec fn Proposal.is_finished(self, site: Site) -> Bool {
+spec fn Proposal.is_finished(self, site: Site) -> Bool {
   every part in @remains { is_no_sliver(part, site.bounds, site.fit) }
+}
+
+pub spec fn Proposal.makes_room_for(self, point: Point, draft: Draft, site: Site) -> Bool {
+  @is_for(point, draft, site) and @is_finished(site)
 }
 
 pub spec fn Cost.disturbs_nothing(self) -> Bool {

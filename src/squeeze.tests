@@ -1,4 +1,6 @@
 import ./cluster { Fit }
+import ./geometry { Rect }
+import ./layout { Layout }
 import ./pictures { rect }
 
 const bounds = rect(0, 0, 21, 21)

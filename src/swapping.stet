@@ -7,10 +7,54 @@
 import ./draft { Draft }
 import ./geometry { Edge, Point, Rect, Side, Span, are_apart, is_in_any, rects_of }
 import ./layout { Layout }
-import ./proposal { have_the_same_cells }
+import ./proposal { Proposal, have_the_same_cells }
+import ./seams { seams_near }
+import ./site { Site }
+
+// How many windows a swap may have at first.
+const first_budget = 8
 
 // The windows go in, and the bites come out of the draft's regions.
 pub data Swap { windows: List<Rect>, bites: List<Rect> }
+
+// The budget doubles until some swap is within it, so the work goes with the shortest one.
+pub fn best_swap(draft: Draft, point: Point, site: Site) -> Proposal {
+  proved require site.bounds.has(point) and site.suits(draft)
+
+  claim result.makes_room_for(point, draft, site)
+
+  var budget = first_budget
+  loop {
+    var swaps = List<Proposal>()
+    for seam in seams_near(point.cell(), budget.saturating_mul(site.fit.min_side), draft, site) {
+      invariant every found in swaps { found.makes_room_for(point, draft, site) }
+
+      pattern = seam.pattern(draft, site)
+      if propose_swap(pattern, budget, draft, point, site) is some(found) { swaps.push(found) }
+    }
+
+    // A seam may run off the level below, but that level's own patches always make a pattern.
+    if propose_swap(site.below, budget, draft, point, site) is some(found) { swaps.push(found) }
+
+    // A swap fills every hole along its way, so waste counts first here. By `Cost`'s own order, one
+    // that spared a single region would win, however many more cells it added.
+    if swaps.min_by(found => (found.cost.waste, found.cost)) is some(best) { return best }
+    budget = budget.saturating_mul(2)
+  }
+}
+
+fn propose_swap(pattern: Layout, budget: Int, draft: Draft, point: Point, site: Site) -> Proposal? {
+  proved require site.bounds.has(point) and site.suits(draft)
+
+  claim if result is some(proposal) { proposal.makes_room_for(point, draft, site) }
+
+  found = try swap_around(point, draft, pattern, site.fit.min_side, budget)
+  proposal = Proposal.with_bites(found.windows, found.bites, draft, site)
+
+  // This always holds, but it's much easier to check than to prove.
+  is_sound = proposal.windows.all(window => site.allows(window)) and proposal.sliver(site) is none
+  if is_sound { proposal } else { none }
+}
 
 // Returns none if that would take over `budget` windows, or a cell that the pattern doesn't have.
 pub fn swap_around(
