@@ -1,19 +1,25 @@
 // Cuts holes out of rectangles.
 
-import ./geometry { Point, Rect, Side, are_apart, is_in_any }
+import ./geometry { Direction, Point, Rect, Side, are_apart, is_in_any }
 
 // Returns rectangles that have just the cells of `wholes` that are in no hole.
 pub fn carve(wholes: [Rect], holes: [Rect], min_side: Side) -> List<Rect> {
   claim is_carved(result, wholes, holes)
+  claim every part in result {
+    any whole in wholes { is_cut_along(part, whole, holes) }
+  }
 
   wholes.flat_map(whole => carve_one(whole, holes, min_side))
 }
 
 fn carve_one(whole: Rect, holes: [Rect], min_side: Side) -> List<Rect> {
   claim is_carved(result, [whole], holes)
+  claim every part in result { is_cut_along(part, whole, holes) }
 
   var parts: List<Rect> = [whole]
   for hole in holes {
+    invariant every part in parts { is_cut_along(part, whole, holes) }
+
     if whole.overlaps(hole) {
       parts = parts.flat_map(part => without(part, hole, min_side))
     }
@@ -26,6 +32,7 @@ fn carve_one(whole: Rect, holes: [Rect], min_side: Side) -> List<Rect> {
 // the one with shorter cuts.
 pub fn without(whole: Rect, hole: Rect, min_side: Side) -> List<Rect> {
   claim surround(result, hole, whole)
+  claim every part in result { is_cut_along(part, whole, [hole]) }
 
   if not whole.overlaps(hole) { return [whole] }
 
@@ -45,6 +52,7 @@ fn parts_around(core: Rect, whole: Rect, is_in_rows: Bool) -> List<Rect> {
   require whole.encloses(core)
 
   claim surround(result, core, whole) and result.size <= 4
+  claim every part in result { is_cut_along(part, whole, [core]) }
 
   (across, down) = if is_in_rows { (whole, core) } else { (core, whole) }
   var parts = List<Rect>()
@@ -91,4 +99,14 @@ pub spec fn is_carved(parts: [Rect], wholes: [Rect], holes: [Rect]) -> Bool {
     and every point: Point {
       if is_in_any(wholes, point) { is_in_any(holes, point) or is_in_any(parts, point) }
     }
+}
+
+// It's a part of `whole`, and each of its sides lies on that one's edge, or in line with a hole's.
+pub spec fn is_cut_along(part: Rect, whole: Rect, holes: [Rect]) -> Bool {
+  whole.encloses(part) and every side: Direction {
+    part.edge(side) == whole.edge(side) or any hole in holes {
+      hole.overlaps(whole)
+        and (part.edge(side) == hole.edge(side) or part.edge(side) == hole.edge(side.opposite()))
+    }
+  }
 }

@@ -3,7 +3,7 @@
 // The cell gets a new region, here called a window, which is carved out of any that are in its way.
 // It may take more windows to leave no sliver of those.
 
-import ./carving { carve, is_carved }
+import ./carving { carve, is_carved, is_cut_along }
 import ./cluster { is_no_sliver }
 import ./draft { Draft }
 import ./geometry { Point, Rect, are_apart, is_in_any }
@@ -44,6 +44,10 @@ pub fn Proposal.with_bites(
 
   claim result.windows == old windows and result.is_worked_out(draft)
   claim every part in result.remains { site.holds(part) }
+  claim every part in result.remains {
+    any region in draft.regions { is_cut_along(part, region, bites) }
+  }
+
   claim every piece: Rect {
     if result.windows.size == 1 and site.is_room_for(piece, result.windows[0], draft.regions) {
       result.cost.disturbs_nothing()

@@ -49,7 +49,7 @@ pub spec fn Site.holds(self, cells: Rect) -> Bool {
 }
 
 pub spec fn Site.suits(self, draft: Draft) -> Bool {
-  every region in draft.regions { @fits(region) }
+  every region in draft.regions { @fits(region) } and every patch in @below.patches { @fits(patch) }
 }
 
 // The old patches keep the rules, and their cells are the needed ones but for these flags.

@@ -4,6 +4,8 @@
 // so the draft's pieces under that come out, so the pattern's pieces on those go in, and so on
 // until the two have an outline in common. Only whole pieces are swapped, so no sliver is left.
 
+import ./carving { is_cut_along }
+import ./cluster { is_no_sliver }
 import ./draft { Draft }
 import ./geometry { Edge, Point, Rect, Side, Span, are_apart, is_in_any, rects_of }
 import ./layout { Layout }
@@ -45,15 +47,18 @@ pub fn best_swap(draft: Draft, point: Point, site: Site) -> Proposal {
 
 fn propose_swap(pattern: Layout, budget: Int, draft: Draft, point: Point, site: Site) -> Proposal? {
   proved require site.bounds.has(point) and site.suits(draft)
+  proved require every patch in pattern.patches { site.fits(patch) }
 
   claim if result is some(proposal) { proposal.makes_room_for(point, draft, site) }
 
-  found = try swap_around(point, draft, pattern, site.fit.min_side, budget)
-  proposal = Proposal.with_bites(found.windows, found.bites, draft, site)
+  Swap { windows, bites } = try swap_around(point, draft, pattern, site.fit.min_side, budget)
+  proposal = Proposal.with_bites(windows, bites, draft, site)
+  prove every window in proposal.windows { site.fits(window) }
+  prove every part in proposal.remains { is_no_sliver(part, site.bounds, site.fit) } by {
+    Mesh.through(point, site.fit.min_side).leaves_no_sliver(part, bites, draft, site)
+  }
 
-  // This always holds, but it's much easier to check than to prove.
-  is_sound = proposal.windows.all(window => site.allows(window)) and proposal.sliver(site) is none
-  if is_sound { proposal } else { none }
+  proposal
 }
 
 // Returns none if that would take over `budget` windows, or a cell that the pattern doesn't have.
@@ -68,8 +73,11 @@ pub fn swap_around(
 
   claim if result is some(found) { are_apart(found.windows) and is_in_any(found.windows, point) }
   claim if result is some(found) { have_the_same_cells(found.bites, found.windows, draft) }
+  claim if result is some(found) {
+    Mesh.through(point, min_side).swaps_whole_pieces(found, draft, pattern)
+  }
 
-  mesh = Mesh { x: point.x, y: point.y, min_side }
+  mesh = Mesh.through(point, min_side)
   var windows = Set<Rect>(), bites = Set<Rect>()
 
   // These still need windows.
@@ -77,6 +85,10 @@ pub fn swap_around(
   while not bare.is_empty() {
     invariant every window in windows {
       any patch in pattern.patches { mesh.is_piece(window, patch) }
+    }
+
+    invariant every bite in bites {
+      any region in draft.regions { mesh.is_piece(bite, region) }
     }
 
     invariant is_in(windows, point) or is_in(bare, point)
@@ -104,6 +116,8 @@ pub fn swap_around(
 // same ones, or else a swap would run the whole length of two long ones.
 data Mesh { x: Edge, y: Edge, min_side: Side }
 
+fn Mesh.through(point: Point, min_side: Side) -> Mesh { Mesh { x: point.x, y: point.y, min_side } }
+
 fn Mesh.pieces_over(self, areas: Set<Rect>, pattern: Layout) -> Set<Rect> {
   claim every piece in result {
     any patch in pattern.patches { @is_piece(piece, patch) }
@@ -119,12 +133,20 @@ fn Mesh.pieces_over(self, areas: Set<Rect>, pattern: Layout) -> Set<Rect> {
 }
 
 fn Mesh.pieces_under(self, areas: Set<Rect>, draft: Draft) -> Set<Rect> {
+  claim every piece in result {
+    any region in draft.regions { @is_piece(piece, region) }
+  }
+
   claim every point: Point {
     if is_in(areas, point) and draft.covers(point) { is_in(result, point) }
   }
 
   var pieces = Set<Rect>()
   for area in areas {
+    invariant every piece in pieces {
+      any region in draft.regions { @is_piece(piece, region) }
+    }
+
     invariant every done in areas {
       every point: Point {
         if not _rest.has(done) and done.has(point) and draft.covers(point) { is_in(pieces, point) }
@@ -221,4 +243,35 @@ spec fn Mesh.is_piece(self, piece: Rect, whole: Rect) -> Bool {
 
 spec fn is_in(rects: Set<Rect>, point: Point) -> Bool {
   any rect in rects { rect.has(point) }
+}
+
+spec fn Mesh.swaps_whole_pieces(self, found: Swap, draft: Draft, pattern: Layout) -> Bool {
+  every window in found.windows {
+    any patch in pattern.patches { @is_piece(window, patch) }
+  }
+    and every bite in found.bites {
+      any region in draft.regions { @is_piece(bite, region) }
+    }
+}
+
+// What whole pieces leave of a region lies between two of its cuts, and those are never too close.
+proof fn Mesh.leaves_no_sliver(self, part: Rect, bites: [Rect], draft: Draft, site: Site) {
+  require @min_side == site.fit.min_side and site.suits(draft)
+  require every bite in bites {
+    any region in draft.regions { @is_piece(bite, region) }
+  }
+
+  claim every region in draft.regions {
+    if is_cut_along(part, region, bites) { is_no_sliver(part, site.bounds, site.fit) }
+  } by {
+    prove every bite in bites {
+      if bite.overlaps(region) { @is_piece(bite, region) }
+    }
+
+    prove is_cut(part.edge(:left), region.span(:top), @x, @min_side)
+    prove is_cut(part.edge(:right), region.span(:top), @x, @min_side)
+    prove is_cut(part.edge(:top), region.span(:left), @y, @min_side)
+    prove is_cut(part.edge(:bottom), region.span(:left), @y, @min_side)
+    prove is_no_sliver(part, region, site.fit)
+  }
 }
