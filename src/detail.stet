@@ -16,7 +16,7 @@ import ./plan {
   cells_to_refine, covers_block, has_no_slivers, is_fitted_to, is_no_sliver_when_refined,
   stays_in_bounds, wants_nothing_finer,
 }
-import ./room { has_room, is_lone_with_room, wants_only_its_own_cell }
+import ./room { has_room, is_lone_with_room, room_carries_over, wants_only_its_own_cell }
 import ./site { Site }
 import ./squeeze { squeeze_in }
 import ./transfer { covers_whole_blocks, has_block, refines }
@@ -184,6 +184,8 @@ fn extended(
     if has_room(lone, before, below, ratio, fit) and every point in wanted { point == lone } {
       is_lone_with_room(lone, flags, site)
     }
+  } by {
+    room_carries_over(lone, before, site, ratio)
   }
 
   prove every patch in before.patches {
@@ -223,7 +225,7 @@ fn layout_over(flags: [Point], site: Site, ratio: Ratio) -> Layout {
   }
 
   claim every patch in result.patches {
-    patch.is_aligned(ratio) and site.fits(patch.coarsened(ratio))
+    patch.is_aligned(ratio) and site.is_valid_region(patch.coarsened(ratio))
   }
 
   claim is_fitted_to(result, site.needed, ratio, site.fit)
@@ -235,7 +237,7 @@ fn layout_over(flags: [Point], site: Site, ratio: Ratio) -> Layout {
 
   prove every region in site.settled { is_all_flagged(region, site.needed.keys()) }
   regions = draft_regions(flags, site).layout()
-  prove every region in regions.patches { site.fits(region) }
+  prove every region in regions.patches { site.is_valid_region(region) }
   layout_above(regions, site.needed.keys(), ratio, site.fit)
 }
 
@@ -243,7 +245,7 @@ fn draft_regions(flags: [Point], site: Site) -> Draft {
   proved require site.is_ready_for(flags)
 
   claim every point in site.needed { result.covers(point) }
-  claim site.suits(result)
+  claim site.is_valid_draft(result)
   claim every lone: Point {
     if is_lone_with_room(lone, flags, site) { result.regions.has_all(site.settled) }
   }
@@ -253,7 +255,7 @@ fn draft_regions(flags: [Point], site: Site) -> Draft {
 
   // These are the patches that a regrid would make.
   for patch in cover_each_patch(site.below, flags, site.fit) {
-    invariant site.suits(draft) and draft.regions.has_all(site.settled)
+    invariant site.is_valid_draft(draft) and draft.regions.has_all(site.settled)
     invariant every region in draft.regions {
       site.settled.has(region) or any flag in flags { region.has(flag) }
     }
@@ -263,7 +265,7 @@ fn draft_regions(flags: [Point], site: Site) -> Draft {
 
   left_out = flags.filter(point => not draft.has(point)).sorted_by(point => turn_of(point))
   for at, point in left_out {
-    invariant site.suits(draft)
+    invariant site.is_valid_draft(draft)
     invariant every other in site.needed { draft.covers(other) or left_out[at..].has(other) }
     invariant every lone: Point {
       if is_lone_with_room(lone, flags, site) {
@@ -297,14 +299,14 @@ fn turn_of(point: Point) -> (Int, Int, Int) {
 
 // Adds the parts of `cells` that no region has yet, unless they're too thin or aren't needed.
 fn add_free_parts(edit draft: Draft, cells: Rect, site: Site) {
-  proved require site.holds(cells)
+  proved require site.is_on_level_below(cells)
 
   claim draft.regions.has_all((old draft).regions)
   claim every region in draft.regions { (old draft).regions.has(region) or is_of_use(region, site) }
 
   var waiting: List<Rect> = [cells]
   while waiting.pop() is some(part) {
-    invariant every other in waiting { site.holds(other) }
+    invariant every other in waiting { site.is_on_level_below(other) }
     invariant every region in draft.regions {
       (old draft).regions.has(region) or is_of_use(region, site)
     }
@@ -327,5 +329,5 @@ fn distance(one: Rect, other: Rect) -> Int {
 }
 
 spec fn is_of_use(region: Rect, site: Site) -> Bool {
-  site.fits(region) and any point in site.needed { region.has(point) }
+  site.is_valid_region(region) and any point in site.needed { region.has(point) }
 }

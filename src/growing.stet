@@ -8,7 +8,7 @@ import ./site { Site }
 
 // A neighbor isn't grown if that would add a long, empty side to it.
 pub fn best_growth(draft: Draft, point: Point, site: Site) -> Proposal? {
-  proved require site.bounds.has(point) and site.suits(draft)
+  proved require site.bounds.has(point) and site.is_valid_draft(draft)
 
   claim if result is some(found) { found.makes_room_for(point, draft, site) }
 
@@ -16,7 +16,7 @@ pub fn best_growth(draft: Draft, point: Point, site: Site) -> Proposal? {
   for neighbor in draft.overlapping(site.reach_of(point.cell())) {
     window = neighbor.joined(point.cell())
     if not are_mostly_needed(without(window, neighbor, 1), draft, site) { continue }
-    if not site.allows(window) { continue }
+    if not site.validates_region(window) { continue }
 
     grown = Proposal.new([window], draft, site)
     if best is some(rival) and rival.cost <= grown.cost { continue }

@@ -28,7 +28,7 @@ pub data Cost {
 Cost is Ordered
 
 pub fn Proposal.new(windows: [Rect], draft: Draft, site: Site) -> Proposal {
-  proved require site.suits(draft)
+  proved require site.is_valid_draft(draft)
 
   Proposal.with_bites(copy windows, windows, draft, site)
 }
@@ -40,10 +40,10 @@ pub fn Proposal.with_bites(
   draft: Draft,
   site: Site,
 ) -> Proposal {
-  proved require site.suits(draft) and have_the_same_cells(bites, windows, draft)
+  proved require site.is_valid_draft(draft) and have_the_same_cells(bites, windows, draft)
 
   claim result.windows == old windows and result.is_worked_out(draft)
-  claim every part in result.remains { site.holds(part) }
+  claim every part in result.remains { site.is_on_level_below(part) }
   claim every part in result.remains {
     any region in draft.regions { is_cut_along(part, region, bites) }
   }
@@ -64,8 +64,8 @@ pub fn Proposal.with_bites(
     prove not (part.has(corner) and window.has(corner))
   }
 
-  prove every region in displaced { site.holds(region) }
-  prove every part in remains { site.holds(part) }
+  prove every region in displaced { site.is_on_level_below(region) }
+  prove every part in remains { site.is_on_level_below(part) }
   gained = carve(windows, displaced, 1).flat_map(part => part.points())
   cost = Cost {
     across: windows.count(window => not site.below.has_in_one(window)),
@@ -121,9 +121,9 @@ spec fn Proposal.is_worked_out(self, draft: Draft) -> Bool {
 // It gives the cell a window, and keeps every rule, except that it may leave slivers.
 pub spec fn Proposal.is_for(self, point: Point, draft: Draft, site: Site) -> Bool {
   are_windows_for(point, @windows)
-    and every window in @windows { site.fits(window) }
+    and every window in @windows { site.is_valid_region(window) }
     and @is_worked_out(draft)
-    and every part in @remains { site.holds(part) }
+    and every part in @remains { site.is_on_level_below(part) }
 }
 
 spec fn Proposal.is_finished(self, site: Site) -> Bool {

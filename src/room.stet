@@ -15,7 +15,8 @@ import ./plan { are_all_needed, wants_nothing_finer }
 import ./site { Site }
 import ./transfer { covers_whole_blocks }
 
-// Some square of the minimum size has this cell, is on one patch, and has no patch on it.
+// Some square of the minimum size has this cell, is on one patch, and has no patch on it. This is
+// the user's meaning of room, so it's kept separate from the search's own, `Site.is_room_for`.
 pub spec fn has_room(point: Point, above: Layout, below: Layout, ratio: Ratio, fit: Fit) -> Bool {
   any room: Rect {
     room.has(point)
@@ -30,6 +31,17 @@ pub spec fn is_lone_with_room(lone: Point, flags: [Point], site: Site) -> Bool {
   lone.is_in_range()
     and site.has_room_for(lone.cell(), site.settled)
     and every flag in flags { flag == lone }
+}
+
+// A cell that has room among a level's patches has it among the site's settled regions too.
+pub proof fn room_carries_over(lone: Point, above: Layout, site: Site, ratio: Ratio) {
+  require has_room(lone, above, site.below, ratio, site.fit)
+  require every parent in site.below.patches { site.bounds.encloses(parent) }
+  require every region in site.settled {
+    any patch in above.patches { patch.coarsened(ratio) == region }
+  }
+
+  claim lone.is_in_range() and site.has_room_for(lone.cell(), site.settled)
 }
 
 pub spec fn offer_room(choices: [List<Rect>], piece: Rect, draft: Draft, site: Site) -> Bool {

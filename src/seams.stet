@@ -47,20 +47,20 @@ fn band_around(cell: Rect, side: Direction, along: Int, across: Int, bounds: Rec
 
 // The bars on both sides. One that breaks a rule is left out, so a swap that needs it is given up.
 pub fn Seam.pattern(self, draft: Draft, site: Site) -> Layout {
-  claim every bar in result.patches { site.fits(bar) }
+  claim every bar in result.patches { site.is_valid_region(bar) }
 
   var pattern = Draft.new()
   for side in [@side, @side.opposite()] {
-    invariant every added in pattern.regions { site.fits(added) }
+    invariant every added in pattern.regions { site.is_valid_region(added) }
 
     strip = @strip_on(side, site) else continue
     bars = on_the_level_below(strip, side, site)
       .flat_map(stretch => with_gaps_closed(@parts_along(stretch, side, draft), side, site))
 
     for bar in bars {
-      invariant every added in pattern.regions { site.fits(added) }
+      invariant every added in pattern.regions { site.is_valid_region(added) }
 
-      if site.allows(bar) and pattern.overlapping(bar).is_empty() { pattern.add(bar) }
+      if site.validates_region(bar) and pattern.overlapping(bar).is_empty() { pattern.add(bar) }
     }
   }
 

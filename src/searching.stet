@@ -18,7 +18,7 @@ const beam_depth = 12
 // Each round adds one small window beside the others, so a proposal stays near the cell. Returns
 // none if they all still leave a sliver after the last round.
 pub fn search(draft: Draft, point: Point, site: Site) -> Proposal? {
-  proved require site.bounds.has(point) and site.suits(draft)
+  proved require site.bounds.has(point) and site.is_valid_draft(draft)
 
   claim if result is some(found) { found.makes_room_for(point, draft, site) }
   claim if site.has_room_for(point.cell(), draft.regions) {
@@ -43,7 +43,7 @@ pub fn search(draft: Draft, point: Point, site: Site) -> Proposal? {
 
       invariant every proposal in proposals { proposal.is_for(point, draft, site) }
 
-      if not windows.all(window => site.allows(window)) { continue }
+      if not windows.all(window => site.validates_region(window)) { continue }
       proposals.push(Proposal.new(windows, draft, site))
     }
 

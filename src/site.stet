@@ -21,9 +21,10 @@ pub fn Site.is_too_thin(self, part: Rect) -> Bool {
     or (part.height() < @fit.min_side and part.height() < @bounds.height())
 }
 
-// Whether a region may go here, were no other in its way.
-pub fn Site.allows(self, region: Rect) -> Bool {
-  claim if result { @fits(region) }
+// The test that runs for `is_valid_region`. They're kept separate, so that a slip can't
+// change both.
+pub fn Site.validates_region(self, region: Rect) -> Bool {
+  claim if result { @is_valid_region(region) }
 
   @bounds.encloses(region) and not @is_too_thin(region) and @below.has_all(region)
 }
@@ -40,35 +41,39 @@ pub fn Site.reach_of(self, piece: Rect) -> Rect {
   }
 }
 
-pub spec fn Site.fits(self, region: Rect) -> Bool {
-  @holds(region) and is_no_sliver(region, @bounds, @fit)
+// A region may go here, were no other in its way.
+pub spec fn Site.is_valid_region(self, region: Rect) -> Bool {
+  @is_on_level_below(region) and is_no_sliver(region, @bounds, @fit)
 }
 
-pub spec fn Site.holds(self, cells: Rect) -> Bool {
+pub spec fn Site.is_on_level_below(self, cells: Rect) -> Bool {
   @bounds.encloses(cells) and @below.covers_all(cells)
 }
 
-pub spec fn Site.suits(self, draft: Draft) -> Bool {
-  every region in draft.regions { @fits(region) } and every patch in @below.patches { @fits(patch) }
+// Its regions are all valid. So are the patches below, since a swap may put in pieces of those.
+pub spec fn Site.is_valid_draft(self, draft: Draft) -> Bool {
+  every region in draft.regions { @is_valid_region(region) }
+    and every patch in @below.patches { @is_valid_region(patch) }
 }
 
 // The old patches keep the rules, and their cells are the needed ones but for these flags.
 pub spec fn Site.is_ready_for(self, flags: [Point]) -> Bool {
   are_apart(@settled.keys())
-    and every patch in @settled { @fits(patch) }
+    and every patch in @settled { @is_valid_region(patch) }
     and every patch in @settled {
       every point: Point {
         if patch.has(point) { @needed.has(point) }
       }
     }
-    and every patch in @below.patches { @fits(patch) }
+    and every patch in @below.patches { @is_valid_region(patch) }
     and every flag in flags { @below.covers(flag) }
     and every point in @needed {
       flags.has(point) or any patch in @settled { patch.has(point) }
     }
 }
 
-// A free square of the minimum size around `piece`, on one patch of the level below.
+// A free square of the minimum size around `piece`, on one patch of the level below. `has_room`, in
+// room.stet, says this of a grid's patches, and `room_carries_over` proves that it then holds here.
 pub spec fn Site.is_room_for(self, piece: Rect, room: Rect, regions: Set<Rect>) -> Bool {
   room.encloses(piece)
     and room.width() == @fit.min_side

@@ -9,14 +9,16 @@ import ./site { Site }
 import ./swapping { best_swap }
 
 pub fn squeeze_in(edit draft: Draft, point: Point, site: Site) {
-  proved require site.bounds.has(point) and site.suits(draft)
+  proved require site.bounds.has(point) and site.is_valid_draft(draft)
 
   claim draft.covers(point)
   claim every other: Point {
     if (old draft).covers(other) { draft.covers(other) }
   }
 
-  claim every region in draft.regions { (old draft).regions.has(region) or site.fits(region) }
+  claim every region in draft.regions {
+    (old draft).regions.has(region) or site.is_valid_region(region)
+  }
 
   claim if site.has_room_for(point.cell(), (old draft).regions) {
     draft.regions.has_all((old draft).regions)
@@ -39,7 +41,7 @@ pub fn squeeze_in(edit draft: Draft, point: Point, site: Site) {
 // doesn't, a row of regions is swapped for new ones. If either would displace a region, growing a
 // neighbor is tried too, and wins if it costs less.
 fn best_proposal(draft: Draft, point: Point, site: Site) -> Proposal {
-  proved require site.bounds.has(point) and site.suits(draft)
+  proved require site.bounds.has(point) and site.is_valid_draft(draft)
 
   claim result.makes_room_for(point, draft, site)
   claim if site.has_room_for(point.cell(), draft.regions) { result.displaced.is_empty() }

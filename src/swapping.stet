@@ -22,7 +22,7 @@ pub data Swap { windows: List<Rect>, bites: List<Rect> }
 
 // The budget doubles until some swap is within it, so the work goes with the shortest one.
 pub fn best_swap(draft: Draft, point: Point, site: Site) -> Proposal {
-  proved require site.bounds.has(point) and site.suits(draft)
+  proved require site.bounds.has(point) and site.is_valid_draft(draft)
 
   claim result.makes_room_for(point, draft, site)
 
@@ -47,14 +47,14 @@ pub fn best_swap(draft: Draft, point: Point, site: Site) -> Proposal {
 }
 
 fn propose_swap(pattern: Layout, budget: Int, draft: Draft, point: Point, site: Site) -> Proposal? {
-  proved require site.bounds.has(point) and site.suits(draft)
-  proved require every patch in pattern.patches { site.fits(patch) }
+  proved require site.bounds.has(point) and site.is_valid_draft(draft)
+  proved require every patch in pattern.patches { site.is_valid_region(patch) }
 
   claim if result is some(proposal) { proposal.makes_room_for(point, draft, site) }
 
   Swap { windows, bites } = try swap_around(point, draft, pattern, site.fit.min_side, budget)
   proposal = Proposal.with_bites(windows, bites, draft, site)
-  prove every window in proposal.windows { site.fits(window) }
+  prove every window in proposal.windows { site.is_valid_region(window) }
   prove every part in proposal.remains { is_no_sliver(part, site.bounds, site.fit) } by {
     Mesh.through(point, site.fit.min_side).leaves_no_sliver(part, bites, draft, site.fit)
   }
