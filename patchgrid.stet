@@ -406,8 +406,6 @@ pub fn Grid.regrid(edit self, flags: [Cell]) fails BadFlag {
 // Covers these cells with finer ones as `regrid` does, but keeps every cell that the grid has. A
 // flag on a cell that's already covered asks for nothing.
 pub fn Grid.add_detail(edit self, flags: [Cell]) fails BadFlag {
-  spec asking = flags.filter(flag => not (old self).is_covered(flag))
-
   claim fails == flags.any(flag => not @frame.can_refine(flag))
   claim if fails or flags.all(flag => (old self).is_covered(flag)) { identical(self, old self) }
   claim if succeeds {
@@ -435,9 +433,10 @@ pub fn Grid.add_detail(edit self, flags: [Cell]) fails BadFlag {
 
   // Every patch meets the fill target, or is too small to cut. Covered cells count as flagged.
   claim identical(self, old self) or every n in 1..@levels.size {
-    if cells_to_refine(@frame, asking) returns wanted
-        and with_covered(wanted[n - 1], (old @levels)[n].layout, @frame.ratio) returns flagged {
-      is_fitted_to(@levels[n].layout, flagged, @frame.ratio, @fit)
+    uncovered = flags.filter(flag => not (old self).is_covered(flag))
+    if cells_to_refine(@frame, uncovered) returns wanted
+        and with_covered(wanted[n - 1], (old @levels)[n].layout, @frame.ratio) returns needed {
+      is_fitted_to(@levels[n].layout, needed, @frame.ratio, @fit)
     }
   }
 
@@ -447,7 +446,7 @@ pub fn Grid.add_detail(edit self, flags: [Cell]) fails BadFlag {
   if uncovered.is_empty() { return }
 
   before = @levels.map(level => copy level.layout)
-  prove identical(uncovered, asking)
+  prove identical(uncovered, flags.filter(flag => not (old self).is_covered(flag)))
   prove every n, layout in before { identical(layout, @levels[n].layout) }
   move_to_layouts(edit @levels, extend_layouts(before, @frame, uncovered, @fit), @frame.ratio)
 }

@@ -3,6 +3,11 @@
 // Each level is first divided into regions, which hold the old patches and the new flags. Then each
 // region is covered as in a regrid, with the old patches' cells counted as flagged. So an old patch
 // that's a region by itself comes out as it was.
+//
+// Three sets of cells keep their names from `Grid.add_detail` down:
+// - `uncovered` has the user's flags that have no finer cells yet.
+// - `wanted` has those on a level, and the cells there that lie under finer ones.
+// - `needed` has a level's wanted cells, and those that were covered already.
 
 import ./carving { without }
 import ./cluster { Fit, is_all_flagged, is_no_sliver }
@@ -39,9 +44,9 @@ pub fn extend_layouts(before: [Layout], frame: Frame, flags: [Cell], fit: Fit) -
   }
 
   claim every level in 1..result.size {
-    if cells_to_refine(frame, flags) returns asked
-        and with_covered(asked[level - 1], before[level], frame.ratio) returns flagged {
-      is_fitted_to(result[level], flagged, frame.ratio, fit)
+    if cells_to_refine(frame, flags) returns wanted
+        and with_covered(wanted[level - 1], before[level], frame.ratio) returns needed {
+      is_fitted_to(result[level], needed, frame.ratio, fit)
     }
   }
 
@@ -152,8 +157,8 @@ fn extended(
   claim every point in wanted { covers_block(result, point, ratio) }
   claim is_nested(result, below, ratio)
   claim has_no_slivers(result, bounds, ratio, fit)
-  claim if with_covered(wanted, before, ratio) returns flagged {
-    is_fitted_to(result, flagged, ratio, fit)
+  claim if with_covered(wanted, before, ratio) returns needed {
+    is_fitted_to(result, needed, ratio, fit)
   }
 
   claim if are_covered(wanted, before, ratio) { result.patches == before.patches }
@@ -166,8 +171,8 @@ fn extended(
   proof covers_whole_blocks(before, ratio)
   flags = wanted.keys().filter(point => not has_block(before, point, ratio))
   if flags.is_empty() {
-    proof if with_covered(wanted, before, ratio) returns flagged {
-      is_fitted_to_itself(before, flagged, ratio, fit)
+    proof if with_covered(wanted, before, ratio) returns needed {
+      is_fitted_to_itself(before, needed, ratio, fit)
     }
 
     return copy before
