@@ -14,15 +14,17 @@ import ./cluster { Fit, is_all_flagged, is_no_sliver }
 import ./draft { Draft }
 import ./frame { Cell, Frame }
 import ./geometry { Point, Ratio, Rect, are_apart, max_side }
-import ./keeping { are_covered, is_fitted_to_itself, keeps_cells, keeps_patches }
+import ./keeping {
+  are_covered, are_extensions, finer_levels_stay, is_extension, is_fitted_to_itself, keeps_cells,
+  keeps_patches, lone_flag_changes_no_patch, site_is_ready,
+}
 import ./layout { Layout }
 import ./nesting { cover_each_patch, is_nested, layout_above }
 import ./plan {
-  cells_to_refine, covers_block, has_no_slivers, is_fitted_to, is_no_sliver_when_refined,
-  stays_in_bounds, wants_nothing_finer,
+  can_build_on, can_build_on_it_too, cells_to_refine, covers_block, has_no_slivers, is_fitted_to,
 }
 import ./regions { draft_regions }
-import ./room { has_room, is_lone_with_room, room_carries_over, wants_only_its_own_cell }
+import ./room { has_room, is_lone_with_room }
 import ./site { Site }
 import ./squeeze { squeeze_in }
 import ./transfer { covers_whole_blocks, has_block, refines }
@@ -67,73 +69,20 @@ pub fn extend_layouts(before: [Layout], frame: Frame, flags: [Cell], fit: Fit) -
   var layouts: List<Layout> = [before[0]]
   for level in 1..before.size {
     invariant layouts.size == level and layouts[0].patches == before[0].patches
-    invariant every done in 0..level { keeps_cells(layouts[done], before[done]) }
-    invariant every done in 1..level {
-      every point in wanted[done - 1] { covers_block(layouts[done], point, frame.ratio) }
-    }
-
-    invariant every done in 1..level {
-      if are_covered(wanted[done - 1], before[done], frame.ratio) {
-        layouts[done].patches == before[done].patches
-      }
-    }
-
-    invariant every done in 1..level {
-      every lone: Point {
-        if has_room(lone, before[done], layouts[done - 1], frame.ratio, fit)
-            and every point in wanted[done - 1] { point == lone } {
-          keeps_patches(layouts[done], before[done])
-        }
-      }
-    }
-
-    invariant every point in wanted[level - 1] { layouts[level - 1].covers(point) }
-    invariant every patch in layouts[level - 1].patches {
-      frame.bounds[level - 1].encloses(patch) and is_no_sliver(patch, frame.bounds[level - 1], fit)
-    }
+    invariant are_extensions(layouts, before, wanted, frame.ratio, fit)
+    invariant can_build_on(layouts[level - 1], wanted[level - 1], frame.bounds[level - 1], fit)
 
     (below, bounds) = (layouts[level - 1], frame.bounds[level - 1])
     layouts.push(extended(before[level], below, bounds, wanted[level - 1], frame.ratio, fit))
-    proof stays_in_bounds(layouts[level], layouts[level - 1], frame.bounds[level], frame.ratio)
-
-    prove every point in wanted[level] { layouts[level].covers(point) } by {
-      prove wanted[level - 1].has(point.coarsened(frame.ratio))
-    }
-
-    prove has_no_slivers(layouts[level], frame.bounds[level - 1], frame.ratio, fit)
-    prove every patch in layouts[level].patches {
-      is_no_sliver(patch, frame.bounds[level], fit)
-    } by {
-      is_no_sliver_when_refined(patch, frame.bounds[level], frame.ratio, fit)
-    }
+    proof can_build_on_it_too(layouts[level], layouts[level - 1], level, wanted, frame, fit)
   }
 
-  prove every level in 1..before.size {
-    if flags.all(flag => flag.level + 1 < level) {
-      are_covered(wanted[level - 1], before[level], frame.ratio)
-    }
-  } by {
-    wants_nothing_finer(wanted, frame, flags, level - 1)
-  }
-
-  // A lone flag on a cell that exists asks nothing of any other level.
-  proof if flags is [flag]
-      and has_room(flag.point(), before[flag.level + 1], before[flag.level], frame.ratio, fit) {
-    prove every level in 1..before.size {
-      level == flag.level + 1 or are_covered(wanted[level - 1], before[level], frame.ratio)
-    } by {
-      wants_only_its_own_cell(wanted, frame, flags, before, level - 1)
-    }
-
-    wants_only_its_own_cell(wanted, frame, flags, before, flag.level)
-    prove layouts[flag.level].patches == before[flag.level].patches
-    prove has_room(flag.point(), before[flag.level + 1], layouts[flag.level], frame.ratio, fit)
-    prove keeps_patches(layouts[flag.level + 1], before[flag.level + 1])
-  }
-
+  proof finer_levels_stay(layouts, before, wanted, frame, flags, fit)
+  proof lone_flag_changes_no_patch(layouts, before, wanted, frame, flags, fit)
   layouts
 }
 
+// One level's layout, with the wanted cells of the level below covered too.
 fn extended(
   before: Layout,
   below: Layout,
@@ -153,51 +102,26 @@ fn extended(
 
   proved require max(bounds.right, bounds.bottom) * ratio <= max_side
 
-  claim keeps_cells(result, before)
-  claim every point in wanted { covers_block(result, point, ratio) }
+  claim is_extension(result, before, below, wanted, ratio, fit)
   claim is_nested(result, below, ratio)
   claim has_no_slivers(result, bounds, ratio, fit)
   claim if with_covered(wanted, before, ratio) returns needed {
     is_fitted_to(result, needed, ratio, fit)
-  }
-
-  claim if are_covered(wanted, before, ratio) { result.patches == before.patches }
-  claim every lone: Point {
-    if has_room(lone, before, below, ratio, fit) and every point in wanted { point == lone } {
-      keeps_patches(result, before)
+  } by {
+    if with_covered(wanted, before, ratio) returns needed {
+      is_fitted_to_itself(before, needed, ratio, fit)
     }
   }
 
   proof covers_whole_blocks(before, ratio)
   flags = wanted.keys().filter(point => not has_block(before, point, ratio))
-  if flags.is_empty() {
-    proof if with_covered(wanted, before, ratio) returns needed {
-      is_fitted_to_itself(before, needed, ratio, fit)
-    }
+  if flags.is_empty() { return copy before }
 
-    return copy before
-  }
-
+  prove not are_covered(wanted, before, ratio)
   settled = regions_of(before, ratio)
-  prove every patch in settled { bounds.encloses(patch) } by { below.keeps_within(bounds, patch) }
   needed = with_covered(wanted, before, ratio)
-  prove every point in needed { flags.has(point) or refines(before, point, ratio) } by {
-    prove wanted.keys().has(point) == wanted.has(point)
-  }
-
   site = Site { below, bounds, fit, needed, settled }
-  prove every lone: Point {
-    if has_room(lone, before, below, ratio, fit) and every point in wanted { point == lone } {
-      is_lone_with_room(lone, flags, site)
-    }
-  } by {
-    room_carries_over(lone, before, site, ratio)
-  }
-
-  prove every patch in before.patches {
-    settled.has(patch.coarsened(ratio)) and patch.coarsened(ratio).refined(ratio) == patch
-  }
-
+  proof site_is_ready(site, flags, before, wanted, ratio)
   layout_over(flags, site, ratio)
 }
 

@@ -46,30 +46,11 @@ pub fn plan_layouts(frame: Frame, flags: [Cell], fit: Fit) -> List<Layout> {
       every point in wanted[done - 1] { covers_block(layouts[done], point, frame.ratio) }
     }
 
-    // The level below has every cell that's to be covered.
-    invariant every point in wanted[level - 1] { layouts[level - 1].covers(point) }
-
-    // A patch of the minimum size has room on each patch below.
-    invariant every patch in layouts[level - 1].patches {
-      is_no_sliver(patch, frame.bounds[level - 1], fit)
-    }
+    invariant can_build_on(layouts[level - 1], wanted[level - 1], frame.bounds[level - 1], fit)
 
     proof has_room_to_refine(layouts[level - 1], frame.bounds[level], frame.ratio)
     layouts.push(layout_above(layouts[level - 1], wanted[level - 1].keys(), frame.ratio, fit))
-    proof stays_in_bounds(layouts[level], layouts[level - 1], frame.bounds[level], frame.ratio)
-
-    // Each wanted cell is now in a patch, because the cell under it was wanted too.
-    prove every point in wanted[level] { layouts[level].covers(point) } by {
-      prove wanted[level - 1].has(point.coarsened(frame.ratio))
-      prove wanted[level - 1].keys().has(point.coarsened(frame.ratio))
-    }
-
-    prove has_no_slivers(layouts[level], frame.bounds[level - 1], frame.ratio, fit)
-    prove every patch in layouts[level].patches {
-      is_no_sliver(patch, frame.bounds[level], fit)
-    } by {
-      is_no_sliver_when_refined(patch, frame.bounds[level], frame.ratio, fit)
-    }
+    proof can_build_on_it_too(layouts[level], layouts[level - 1], level, wanted, frame, fit)
   }
 
   layouts
@@ -83,12 +64,12 @@ pub fn cells_to_refine(frame: Frame, flags: [Cell]) -> List<Set<Point>> {
   claim result.size == frame.bounds.size
   claim every flag in flags { result[flag.level].has(flag.point()) }
   claim every level in 1..result.size { has_parents(result[level - 1], result[level], frame.ratio) }
-  claim are_all_needed(result, frame, flags)
+  claim come_from_flags(result, frame, flags)
 
   var wanted = List.filled(frame.bounds.size, Set<Point>())
   for at, flag in flags {
     invariant every seen in flags[..at] { wanted[seen.level].has(seen.point()) }
-    invariant are_all_needed(wanted, frame, flags)
+    invariant come_from_flags(wanted, frame, flags)
 
     wanted[flag.level].add(flag.point())
   }
@@ -98,7 +79,7 @@ pub fn cells_to_refine(frame: Frame, flags: [Cell]) -> List<Set<Point>> {
       has_parents(wanted[done - 1], wanted[done], frame.ratio)
     }
 
-    invariant are_all_needed(wanted, frame, flags)
+    invariant come_from_flags(wanted, frame, flags)
 
     parents = wanted[level].map(point => point.coarsened(frame.ratio))
     wanted[level - 1].extend(parents)
@@ -125,12 +106,20 @@ pub spec fn has_no_slivers(layout: Layout, bounds_below: Rect, ratio: Ratio, fit
   every patch in layout.patches { is_no_sliver(patch.coarsened(ratio), bounds_below, fit) }
 }
 
+// The next level can be laid out on this one. It has every cell that's to be covered, and a patch
+// of the minimum size has room on each of its own.
+pub spec fn can_build_on(layout: Layout, wanted: Set<Point>, bounds: Rect, fit: Fit) -> Bool {
+  every point in wanted { layout.covers(point) } and every patch in layout.patches {
+    bounds.encloses(patch) and is_no_sliver(patch, bounds, fit)
+  }
+}
+
 spec fn has_parents(below: Set<Point>, above: Set<Point>, ratio: Ratio) -> Bool {
   every point in above { below.has(point.coarsened(ratio)) }
 }
 
 // Each wanted cell is in the frame, and either is flagged or lies under another that's wanted.
-pub spec fn are_all_needed(wanted: [Set<Point>], frame: Frame, flags: [Cell]) -> Bool {
+pub spec fn come_from_flags(wanted: [Set<Point>], frame: Frame, flags: [Cell]) -> Bool {
   every level in 0..frame.bounds.size {
     wanted.get(level) is some(points) and every point in points {
       frame.bounds[level].has(point)
@@ -142,7 +131,7 @@ pub spec fn are_all_needed(wanted: [Set<Point>], frame: Frame, flags: [Cell]) ->
 }
 
 pub proof fn wants_nothing_finer(wanted: [Set<Point>], frame: Frame, flags: [Cell], level: Int) {
-  require wanted.size == frame.bounds.size and are_all_needed(wanted, frame, flags)
+  require wanted.size == frame.bounds.size and come_from_flags(wanted, frame, flags)
   require 0 <= level < wanted.size and every flag in flags { flag.level < level }
   decreases wanted.size - level
 
@@ -151,7 +140,37 @@ pub proof fn wants_nothing_finer(wanted: [Set<Point>], frame: Frame, flags: [Cel
   if level + 1 < wanted.size { wants_nothing_finer(wanted, frame, flags, level + 1) }
 }
 
-pub proof fn is_no_sliver_when_refined(patch: Rect, bounds: Rect, ratio: Ratio, fit: Fit) {
+// A level that's laid out by the rules is in turn ready for the next.
+pub proof fn can_build_on_it_too(
+  layout: Layout,
+  below: Layout,
+  level: Int,
+  wanted: [Set<Point>],
+  frame: Frame,
+  fit: Fit,
+) {
+  require 1 <= level < wanted.size and wanted.size == frame.bounds.size
+  require has_parents(wanted[level - 1], wanted[level], frame.ratio)
+  require can_build_on(below, wanted[level - 1], frame.bounds[level - 1], fit)
+  require is_nested(layout, below, frame.ratio)
+  require has_no_slivers(layout, frame.bounds[level - 1], frame.ratio, fit)
+  require every point in wanted[level - 1] { covers_block(layout, point, frame.ratio) }
+
+  claim can_build_on(layout, wanted[level], frame.bounds[level], fit)
+
+  stays_in_bounds(layout, below, frame.bounds[level], frame.ratio)
+
+  // Each wanted cell is now in a patch, because the cell under it was wanted too.
+  prove every point in wanted[level] { layout.covers(point) } by {
+    prove wanted[level - 1].has(point.coarsened(frame.ratio))
+  }
+
+  prove every patch in layout.patches { is_no_sliver(patch, frame.bounds[level], fit) } by {
+    is_no_sliver_when_refined(patch, frame.bounds[level], frame.ratio, fit)
+  }
+}
+
+proof fn is_no_sliver_when_refined(patch: Rect, bounds: Rect, ratio: Ratio, fit: Fit) {
   require patch.is_aligned(ratio) and bounds.is_aligned(ratio)
   require is_no_sliver(patch.coarsened(ratio), bounds.coarsened(ratio), fit)
 
@@ -165,7 +184,7 @@ proof fn has_room_to_refine(below: Layout, bounds: Rect, ratio: Ratio) {
   claim every patch in below.patches { max(patch.right, patch.bottom) * ratio <= max_side }
 }
 
-pub proof fn stays_in_bounds(above: Layout, below: Layout, bounds: Rect, ratio: Ratio) {
+proof fn stays_in_bounds(above: Layout, below: Layout, bounds: Rect, ratio: Ratio) {
   require bounds.is_aligned(ratio) and is_nested(above, below, ratio)
   require every patch in below.patches { bounds.coarsened(ratio).encloses(patch) }
 

@@ -1,17 +1,14 @@
-// Terms and lemmas for the claim that a lone flag with room changes no old patch. None of this
-// runs.
+// What it means for a flag to have room, and why the search then finds some. None of this runs.
 //
-// Such a flag asks nothing of any other level. On its own, the room can be slid until it's one of
-// the windows that the search tries. That window disturbs nothing, so nothing that does costs less.
+// The room can be slid until it's one of the windows that the search tries. That window disturbs
+// nothing, so it costs less than any that does.
 
 import ./cluster { Fit }
 import ./draft { Draft }
 import ./frame { Cell, Frame }
 import ./geometry { Point, Ratio, Rect }
-import ./keeping { are_covered }
 import ./layout { Layout }
 import ./nesting { is_nested }
-import ./plan { are_all_needed, wants_nothing_finer }
 import ./site { Site }
 import ./transfer { covers_whole_blocks }
 
@@ -80,35 +77,4 @@ pub spec fn slid_to_a_corner(room: Rect, piece: Rect, draft: Draft, site: Site) 
   }
 
   room
-}
-
-pub proof fn wants_only_its_own_cell(
-  wanted: [Set<Point>],
-  frame: Frame,
-  flags: [Cell],
-  layouts: [Layout],
-  level: Int,
-) {
-  require wanted.size == frame.bounds.size and are_all_needed(wanted, frame, flags)
-  require layouts.size == wanted.size
-    and every n in 1..layouts.size { is_nested(layouts[n], layouts[n - 1], frame.ratio) }
-  require flags.size == 1
-    and frame.can_refine(flags[0])
-    and layouts[flags[0].level].covers(flags[0].point())
-  require 0 <= level < wanted.size - 1
-  decreases wanted.size - level
-
-  claim every point in wanted[level] { layouts[level].covers(point) }
-  claim if level == flags[0].level {
-    every point in wanted[level] { point == flags[0].point() }
-  } else {
-    are_covered(wanted[level], layouts[level + 1], frame.ratio)
-  }
-
-  if level < flags[0].level {
-    wants_only_its_own_cell(wanted, frame, flags, layouts, level + 1)
-    covers_whole_blocks(layouts[level + 1], frame.ratio)
-  } else {
-    wants_nothing_finer(wanted, frame, flags, max(level, flags[0].level + 1))
-  }
 }
