@@ -1,6 +1,4 @@
-import ./src/pictures { rect }
-
-fn cell(level: Int, x: Int, y: Int) -> Cell { Cell { level, x, y } }
+import /support/cells { cell, rect }
 
 // 4 by 2 coarse cells of 10 each, and so 16 by 8 locations.
 fn small_grid() -> Grid<Int> {

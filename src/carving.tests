@@ -1,4 +1,4 @@
-import ./pictures { rect }
+import /support/cells { rect }
 
 test "a cut leaves no thin part if it needn't" {
   expect without(rect(0, 0, 9, 4), rect(8, 0, 10, 2), 2) == [rect(0, 0, 8, 2), rect(0, 2, 9, 4)]

@@ -1,4 +1,5 @@
-import ./pictures { flags_in, frame_of, rect }
+import /support/cells { rect }
+import ./pictures { flags_in, frame_of }
 
 fn patches_for(picture: [Str], fill_percent: Percent, min_side: Side = 1) -> List<Rect> {
   cover(frame_of(picture), flags_in(picture), Fit { fill_percent, min_side })

@@ -1,4 +1,5 @@
-import ./pictures { flags_in, frame_of, rect }
+import /support/cells { rect }
+import ./pictures { flags_in, frame_of }
 
 fn halves_of(picture: [Str], min_side: Int = 1) -> (Rect, Rect)? {
   cut_in_two(frame_of(picture), flags_in(picture), min_side)

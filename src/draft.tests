@@ -1,4 +1,4 @@
-import ./pictures { rect }
+import /support/cells { rect }
 
 type Place = Int where 0 <= it < 20
 type Length = Int where 1 <= it <= 10

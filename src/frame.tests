@@ -1,4 +1,4 @@
-import ./pictures { rect }
+import /support/cells { rect }
 
 test "each level is finer by the ratio" {
   frame = Frame.new(4, 2, 3, 3)

@@ -1,4 +1,4 @@
-import ./pictures { rect }
+import /support/cells { rect }
 
 test "a cell is found in the patch that has it, across the edges of tiles" {
   patches = [rect(0, 0, 3, 3), rect(3, 0, 8, 8), rect(7, 8, 25, 17), rect(24, 0, 25, 1)]

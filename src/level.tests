@@ -1,4 +1,4 @@
-import ./pictures { rect }
+import /support/cells { rect }
 
 fn numbered() -> Level<Int> {
   Level<Int>.filled_by(

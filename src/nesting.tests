@@ -1,4 +1,5 @@
-import ./pictures { flags_in, rect }
+import /support/cells { rect }
+import ./pictures { flags_in }
 
 const loose = Fit { fill_percent: 0, min_side: 1 }
 

@@ -1,9 +1,6 @@
 // Helpers that let a test draw its flags.
+import /support/cells { rect }
 import ./geometry { Point, Rect }
-
-pub fn rect(left: Int, top: Int, right: Int, bottom: Int) -> Rect {
-  Rect { left, top, right, bottom }
-}
 
 pub fn frame_of(picture: [Str]) -> Rect { rect(0, 0, picture[0].size, picture.size) }
 

@@ -1,5 +1,5 @@
+import /support/cells { rect }
 import ./geometry { Rect }
-import ./pictures { rect }
 
 fn patches_for(flags: [Cell]) -> List<List<Rect>> {
   plan_layouts(Frame.new(8, 1, 3, 2), flags, Fit { min_side: 1 }).map(layout => layout.patches)

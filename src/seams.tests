@@ -1,6 +1,6 @@
+import /support/cells { rect }
 import ./cluster { Fit }
 import ./geometry { Point }
-import ./pictures { rect }
 import ./swapping { swap_around }
 
 type Place = Int where 0 <= it < 16

@@ -1,7 +1,7 @@
+import /support/cells { rect }
 import ./cluster { Fit }
 import ./geometry { Rect }
 import ./layout { Layout }
-import ./pictures { rect }
 
 const bounds = rect(0, 0, 21, 21)
 

@@ -1,5 +1,5 @@
+import /support/cells { rect }
 import ./carving { carve }
-import ./pictures { rect }
 
 fn swap_at_origin(regions: [Rect], pattern: [Rect], budget: Int = 100) -> Swap? {
   var draft = Draft.new()

@@ -1,5 +1,5 @@
+import /support/cells { rect }
 import ./geometry { Rect }
-import ./pictures { rect }
 
 fn level_of(patch: Rect, amounts: [Int]) -> Level<Int> {
   Level<Int>.filled_by(Layout.new([patch]), point => amounts[patch.offset_of(point)])

@@ -1,22 +1,12 @@
 // Adds one flag to large grids where it has no room, and limits what that changes and its time.
 import patchgrid { Cell, Fit, Grid, Options, Rect }
 import random
+import /support/cells { cell, cells_in, rect }
 
 // Cells and patches are counted over all the levels above the coarse grid.
 data Limits { added_cells: Int = 160, replaced_patches: Int = 100, patches_left: Int? = none }
 
 const few_patches = Limits { patches_left: 20 }
-
-fn cell(level: Int, x: Int, y: Int) -> Cell { Cell { level, x, y } }
-
-fn block(level: Int, left: Int, top: Int, right: Int, bottom: Int) -> List<Cell> {
-  var cells = List<Cell>()
-  for y in top..bottom {
-    for x in left..right { cells.push(Cell { level, x, y }) }
-  }
-
-  cells
-}
 
 fn regridded(width: Int, height: Int, levels: Int, flags: [Cell]) -> Grid<Int> {
   var grid = Grid<Int>.new(width, height, 16, Options { levels })
@@ -72,8 +62,8 @@ fn corners(level: Int, low: Int, high: Int) -> List<Cell> {
 }
 
 fn at_corners() -> Int {
-  square = regridded(1000, 1000, 2, block(0, 1, 1, 999, 999))
-  finer_square = regridded(1000, 1000, 3, block(1, 501, 501, 1499, 1499))
+  square = regridded(1000, 1000, 2, cells_in(0, rect(1, 1, 999, 999)))
+  finer_square = regridded(1000, 1000, 3, cells_in(1, rect(501, 501, 1499, 1499)))
   failures("square", square, corners(0, 0, 999), few_patches)
     + failures("finer square", finer_square, corners(1, 500, 1499), few_patches)
 }
@@ -86,7 +76,7 @@ fn lattice(side: Int, min_side: Int, is_site: fn(Int, Int) -> Bool) -> Grid<Int>
     var flags = List<Cell>()
     for left in 0..=side - min_side {
       if not is_site(left + margin, top + margin) { continue }
-      flags.append(block(0, left, top, left + min_side, top + min_side))
+      flags.append(cells_in(0, rect(left, top, left + min_side, top + min_side)))
     }
 
     grid.add_detail(flags)
@@ -110,10 +100,10 @@ fn in_lattices() -> Int {
 }
 
 fn under_finer_levels() -> Int {
-  (flooded, origin) = (block(0, 1, 0, 1000, 8), [cell(0, 0, 0)])
-  strip = regridded(1000, 8, 3, flooded + block(1, 4, 3, 2000, 5))
-  deep_strip = regridded(1000, 8, 5, flooded + block(3, 16, 15, 8000, 17))
-  lake = regridded(256, 256, 3, block(0, 1, 1, 256, 256) + block(1, 3, 3, 9, 512))
+  (flooded, origin) = (cells_in(0, rect(1, 0, 1000, 8)), [cell(0, 0, 0)])
+  strip = regridded(1000, 8, 3, flooded + cells_in(1, rect(4, 3, 2000, 5)))
+  deep_strip = regridded(1000, 8, 5, flooded + cells_in(3, rect(16, 15, 8000, 17)))
+  lake = regridded(256, 256, 3, cells_in(0, rect(1, 1, 256, 256)) + cells_in(1, rect(3, 3, 9, 512)))
   failures("strip", strip, origin, few_patches)
     + failures("deep strip", deep_strip, origin, few_patches)
     + failures("lake", lake, origin, few_patches)
@@ -130,7 +120,7 @@ fn faulted_lattice(side: Int) -> Grid<Int> {
         left = side / 2 + 4 * column - 2 * row + Int(row > 0)
         top = side / 2 + 4 * row + 2 * column - Int(column > 0)
         if min(left, top) < 0 or max(left, top) + 4 > side { continue }
-        flags.append(block(0, left, top, left + 4, top + 4))
+        flags.append(cells_in(0, rect(left, top, left + 4, top + 4)))
       }
 
       grid.add_detail(flags)

@@ -1,6 +1,7 @@
 import patchgrid { Border, Cell, Direction, Grid, NotFinest, Options, Point }
 import random
-import ./samples { Shape, all_borders, cell, finest, pair_refined_at }
+import /support/cells { cell }
+import ./samples { Shape, all_borders, finest, pair_refined_at }
 
 fn outer(first: Cell, side: Direction, length: Int) -> Border {
   Border { first, second: none, side, length }

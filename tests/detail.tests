@@ -1,6 +1,6 @@
 import patchgrid { BadFlag, Cell, Fit, Grid, Options, Point, Rect }
 import random
-import ./samples { cell, cells_in }
+import /support/cells { cell, cells_in, patches_only_in, rect }
 
 fn new_grid() -> Grid<Int> { Grid<Int>.new(12, 8, 16, Options { levels: 3 }) }
 
@@ -10,10 +10,6 @@ fn patches(grid: Grid<Int>, level: Int) -> List<List<Int>> {
 }
 
 fn edges(patch: Rect) -> List<Int> { [patch.left, patch.top, patch.right, patch.bottom] }
-
-fn block(level: Int, left: Int, top: Int, right: Int, bottom: Int) -> List<Cell> {
-  cells_in(level, Rect { left, top, right, bottom })
-}
 
 fn breach() -> List<Cell> { [cell(0, 8, 4), cell(0, 9, 4), cell(0, 8, 5), cell(0, 9, 5)] }
 
@@ -97,14 +93,14 @@ test "a flag beside an old patch gets a patch that faces away from it" {
 
 test "a patch grows into a thin gap that's all flagged" {
   var grid = new_grid()
-  grid.regrid(block(0, 0, 0, 11, 8))
-  grid.add_detail(block(0, 11, 0, 12, 8))
+  grid.regrid(cells_in(0, rect(0, 0, 11, 8)))
+  grid.add_detail(cells_in(0, rect(11, 0, 12, 8)))
   expect patches(grid, 1) == [[0, 0, 24, 16]]
 }
 
 test "a patch that's divided for one flag leaves the patch on it whole" {
   var grid = new_grid()
-  grid.regrid(block(0, 1, 0, 12, 8) + block(1, 10, 2, 14, 8))
+  grid.regrid(cells_in(0, rect(1, 0, 12, 8)) + cells_in(1, rect(10, 2, 14, 8)))
   grid.set(cell(2, 20, 8), 50)
   grid.add_detail([cell(0, 0, 0)])
   expect patches(grid, 1) == [[0, 0, 4, 4], [2, 4, 24, 16], [4, 0, 24, 4]]
@@ -114,7 +110,7 @@ test "a patch that's divided for one flag leaves the patch on it whole" {
 
 test "a patch that lies across two others keeps its sums, its borders and its amounts" {
   var grid = new_grid()
-  flags = block(0, 1, 0, 12, 8) + block(1, 10, 2, 14, 8)
+  flags = cells_in(0, rect(1, 0, 12, 8)) + cells_in(1, rect(10, 2, 14, 8))
   grid.regrid(flags)
   grid.add_detail([cell(0, 0, 0)])
   expect patches(grid, 2) == [[20, 4, 28, 16]]
@@ -161,7 +157,7 @@ test "the deepest grid can gain detail in two opposite corners" {
 test "flags all around an old patch get a few large patches, and leave it alone" {
   var grid = new_grid()
   grid.regrid([cell(0, 4, 3)])
-  grid.add_detail(block(0, 0, 0, 12, 8))
+  grid.add_detail(cells_in(0, rect(0, 0, 12, 8)))
   expect patches(grid, 1)
     == [[0, 0, 8, 16], [8, 0, 12, 6], [8, 6, 12, 10], [8, 10, 12, 16], [12, 0, 24, 16]]
 }
@@ -172,13 +168,9 @@ fn finer_cells(grid: Grid<Int>) -> Int {
   count
 }
 
-fn changed_patches(before: Grid<Int>, after: Grid<Int>, level: Int) -> Int {
-  Set.of(before.patches(level)).difference(Set.of(after.patches(level))).size
-}
-
 test "each distant flag adds 48 cells to a ring, and changes none of its patches" {
   var grid = Grid<Int>.new(100, 100, 16, Options { levels: 4 })
-  grid.regrid(block(1, 0, 0, 200, 200).filter(at => {
+  grid.regrid(cells_in(1, rect(0, 0, 200, 200)).filter(at => {
     60 * 60 <= (at.x - 100).pow(2) + (at.y - 100).pow(2) < 62 * 62
   }))
 
@@ -188,15 +180,15 @@ test "each distant flag adds 48 cells to a ring, and changes none of its patches
     expect finer_cells(grid) == finer_cells(ring) + 48 * count
   }
 
-  expect changed_patches(ring, grid, 1) == 0 and changed_patches(ring, grid, 2) == 0
+  expect patches_only_in(ring, grid, 1).is_empty() and patches_only_in(ring, grid, 2).is_empty()
 }
 
 // Whether some square of uncovered cells has the flag in it, on the patch that has the flag.
 fn has_room(grid: Grid<Int>, flag: Cell, side: Int) -> Bool {
   parent = grid.patches(flag.level).first_where(patch => patch.has(flag.point())) else return false
   (left, top) = (max(flag.x - side + 1, 0), max(flag.y - side + 1, 0))
-  block(flag.level, left, top, flag.x + 1, flag.y + 1).any(corner => {
-    square = block(flag.level, corner.x, corner.y, corner.x + side, corner.y + side)
+  cells_in(flag.level, rect(left, top, flag.x + 1, flag.y + 1)).any(corner => {
+    square = cells_in(flag.level, rect(corner.x, corner.y, corner.x + side, corner.y + side))
     square.all(at => parent.has(at.point()) and not grid.is_covered(at))
   })
 }
@@ -211,7 +203,8 @@ test "filling a grid one flag at a time never adds or disturbs much" {
   for flag in flags {
     before = copy grid
     grid.add_detail([flag])
-    (added, changed) = (finer_cells(grid) - finer_cells(before), changed_patches(before, grid, 1))
+    added = finer_cells(grid) - finer_cells(before)
+    changed = patches_only_in(before, grid, 1).size
     in_a_regrid = (2 * min_side).pow(2)
     if has_room(before, flag, min_side) {
       expect added == in_a_regrid and changed == 0
@@ -251,7 +244,7 @@ test "on any level, a lone flag that has room changes no old patch" {
     before = copy grid
     grid.add_detail([flag])
     if has_room(before, flag, min_side) {
-      expect [1, 2, 3].all(finer => changed_patches(before, grid, finer) == 0)
+      expect [1, 2, 3].all(finer => patches_only_in(before, grid, finer).is_empty())
     }
   }
 }

@@ -1,5 +1,6 @@
 import patchgrid { Cell, Grid, Overflow }
-import ./samples { cell, finest, pair_refined_at, row, walled }
+import /support/cells { cell }
+import ./samples { finest, pair_refined_at, row, walled }
 
 test "a step moves amounts across levels, and through the grid's edges" {
   var grid = pair_refined_at(cell(0, 1, 0)), asked = 0

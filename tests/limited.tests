@@ -1,6 +1,7 @@
 import patchgrid { Border, Cell, Grid, Overflow }
 import random
-import ./samples { Shape, all_borders, cell, finest, pair_refined_at, row, walled }
+import /support/cells { cell }
+import ./samples { Shape, all_borders, finest, pair_refined_at, row, walled }
 
 test "what a cell receives can't be passed on in the same step" {
   var grid = row([8, 0, 0])

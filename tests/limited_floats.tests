@@ -1,7 +1,7 @@
 import math
 import patchgrid { Border, Grid, NanAnswer, Overflow }
 import random
-import ./samples { Shape, all_borders, cell, finest, row }
+import ./samples { Shape, all_borders, finest, row }
 
 // Asks the middle cell of a row of three for these outflows, and for nothing else.
 fn drain_middle(held: F64, to_left: F64, to_right: F64) -> List<F64> {

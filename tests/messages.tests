@@ -1,6 +1,7 @@
 // What each failure says to a person.
 import patchgrid { Grid, Options, Point }
-import ./samples { cell, row }
+import /support/cells { cell }
+import ./samples { row }
 
 fn message_of<E: Shown>(call: fn() fails E) -> Text? {
   call() catch failure { return "{failure}" }

@@ -4,7 +4,8 @@ import patchgrid {
   BadFlag, Border, Cell, Fit, Grid, NotFinest, Options, Outside, Overflow, Point, Rect,
 }
 import random
-import ./samples { all_borders, cells_in }
+import /support/cells { cells_in }
+import ./samples { all_borders }
 
 type Few = Int where 1 <= it <= 4
 type Percent = Int where 0 <= it <= 100

@@ -1,6 +1,7 @@
 import patchgrid { Border, Grid, NanAnswer }
 import random
-import ./samples { Shape, all_borders, cell, finest, row }
+import /support/cells { cell }
+import ./samples { Shape, all_borders, finest, row }
 
 fn step<E>(
   edit grid: Grid<F64>,

@@ -1,7 +1,7 @@
 // What one flag changes stays near it, on grids where there's much more that it could change.
 import patchgrid { Cell, Fit, Grid, Options, Rect }
 import random
-import ./samples { cell, cells_in }
+import /support/cells { cell, cells_in, patches_only_in }
 
 // How far from the flag the farthest new cell is, in cells of the flag's level.
 fn farthest_added(before: Grid<Int>, after: Grid<Int>, flag: Cell) -> Int {
@@ -14,10 +14,6 @@ fn farthest_added(before: Grid<Int>, after: Grid<Int>, flag: Cell) -> Int {
   }
 
   farthest
-}
-
-fn patches_only_in(grid: Grid<Int>, other: Grid<Int>, level: Int) -> Set<Rect> {
-  Set.of(grid.patches(level)).difference(Set.of(other.patches(level)))
 }
 
 // A place that's close to one end of a side, or to its middle.

@@ -1,17 +1,7 @@
-// Grids that the tests of borders and flow share.
+// Small grids that the tests in this folder share, and ways to read and step them.
 import patchgrid { Amount, Border, Cell, Fit, Grid, Options, Rect }
 import random
-
-pub fn cell(level: Int, x: Int, y: Int) -> Cell { Cell { level, x, y } }
-
-pub fn cells_in(level: Int, rect: Rect) -> List<Cell> {
-  var cells = List<Cell>()
-  for y in rect.top..rect.bottom {
-    for x in rect.left..rect.right { cells.push(Cell { level, x, y }) }
-  }
-
-  cells
-}
+import /support/cells { cell }
 
 // 2 by 1 coarse cells, with one flag on the last level but one.
 pub fn pair_refined_at(flag: Cell, amount: Int = 100) -> Grid<Int> {
