@@ -9,9 +9,7 @@
 // - `wanted` has those on a level, and the cells there that lie under finer ones.
 // - `needed` has a level's wanted cells, and those that were covered already.
 
-import ./carving { without }
 import ./cluster { Fit, is_all_flagged, is_no_sliver }
-import ./draft { Draft }
 import ./frame { Cell, Frame }
 import ./geometry { Point, Ratio, Rect, are_apart, max_side }
 import ./keeping {
@@ -19,14 +17,13 @@ import ./keeping {
   keeps_patches, lone_flag_changes_no_patch, site_is_ready,
 }
 import ./layout { Layout }
-import ./nesting { cover_each_patch, is_nested, layout_above }
+import ./nesting { is_nested, layout_above }
 import ./plan {
   can_build_on, can_build_on_it_too, cells_to_refine, covers_block, has_no_slivers, is_fitted_to,
 }
 import ./regions { draft_regions }
 import ./room { has_room, is_lone_with_room }
 import ./site { Site }
-import ./squeeze { squeeze_in }
 import ./transfer { covers_whole_blocks, has_block, refines }
 
 // Returns a layout for each level, which covers the flags and has every cell that it had `before`.

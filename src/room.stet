@@ -5,12 +5,9 @@
 
 import ./cluster { Fit }
 import ./draft { Draft }
-import ./frame { Cell, Frame }
 import ./geometry { Point, Ratio, Rect }
 import ./layout { Layout }
-import ./nesting { is_nested }
 import ./site { Site }
-import ./transfer { covers_whole_blocks }
 
 // Some square of the minimum size has this cell, is on one patch, and has no patch on it. This is
 // the user's meaning of room, so it's kept separate from the search's own, `Site.is_room_for`.

@@ -4,10 +4,9 @@
 // so the draft's pieces under that come out, so the pattern's pieces on those go in, and so on
 // until the two have an outline in common. Only whole pieces are swapped, so no sliver is left.
 
-import ./carving { is_cut_along }
 import ./cluster { is_no_sliver }
 import ./draft { Draft }
-import ./geometry { Edge, Point, Rect, Side, Span, are_apart, is_in_any, rects_of }
+import ./geometry { Point, Rect, Side, are_apart, is_in_any }
 import ./layout { Layout }
 import ./mesh { Mesh, is_in }
 import ./proposal { Proposal, have_the_same_cells }

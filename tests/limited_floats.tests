@@ -1,5 +1,5 @@
 import math
-import patchgrid { Border, Grid, NanAnswer, Overflow }
+import patchgrid { NanAnswer, Overflow }
 import random
 import ./samples { Shape, all_borders, finest, row }
 

@@ -1,5 +1,5 @@
 // Small grids that the tests in this folder share, and ways to read and step them.
-import patchgrid { Amount, Border, Cell, Fit, Grid, Options, Rect }
+import patchgrid { Amount, Border, Cell, Fit, Grid, Options }
 import random
 import /support/cells { cell }
 
