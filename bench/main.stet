@@ -1,6 +1,7 @@
 // Times a large grid, with flags that cluster well and flags that don't.
 import patchgrid { Cell, Fit, Grid, Options, Point }
 import random
+import /support/timing { time }
 
 const side = 1024
 const calls = 1_000_000
@@ -30,10 +31,8 @@ fn ring_on(level: Int, grid: Grid<Int>) -> List<Cell> {
   flags
 }
 
-fn time<E>(label: Str, work: fn() fails E) fails E {
-  start = Clock.monotonic()
-  work()
-  Console.print("  {label}: {(Clock.monotonic() - start).ms()} ms")
+fn show_time<E>(label: Str, work: fn() fails E) fails E {
+  Console.print("  {label}: {time(work).ms()} ms")
 }
 
 fn measure(pattern: Pattern) {
@@ -45,11 +44,11 @@ fn measure(pattern: Pattern) {
   var found = 0, sum = 0, cells = 0
 
   Console.print("{pattern}, {flags.size} flags")
-  time("regrid", () => grid.regrid(flags))
-  time("regrid again", () => grid.regrid(flags))
-  time("{calls} reads", () => found = locations.count(at => grid.amount_at(at) is not none))
-  time("{calls} adds", () => for at in locations { grid.add_at(at, 1) })
-  time("map", () => grid = grid.map((_, amount) => 2 * amount))
+  show_time("regrid", () => grid.regrid(flags))
+  show_time("regrid again", () => grid.regrid(flags))
+  show_time("{calls} reads", () => found = locations.count(at => grid.amount_at(at) is not none))
+  show_time("{calls} adds", () => for at in locations { grid.add_at(at, 1) })
+  show_time("map", () => grid = grid.map((_, amount) => 2 * amount))
   grid.each_finest((_, amount) => {
     sum += amount
     cells += 1

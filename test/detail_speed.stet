@@ -2,6 +2,7 @@
 // flags every covered cell again, so the machine's speed doesn't matter.
 import patchgrid { Cell, Fit, Grid, Options }
 import random
+import /support/timing { time }
 
 // It's up to 12 in practice, and was over 1,000 for a search that was quadratic.
 const most_times_slower = 60
@@ -41,12 +42,6 @@ fn flagged(
   flags = grid.flags_where((cell, _) => is_new(cell))
   grid.regrid(grid.flags_where((cell, _) => is_old(cell)))
   (grid, flags)
-}
-
-fn time<E>(work: fn() fails E) -> Duration fails E {
-  start = Clock.monotonic()
-  work()
-  Clock.monotonic() - start
 }
 
 fn is_quick(pattern: Pattern) -> Bool {

@@ -1,10 +1,12 @@
 // Times steps on grids of about a million finest cells. It checks that a step takes about as long
 // on each as on a grid with no patches, so the machine's speed doesn't matter.
 import patchgrid { Cell, Fit, Grid, Options }
+import /support/timing { best_time }
 
 // It's about 2 in practice, and the rest is room for noise.
 const most_times_slower = 10
 
+const runs = 2
 const tight = Fit { fill_percent: 100, min_side: 1 }
 
 type Pattern = flat | unused_levels | checkerboard | large_ratio | deep_seam
@@ -34,18 +36,6 @@ fn refined(take grid: Grid<Int>, flags: [Cell]) -> Grid<Int> {
   grid
 }
 
-// The better of two runs, since other work may interrupt one.
-fn best_time<E>(work: fn() fails E) -> Duration fails E {
-  var best = 1h
-  for _ in 0..2 {
-    start = Clock.monotonic()
-    work()
-    best = min(best, Clock.monotonic() - start)
-  }
-
-  best
-}
-
 // Returns the slowest kind of step's time. The limited ones ask most cells for more than they hold.
 fn measure(pattern: Pattern) -> Duration {
   var ints = grid_for(pattern).map((cell, _) => 1000 + cell.x % 7), left = 0, cells = 0
@@ -53,9 +43,9 @@ fn measure(pattern: Pattern) -> Duration {
   total = ints.total()
   ints.each_finest((_, _) => cells += 1)
 
-  plain = best_time(() => left += ints.flow((_, first, _) => first / 5))
-  limited = best_time(() => left += ints.flow_limited((_, _, _) => 5000))
-  in_floats = best_time(() => _ = floats.flow_limited((_, _, _) => 5000.0))
+  plain = best_time(runs, () => left += ints.flow((_, first, _) => first / 5))
+  limited = best_time(runs, () => left += ints.flow_limited((_, _, _) => 5000))
+  in_floats = best_time(runs, () => _ = floats.flow_limited((_, _, _) => 5000.0))
   if ints.total() + left != total { panic("an amount was lost") }
 
   times = "plain {plain.ms()} ms, limited {limited.ms()} ms, limited floats {in_floats.ms()} ms"

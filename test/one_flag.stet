@@ -2,6 +2,7 @@
 import patchgrid { Cell, Fit, Grid, Options, Rect }
 import random
 import /support/cells { cell, cells_in, rect }
+import /support/timing { time }
 
 // Cells and patches are counted over all the levels above the coarse grid.
 data Limits { added_cells: Int = 160, replaced_patches: Int = 100, patches_left: Int? = none }
@@ -31,25 +32,19 @@ fn keeps_every_cell(before: Grid<Int>, after: Grid<Int>) -> Bool {
   changed == 0
 }
 
-fn time_to_add(edit grid: Grid<Int>, flag: Cell) -> Duration {
-  start = Clock.monotonic()
-  grid.add_detail([flag])
-  Clock.monotonic() - start
-}
-
 // Tries each flag alone, and returns how many break a limit.
 fn failures(name: Str, before: Grid<Int>, flags: [Cell], limits: Limits) -> Int {
   flags.count(flag => {
     // The better of two times counts, since other scripts run beside this one.
     var after = copy before, again = copy before
-    time = min(time_to_add(edit after, flag), time_to_add(edit again, flag))
+    taken = min(time(() => after.add_detail([flag])), time(() => again.add_detail([flag])))
     (old_patches, patches) = (all_patches(before), all_patches(after))
     added = cell_count(patches) - cell_count(old_patches)
     replaced = old_patches.difference(patches).size
-    Console.print("{name} at {(flag.level, flag.x, flag.y)}: {time.ms()} ms, {added} cells added,")
+    Console.print("{name} at {(flag.level, flag.x, flag.y)}: {taken.ms()} ms, {added} cells added,")
     Console.print("  {replaced} of {old_patches.size} patches replaced, {patches.size} left")
 
-    time >= 1s
+    taken >= 1s
       or added > limits.added_cells
       or replaced > limits.replaced_patches
       or (limits.patches_left is some(most) and patches.size > most)

@@ -1,20 +1,16 @@
 // A write adds up its block again. This checks that it takes little longer than adding up as many
 // coarse cells does, so the machine's speed doesn't matter.
 import patchgrid { Amount, Cell, Grid, Options }
+import /support/timing { best_time }
 
 // It's under 3 in practice, and the rest is room for noise.
 const most_times_slower = 5
 
-// The best of many short runs, since other work may interrupt some of them.
-fn best_time<E>(work: fn() fails E) -> Duration fails E {
-  var best = 1h
-  for _ in 0..50 {
-    start = Clock.monotonic()
-    for _ in 0..10 { work() }
-    best = min(best, Clock.monotonic() - start)
-  }
+const runs = 50
 
-  best
+// One call is too short to time.
+fn time_of_ten<E>(work: fn() fails E) -> Duration fails E {
+  best_time(runs, () => for _ in 0..10 { work() })
 }
 
 fn are_writes_quick<T: Amount>(label: Str, zero: T, ratio: Int) -> Bool {
@@ -24,9 +20,9 @@ fn are_writes_quick<T: Amount>(label: Str, zero: T, ratio: Int) -> Bool {
   grid.regrid([corner])
 
   // Storing the total keeps the optimizer from leaving the sum out.
-  summing = best_time(() => flat.set(corner, flat.total()))
-  adding = best_time(() => grid.add_at(corner.point(), zero))
-  setting = best_time(() => grid.set(Cell { ..corner, level: 1 }, zero))
+  summing = time_of_ten(() => flat.set(corner, flat.total()))
+  adding = time_of_ten(() => grid.add_at(corner.point(), zero))
+  setting = time_of_ten(() => grid.set(Cell { ..corner, level: 1 }, zero))
   Console.print("{label} at ratio {ratio}: add_at {adding}, set {setting}, the sum {summing}")
   max(adding, setting) <= summing * most_times_slower
 }
