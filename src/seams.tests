@@ -1,25 +1,18 @@
 import /support/cells { rect }
+import ./boxes { Few, Sketch, drafted }
 import ./cluster { Fit }
 import ./geometry { Point }
 import ./swapping { swap_around }
 
 type Place = Int where 0 <= it < 16
-type Few = Int where 1 <= it <= 4
 
 test "on a rectangle, some seam makes room for any cell, and none leaves a sliver" (
-  boxes: [(Place, Place, Few, Few); 40],
+  boxes: [Sketch<16>; 40],
   flag: (Place, Place),
   min_side: Few,
 ) {
   (bounds, point) = (rect(0, 0, 16, 16), Point { x: flag.0, y: flag.1 })
-  var draft = Draft.new()
-  for (x, y, wider, taller) in boxes {
-    box = rect(x, y, x + min_side + wider - 1, y + min_side + taller - 1)
-    if bounds.encloses(box) and not box.has(point) and draft.overlapping(box).is_empty() {
-      draft.add(box)
-    }
-  }
-
+  draft = drafted(boxes, min_side, box => bounds.encloses(box) and not box.has(point))
   needed = Set<Point>()
   below = Layout.new([bounds])
   site = Site { below, bounds, fit: Fit { min_side }, needed, settled: draft.regions }

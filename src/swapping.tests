@@ -1,4 +1,5 @@
 import /support/cells { rect }
+import ./boxes { Few, Sketch, drafted }
 import ./carving { carve }
 
 fn swap_at_origin(regions: [Rect], pattern: [Rect], budget: Int = 100) -> Swap? {
@@ -24,28 +25,10 @@ test "there's none if a cell would be lost" {
   expect swap_at_origin([], [rect(1, 0, 99, 2)]) is none
 }
 
-type Place = Int where 0 <= it < 12
-type Few = Int where 1 <= it <= 4
-
-// Keeps each box that passes the test, unless an earlier one is in its way.
-fn drafted(
-  boxes: [(Place, Place, Few, Few)],
-  min_side: Int,
-  is_allowed: fn(Rect) -> Bool,
-) -> Draft {
-  var draft = Draft.new()
-  for (x, y, wider, taller) in boxes {
-    box = rect(x, y, x + min_side + wider - 1, y + min_side + taller - 1)
-    if is_allowed(box) and draft.overlapping(box).is_empty() { draft.add(box) }
-  }
-
-  draft
-}
-
 // Adding detail ends because of this, with the level below as the pattern.
 test "a pattern that has all of a draft's cells always gives a swap, with no sliver" (
-  patches: [(Place, Place, Few, Few); 40],
-  regions: [(Place, Place, Few, Few); 80],
+  patches: [Sketch<12>; 40],
+  regions: [Sketch<12>; 80],
   min_side: Few,
 ) {
   pattern = drafted(patches, min_side, _ => true).layout()

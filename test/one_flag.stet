@@ -2,6 +2,7 @@
 import patchgrid { Cell, Fit, Grid, Options, Rect }
 import random
 import /support/cells { cell, cells_in, rect }
+import /support/lattices { Lattice }
 import /support/timing { time }
 
 // Cells and patches are counted over all the levels above the coarse grid.
@@ -63,28 +64,13 @@ fn at_corners() -> Int {
     + failures("finer square", finer_square, corners(1, 500, 1499), few_patches)
 }
 
-// Each site gets the patch that a flag there would. Adding a row of them at a time is much quicker.
-fn lattice(side: Int, min_side: Int, is_site: fn(Int, Int) -> Bool) -> Grid<Int> {
-  var grid = Grid<Int>.new(side, side, 16, Options { fit: Fit { min_side } })
-  margin = (min_side - 1) / 2
-  for top in 0..=side - min_side {
-    var flags = List<Cell>()
-    for left in 0..=side - min_side {
-      if not is_site(left + margin, top + margin) { continue }
-      flags.append(cells_in(0, rect(left, top, left + min_side, top + min_side)))
-    }
-
-    grid.add_detail(flags)
-  }
-
-  grid
-}
-
 fn lattice_of_fives(side: Int) -> Grid<Int> {
-  lattice(side, 5, (x, y) => (x - 5 * y + 8) % 27 == 0)
+  Lattice { patch: (5, 5), hole: (2, 1) }.grid(side, Options { fit: Fit { min_side: 5 } })
 }
 
-fn lattice_of_twos(side: Int) -> Grid<Int> { lattice(side, 2, (x, y) => (x - 2 * y) % 5 == 0) }
+fn lattice_of_twos(side: Int) -> Grid<Int> {
+  Lattice { patch: (2, 2), hole: (1, 1) }.grid(side, Options {})
+}
 
 fn in_lattices() -> Int {
   wider = Limits { added_cells: 1000 }
@@ -106,23 +92,8 @@ fn under_finer_levels() -> Int {
 
 // Each patch is 2 cells out of line with the one before, or just 1 in the middle row and column.
 fn faulted_lattice(side: Int) -> Grid<Int> {
-  var grid = Grid<Int>.new(side, side, 16, Options { fit: Fit { min_side: 4 } })
-  for row in -side / 4..side / 4 {
-    // Patches that touch are added in separate calls, or they would be cut another way.
-    for first in 0..2 {
-      var flags = List<Cell>()
-      for column in first - side / 4..side / 4 by 2 {
-        left = side / 2 + 4 * column - 2 * row + Int(row > 0)
-        top = side / 2 + 4 * row + 2 * column - Int(column > 0)
-        if min(left, top) < 0 or max(left, top) + 4 > side { continue }
-        flags.append(cells_in(0, rect(left, top, left + 4, top + 4)))
-      }
-
-      grid.add_detail(flags)
-    }
-  }
-
-  grid
+  lattice = Lattice { patch: (4, 4), hole: (2, 2), origin: side / 2, fault: 1 }
+  lattice.grid(side, Options { fit: Fit { min_side: 4 } })
 }
 
 fn crowded_levels() -> Grid<Int> {

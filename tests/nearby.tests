@@ -2,6 +2,7 @@
 import patchgrid { Cell, Fit, Grid, Options, Rect }
 import random
 import /support/cells { cell, cells_in, patches_only_in }
+import /support/lattices { Lattice }
 
 // How far from the flag the farthest new cell is, in cells of the flag's level.
 fn farthest_added(before: Grid<Int>, after: Grid<Int>, flag: Cell) -> Int {
@@ -96,29 +97,12 @@ test "at any corner, a longer patch never makes a flag add more" {
   expect added.sorted() == added.reversed() and added[0] <= 3 * min_side.pow(2)
 }
 
-// Each hole has four patches around it, like the sails of a windmill, so none can simply grow.
-fn lattice(side: Int, options: Options, edit rng: random.Rng) -> Grid<Int> {
-  min_side = options.fit.min_side
-  (width, height) = (min_side + rng.below(3) / 2, min_side + rng.below(3) / 2)
-  (hole_width, hole_height) = (1 + rng.below(min_side - 1), 1 + rng.below(min_side - 1))
-  tilt = 2 * rng.below(2) - 1
-
-  // Patches that touch are added in separate calls, or they would be cut another way.
-  var grid = Grid<Int>.new(side, side, 1, options)
-  for turn in -2 * side..2 * side {
-    var flags = List<Cell>()
-    for column in -side + turn.floor_mod(2)..side by 2 {
-      row = turn.floor_div(2)
-      left = column * width - tilt * row * hole_width
-      top = row * height + tilt * column * hole_height
-      if min(left, top) < 0 or max(left + width, top + height) > side { continue }
-      flags.append(cells_in(0, Rect { left, top, right: left + width, bottom: top + height }))
-    }
-
-    grid.add_detail(flags)
+fn random_lattice(min_side: Int, edit rng: random.Rng) -> Lattice {
+  Lattice {
+    patch: (min_side + rng.below(3) / 2, min_side + rng.below(3) / 2),
+    hole: (1 + rng.below(min_side - 1), 1 + rng.below(min_side - 1)),
+    tilt: 2 * rng.below(2) - 1,
   }
-
-  grid
 }
 
 // Edges line up again after `min_side` patches or so, and the grid reaches well beyond that.
@@ -128,7 +112,7 @@ test "in a lattice, a flag changes no more than a short row of patches" {
   reach = (min_side + 2).pow(2)
   options = Options { ratio: 2 + seed % 2, fit: Fit { min_side } }
   var rng = random.new(seed)
-  before = lattice(3 * reach, options, edit rng)
+  before = random_lattice(min_side, edit rng).grid(3 * reach, options)
   (low, high) = (3 * reach / 2 - reach / 4, 3 * reach / 2 + reach / 4)
   var holes = cells_in(0, Rect { left: low, top: low, right: high, bottom: high })
     .filter(at => not before.is_covered(at))
