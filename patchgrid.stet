@@ -10,6 +10,7 @@ import ./src/borders { borders_around, show_border, visit_borders }
 import ./src/cluster
 import ./src/detail { extend_layouts, with_covered }
 import ./src/flow { plan_step, take_step }
+import ./src/flowing
 import ./src/frame as frames { Frame }
 import ./src/geometry { are_disjoint, max_side }
 import ./src/hierarchy {
@@ -27,14 +28,14 @@ import ./src/transfer { block_units, covers_whole_blocks, has_block, is_balanced
 import ./src/visiting { finest_cells, show, visit_finest }
 
 pub trait Amount = amounts.Amount
-pub trait Flowing = amounts.Flowing
+pub trait Flowing = flowing.Flowing
 pub type Border = borders.Border
 pub type Cell = frames.Cell
 pub type Direction = geometry.Direction
 pub type Fit = cluster.Fit
 pub type Point = geometry.Point
 pub type Rect = geometry.Rect
-pub type NanAnswer = amounts.NanAnswer
+pub type NanAnswer = flowing.NanAnswer
 pub type Overflow = amounts.Overflow
 pub type TooLarge = frames.TooLarge
 

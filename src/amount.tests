@@ -9,10 +9,6 @@ expect Int.max_value().plus(1) is none
 expect F64.max_value().plus(1.0) == F64.max_value()
 expect F64.infinity().plus(1.0) == F64.infinity()
 expect F64.max_value().plus(0.0 / 0.0) is some(sum) and sum.is_nan()
-expect (-1).minus(Int.min_value()) == Int.max_value()
-expect 0.minus(Int.min_value()) is none
-expect F64.max_value().minus(-F64.max_value()) is none
-expect 1.0.minus(F64.infinity()) == -F64.infinity()
 
 type Parts = Int where 1 <= it <= 100
 

@@ -1,7 +1,8 @@
 // A flow step asks how much crosses each border, and then makes all of those moves.
 
-import ./amount { Flowing, Overflow }
+import ./amount { Overflow }
 import ./borders { Border, borders_from, corner_border, is_border }
+import ./flowing { Flowing }
 import ./frame { Cell, Frame }
 import ./geometry { Ratio }
 import ./hierarchy { are_balanced, are_nested, have_same_layouts, is_finest }
@@ -29,6 +30,8 @@ pub fn plan_step<T: Flowing, E>(
     stay_among(result.moves, result.held.size) and has_outer(result.moves)
   }
 
+  // `stet prove` calls this claim empty, and it is for a type that refuses no answer, such as Int.
+  // For F64 it says that no answer was NaN, and `nan_stops_a_step` in proved.stet rests on that.
   claim every border: Border {
     if succeeds and is_border(levels, frame, border) { is_answered_well(border, levels, rule) }
   }

@@ -1,6 +1,6 @@
 // Cuts a step's moves down, so that no cell gives more than it held.
 
-import ./amount { Flowing }
+import ./flowing { Flowing }
 import ./moves { Move, have_same_cells, replayed }
 
 // Only the built-in amounts meet this, since no other package can name it.

@@ -1,6 +1,7 @@
 // Moves amounts between cells, which are known here only by their positions in a list.
 
-import ./amount { Flowing, Overflow, add_up }
+import ./amount { Overflow, add_up }
+import ./flowing { Flowing }
 
 // What crosses one border. It's taken from the first cell, and added to the second or else leaves.
 pub data Move<T: Flowing> { first: Int, second: Int?, amount: T }
