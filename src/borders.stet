@@ -368,13 +368,13 @@ proof fn overlaps_no_other<T: Amount>(
           or start_of(frame, other) + other.length <= start_of(frame, one))
     }
   } by {
-    are_apart(levels, frame, cell, side, one, other)
+    borders_dont_overlap(levels, frame, cell, side, one, other)
   }
 }
 
 // Two neighbors would overlap if their borders did, and one across an outer border would be
 // outside.
-proof fn are_apart<T: Amount>(
+proof fn borders_dont_overlap<T: Amount>(
   levels: [Level<T>],
   frame: Frame,
   cell: Cell,

@@ -9,7 +9,7 @@ pub type Percent = Int where 0 <= it <= 100
 pub data Fit {
   // A patch is cut in two if less than this much of it is flagged.
   fill_percent: Percent = 70,
-  // No patch is narrower or shorter than this, unless what it lies on is.
+  // No patch is narrower or shorter than this, unless the whole grid is.
   min_side: Side = 2,
 }
 

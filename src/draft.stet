@@ -2,16 +2,16 @@
 // cells of the level below them.
 
 import ./geometry { Point, Rect, are_apart, is_in_any }
-import ./layout { Layout, Tiles, is_listed_all_over, list_patch, listed_at, listed_near }
+import ./layout { Layout, Buckets, is_listed_all_over, list_patch, listed_at, listed_near }
 
-// A region that's removed stays in `tiles`, so each lookup checks what it finds there.
-pub type Draft { pub readonly regions: Set<Rect>, tiles: Tiles<Rect> }
+// A region that's removed stays in `buckets`, so each lookup checks what it finds there.
+pub type Draft { pub readonly regions: Set<Rect>, buckets: Buckets<Rect> }
   claim every one in @regions {
     every other in @regions { one == other or not one.overlaps(other) }
   }
-  claim every region in @regions { is_listed_all_over(@tiles, region, region) }
+  claim every region in @regions { is_listed_all_over(@buckets, region, region) }
 
-pub fn Draft.new() -> Draft { Draft { regions: Set(), tiles: Map() } }
+pub fn Draft.new() -> Draft { Draft { regions: Set(), buckets: Map() } }
 
 pub fn Draft.add(edit self, region: Rect) {
   proved require every other in @regions { other == region or not other.overlaps(region) }
@@ -20,7 +20,7 @@ pub fn Draft.add(edit self, region: Rect) {
     @regions.has(other) == ((old @regions).has(other) or other == region)
   }
 
-  list_patch(edit @tiles, region, region)
+  list_patch(edit @buckets, region, region)
   @regions.add(region)
 }
 
@@ -67,13 +67,13 @@ pub fn Draft.overlapping(self, cells: Rect) -> Set<Rect> {
     prove if region.overlaps(cells) { region.has(corner) and cells.has(corner) }
   }
 
-  listed_near(@tiles, cells).filter(region => region.overlaps(cells) and @regions.has(region))
+  listed_near(@buckets, cells).filter(region => region.overlaps(cells) and @regions.has(region))
 }
 
 pub fn Draft.has(self, point: Point) -> Bool {
   claim result == @covers(point)
 
-  listed_at(@tiles, point).any(region => region.has(point) and @regions.has(region))
+  listed_at(@buckets, point).any(region => region.has(point) and @regions.has(region))
 }
 
 pub fn Draft.layout(self) -> Layout {

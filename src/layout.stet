@@ -3,82 +3,87 @@
 import ./carving { carve }
 import ./geometry { Point, Ratio, Rect, are_disjoint }
 
-// Smaller tiles have fewer patches to search, but take more memory.
-const tile_side = 8
+// Smaller buckets have fewer patches to search, but take more memory.
+const bucket_side = 8
 
-// An entry for each of the patches that touch each square of cells. Squares that none touch are
-// left out, since a fine level is mostly empty.
-pub type Tiles<T> = Map<Point, List<T>>
+// Each square of cells has a bucket, with an entry for each patch that touches it. Squares that
+// none touch are left out, since a fine level is mostly empty.
+pub type Buckets<T> = Map<Point, List<T>>
 
-pub type Layout { pub readonly patches: List<Rect>, tiles: Tiles<Size> }
+pub type Layout { pub readonly patches: List<Rect>, buckets: Buckets<Size> }
   claim are_disjoint(@patches)
-  claim every _, listed in @tiles {
+  claim every _, listed in @buckets {
     every index in listed { index < @patches.size }
   }
-  claim every index, patch in @patches { is_listed_all_over(@tiles, patch, index) }
+  claim every index, patch in @patches { is_listed_all_over(@buckets, patch, index) }
 
 pub fn Layout.new(take patches: List<Rect>) -> Layout {
   proved require are_disjoint(patches)
 
   claim result.patches == old patches
 
-  var tiles: Tiles<Size> = Map()
-  for index, patch in patches { list_patch(edit tiles, patch, index) }
-  Layout { patches, tiles }
+  var buckets: Buckets<Size> = Map()
+  for index, patch in patches { list_patch(edit buckets, patch, index) }
+  Layout { patches, buckets }
 }
 
-pub fn list_patch<T: Key + Plain>(edit tiles: Tiles<T>, patch: Rect, entry: T) {
-  claim is_added_where(old tiles, tiles, entry, tile => patch.coarsened(tile_side).has(tile))
+pub fn list_patch<T: Key + Plain>(edit buckets: Buckets<T>, patch: Rect, entry: T) {
+  claim is_added_where(
+    old buckets,
+    buckets,
+    entry,
+    bucket => patch.coarsened(bucket_side).has(bucket),
+  )
 
-  touched = patch.coarsened(tile_side)
+  touched = patch.coarsened(bucket_side)
 
   // A patch that's far too large panics here at once. Without this it would slowly fill the memory.
-  tiles.reserve(touched.area())
+  buckets.reserve(touched.area())
   for y in touched.top..touched.bottom {
     for x in touched.left..touched.right {
       invariant is_added_where(
-        old tiles,
-        tiles,
+        old buckets,
+        buckets,
         entry,
-        tile => touched.has(tile) and (tile.y, tile.x) < (y, x),
+        bucket => touched.has(bucket) and (bucket.y, bucket.x) < (y, x),
       )
 
-      tiles.get_or_insert(Point { x, y }, []).push(entry)
+      buckets.get_or_insert(Point { x, y }, []).push(entry)
     }
   }
 }
 
 // The entries of all the patches that overlap these cells, and of some that only come close.
-pub fn listed_near<T: Key + Plain>(tiles: Tiles<T>, cells: Rect) -> Set<T> {
+pub fn listed_near<T: Key + Plain>(buckets: Buckets<T>, cells: Rect) -> Set<T> {
   claim every entry: T {
-    result.has(entry) == any tile: Point {
-      cells.coarsened(tile_side).has(tile) and is_listed(tiles, tile, entry)
+    result.has(entry) == any bucket: Point {
+      cells.coarsened(bucket_side).has(bucket) and is_listed(buckets, bucket, entry)
     }
   }
 
-  touched = cells.coarsened(tile_side).points()
+  touched = cells.coarsened(bucket_side).points()
   var entries = Set<T>()
-  for at, tile in touched {
+  for at, bucket in touched {
     invariant every entry: T {
-      entries.has(entry) == any done in 0..at { is_listed(tiles, touched[done], entry) }
+      entries.has(entry) == any done in 0..at { is_listed(buckets, touched[done], entry) }
     }
 
-    if tiles.get(tile) is some(listed) { entries.extend(listed) }
+    if buckets.get(bucket) is some(listed) { entries.extend(listed) }
   }
 
   entries
 }
 
 // The same for one cell, without making a set.
-pub fn listed_at<T: Key + Plain>(tiles: Tiles<T>, point: Point) -> [T] {
-  if tiles.get(point.coarsened(tile_side)) is some(listed) { listed } else { [] }
+pub fn listed_at<T: Key + Plain>(buckets: Buckets<T>, point: Point) -> [T] {
+  if buckets.get(point.coarsened(bucket_side)) is some(listed) { listed } else { [] }
 }
 
 // The position of the patch that has this cell.
 pub fn Layout.find(self, point: Point) -> Size? {
   claim result == @patches.find_where(patch => patch.has(point))
 
-  for index in try @tiles.get(point.coarsened(tile_side)) {
+  for index in try @buckets.get(point.coarsened(bucket_side)) {
     if @patches[index].has(point) { return index }
   }
 
@@ -113,7 +118,7 @@ pub fn Layout.overlapping(self, cells: Rect) -> List<Rect> {
     prove if patch.overlaps(cells) { patch.has(corner) and cells.has(corner) }
   }
 
-  listed_near(@tiles, cells).map(index => @patches[index]).filter(patch => patch.overlaps(cells))
+  listed_near(@buckets, cells).map(index => @patches[index]).filter(patch => patch.overlaps(cells))
 }
 
 pub spec fn Layout.covers(self, point: Point) -> Bool {
@@ -144,26 +149,26 @@ pub spec fn Layout.coarsened(self, ratio: Ratio) -> [Rect] {
   @patches.map(patch => patch.coarsened(ratio))
 }
 
-pub spec fn is_listed_all_over<T: Key + Plain>(tiles: Tiles<T>, patch: Rect, entry: T) -> Bool {
+pub spec fn is_listed_all_over<T: Key + Plain>(buckets: Buckets<T>, patch: Rect, entry: T) -> Bool {
   every point: Point {
-    if patch.has(point) { is_listed(tiles, point.coarsened(tile_side), entry) }
+    if patch.has(point) { is_listed(buckets, point.coarsened(bucket_side), entry) }
   }
 }
 
-spec fn is_listed<T: Key + Plain>(tiles: Tiles<T>, tile: Point, entry: T) -> Bool {
-  tiles.get(tile) is some(listed) and any other in listed { other == entry }
+spec fn is_listed<T: Key + Plain>(buckets: Buckets<T>, bucket: Point, entry: T) -> Bool {
+  buckets.get(bucket) is some(listed) and any other in listed { other == entry }
 }
 
 spec fn is_added_where<T: Key + Plain>(
-  before: Tiles<T>,
-  after: Tiles<T>,
+  before: Buckets<T>,
+  after: Buckets<T>,
   added: T,
   gains: fn(Point) -> Bool,
 ) -> Bool {
-  every tile: Point {
+  every bucket: Point {
     every entry: T {
-      is_listed(after, tile, entry)
-        == (is_listed(before, tile, entry) or (entry == added and gains(tile)))
+      is_listed(after, bucket, entry)
+        == (is_listed(before, bucket, entry) or (entry == added and gains(bucket)))
     }
   }
 }

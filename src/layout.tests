@@ -1,6 +1,6 @@
 import /support/cells { rect }
 
-test "a cell is found in the patch that has it, across the edges of tiles" {
+test "a cell is found in the patch that has it, across the edges of buckets" {
   patches = [rect(0, 0, 3, 3), rect(3, 0, 8, 8), rect(7, 8, 25, 17), rect(24, 0, 25, 1)]
   layout = Layout.new(patches.list())
   for y in -9..30 {
