@@ -399,8 +399,7 @@ pub fn Grid.regrid(edit self, flags: [Cell]) fails BadFlag {
   claim every n, level in @levels { level.agrees_with((old @levels)[n]) }
   claim identical(@levels[0], (old @levels)[0])
 
-  if flags.first_where(flag => not @frame.can_refine(flag)) is some(cell) { fail BadFlag { cell } }
-
+  @check_flags(flags)
   move_to_layouts(edit @levels, plan_layouts(@frame, flags, @fit), @frame.ratio)
 }
 
@@ -441,8 +440,7 @@ pub fn Grid.add_detail(edit self, flags: [Cell]) fails BadFlag {
     }
   }
 
-  if flags.first_where(flag => not @frame.can_refine(flag)) is some(cell) { fail BadFlag { cell } }
-
+  @check_flags(flags)
   uncovered = flags.filter(flag => not @is_covered(flag))
   if uncovered.is_empty() { return }
 
@@ -450,6 +448,11 @@ pub fn Grid.add_detail(edit self, flags: [Cell]) fails BadFlag {
   prove identical(uncovered, flags.filter(flag => not (old self).is_covered(flag)))
   prove every n, layout in before { identical(layout, @levels[n].layout) }
   move_to_layouts(edit @levels, extend_layouts(before, @frame, uncovered, @fit), @frame.ratio)
+}
+
+// Fails on the first flag that no finer cells could cover.
+fn Grid.check_flags(self, flags: [Cell]) fails BadFlag {
+  if flags.first_where(flag => not @frame.can_refine(flag)) is some(cell) { fail BadFlag { cell } }
 }
 
 // The rest is for proofs about a grid.

@@ -2,8 +2,11 @@
 
 import ./geometry { Direction, Point, Rect, Side, are_apart, is_in_any }
 
+// No part is thinner than this, so it suits a caller to whom thin parts don't matter.
+const any_side = 1
+
 // Returns rectangles that have just the cells of `wholes` that are in no hole.
-pub fn carve(wholes: [Rect], holes: [Rect], min_side: Side) -> List<Rect> {
+pub fn carve(wholes: [Rect], holes: [Rect], min_side: Side = any_side) -> List<Rect> {
   claim is_carved(result, wholes, holes)
   claim every part in result {
     any whole in wholes { is_cut_along(part, whole, holes) }
@@ -30,7 +33,7 @@ fn carve_one(whole: Rect, holes: [Rect], min_side: Side) -> List<Rect> {
 
 // Of the two ways to cut around a hole, this takes the one that leaves less in thin parts, or else
 // the one with shorter cuts.
-pub fn without(whole: Rect, hole: Rect, min_side: Side) -> List<Rect> {
+pub fn without(whole: Rect, hole: Rect, min_side: Side = any_side) -> List<Rect> {
   claim surround(result, hole, whole)
   claim every part in result { is_cut_along(part, whole, [hole]) }
 

@@ -15,7 +15,7 @@ pub fn best_growth(draft: Draft, point: Point, site: Site) -> Proposal? {
   var best: Proposal? = none
   for neighbor in draft.overlapping(site.reach_of(point.cell())) {
     window = neighbor.joined(point.cell())
-    if not are_mostly_needed(without(window, neighbor, 1), draft, site) { continue }
+    if not are_mostly_needed(without(window, neighbor), draft, site) { continue }
     if not site.validates_region(window) { continue }
 
     grown = Proposal.new([window], draft, site)

@@ -107,7 +107,7 @@ pub fn Layout.has_in_one(self, cells: Rect) -> Bool {
 pub fn Layout.has_all(self, cells: Rect) -> Bool {
   claim if result { @covers_all(cells) } else { not @has_in_one(cells) }
 
-  @has_in_one(cells) or carve([cells], @overlapping(cells), 1).is_empty()
+  @has_in_one(cells) or carve([cells], @overlapping(cells)).is_empty()
 }
 
 pub fn Layout.overlapping(self, cells: Rect) -> List<Rect> {

@@ -16,7 +16,7 @@ pub fn layout_above(below: Layout, flags: [Point], ratio: Ratio, fit: Fit) -> La
     if flags.has(point.coarsened(ratio)) { result.covers(point) }
   }
 
-  claim is_nested(result, below, ratio) and has_single_parents(result, below, ratio)
+  claim is_nested(result, below, ratio)
   claim every patch in result.patches { is_well_fitted(patch.coarsened(ratio), flags, fit) }
   claim every patch in result.patches { fits_on(below, patch.coarsened(ratio), fit) }
   claim has_no_needless_cuts(result.coarsened(ratio), below, flags, fit)

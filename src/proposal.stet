@@ -66,7 +66,7 @@ pub fn Proposal.with_bites(
 
   prove every region in displaced { site.is_on_level_below(region) }
   prove every part in remains { site.is_on_level_below(part) }
-  gained = carve(windows, displaced, 1).flat_map(part => part.points())
+  gained = carve(windows, displaced).flat_map(part => part.points())
   cost = Cost {
     across: windows.count(window => not site.below.has_in_one(window)),
     settled: displaced.count(region => site.settled.has(region)),

@@ -86,9 +86,9 @@ fn Seam.strip_on(self, side: Direction, site: Site) -> Rect? {
 
 // The stretches of a strip for which the level below has its whole depth.
 fn on_the_level_below(strip: Rect, side: Direction, site: Site) -> List<Rect> {
-  missing = carve([strip], site.below.overlapping(strip), 1)
+  missing = carve([strip], site.below.overlapping(strip))
   (near, far) = (strip.edge(side.opposite()), strip.edge(side))
-  carve([strip], missing.map(cells => stretched(stretched(cells, side, near), side, far)), 1)
+  carve([strip], missing.map(cells => stretched(stretched(cells, side, near), side, far)))
 }
 
 // The regions that reach a strip's far side, moved to start at the line, and the gaps between them.
@@ -98,7 +98,7 @@ fn Seam.parts_along(self, strip: Rect, side: Direction, draft: Draft) -> List<Re
     .map(region => stretched(region.intersection(room), side, @line))
     .filter(bar => depth(bar, side) >= depth(strip, side))
 
-  (bars + carve([strip], bars, 1)).sorted_by(part => part.span(side).start)
+  (bars + carve([strip], bars)).sorted_by(part => part.span(side).start)
 }
 
 // No region fits in a thin gap, so it's free for as far as the shallower of its neighbors goes.

@@ -24,6 +24,6 @@ test "on a rectangle, some seam makes room for any cell, and none leaves a slive
     after = found.windows + carve(draft.regions.keys(), found.bites, min_side)
     cells = after.flat_map(region => region.points())
     expect not after.any(region => site.is_too_thin(region)) and Set.of(cells).size == cells.size
-    expect carve(draft.regions.keys() + [point.cell()], after, 1).is_empty()
+    expect carve(draft.regions.keys() + [point.cell()], after).is_empty()
   }
 }

@@ -162,8 +162,7 @@ pub fn block_of<T: Amount>(fine: Level<T>, parent: Point, ratio: Ratio) -> List<
   claim result.size == ratio * ratio
   claim every part, amount in result { amount.units() == fine.units_at(parent.child(part, ratio)) }
 
-  cell = Rect { left: parent.x, top: parent.y, right: parent.x + 1, bottom: parent.y + 1 }
-  fine.amounts_in(cell.refined(ratio))
+  fine.amounts_in(parent.cell().refined(ratio))
 }
 
 // Every cell that has a block holds exactly what its block does.
