@@ -178,7 +178,7 @@ pub fn ints_never_go_below_zero(edit grid: Grid<Int>, answers: Map<Border, Int>,
   _ = grid.flow_limited((border, _, _) => answers[border])
 }
 
-// Nor does rounding.
+// Rounding never takes a float below zero in a limited step.
 pub fn floats_never_go_below_zero(edit grid: Grid<F64>, answers: Map<Border, F64>, cell: Cell) {
   claim if (old grid).is_finest(cell) and (old grid).get(cell) is some(before) and before >= 0.0 {
     grid.get(cell) is some(after) and not (after < 0.0)

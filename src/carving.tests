@@ -1,10 +1,10 @@
 import /support/cells { rect }
 
-test "a cut leaves no thin part if it needn't" {
+test "a cut around a hole leaves no thin part if it needn't" {
   expect without(rect(0, 0, 9, 4), rect(8, 0, 10, 2), 2) == [rect(0, 0, 8, 2), rect(0, 2, 9, 4)]
 }
 
-test "otherwise it goes the short way" {
+test "a cut around a hole goes the short way if neither way leaves a thin part" {
   expect without(rect(0, 0, 9, 4), rect(7, 0, 10, 2), 2) == [rect(0, 0, 7, 4), rect(7, 2, 9, 4)]
 }
 

@@ -3,7 +3,7 @@ import /support/cells { rect }
 type Place = Int where 0 <= it < 20
 type Length = Int where 1 <= it <= 10
 
-test "lookups agree with a plain list, as regions replace each other" (
+test "a draft's lookups agree with a plain list, as regions replace each other" (
   boxes: List<(Place, Place, Length, Length)>,
 ) {
   var draft = Draft.new(), plain = List<Rect>()

@@ -25,12 +25,12 @@ test "in a thin gap, a small neighbor grows" {
   expect regions_after(0, 0, [rect(1, 0, 21, 4)]) == Set.of([rect(0, 0, 21, 4)])
 }
 
-test "a large one is divided instead" {
+test "in a thin gap, a large neighbor is divided and doesn't grow" {
   expect regions_after(0, 0, [rect(1, 0, 21, 21)])
     == Set.of([rect(0, 0, 2, 2), rect(2, 0, 21, 2), rect(1, 2, 21, 21)])
 }
 
-test "it leaves no sliver of a thin neighbor" {
+test "making room leaves no sliver of a thin neighbor" {
   expect regions_after(0, 0, [rect(1, 0, 3, 21)]) == Set.of([rect(0, 0, 3, 2), rect(1, 2, 3, 21)])
 }
 

@@ -20,7 +20,7 @@ test "a swap goes on until the outlines agree, if its budget allows" {
   expect swap_at_origin(regions, pattern, budget: 3) is none
 }
 
-test "there's none if a cell would be lost" {
+test "there's no swap if the pattern lacks a cell that it needs" {
   expect swap_at_origin([rect(1, 0, 99, 3)], [rect(0, 0, 99, 2)]) is none
   expect swap_at_origin([], [rect(1, 0, 99, 2)]) is none
 }

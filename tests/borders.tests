@@ -53,7 +53,7 @@ test "a coarse cell beside a patch makes 15 borders" {
 
 data Enough {}
 
-test "a visit that fails ends the walk" {
+test "a visit that fails ends the walk over the borders" {
   var visits = 0
   expect pair_refined_at(cell(0, 1, 0)).each_border(_ => {
     visits += 1

@@ -220,14 +220,14 @@ fn two_patches() -> Grid<Int> {
   grid
 }
 
-test "either of two flags has room by itself" {
+test "either of two flags between old patches has room by itself" {
   var grid = two_patches()
   (y, left, top) = each((1, 10, 2), (3, 8, 4))
   grid.add_detail([cell(0, 5, y)])
   expect patches(grid, 1) == [[6, 8, 10, 12], [left, top, left + 4, top + 4], [12, 6, 16, 10]]
 }
 
-test "together they may take each other's room, but every cell stays" {
+test "two flags in one call may take each other's room, but every cell stays" {
   var grid = two_patches()
   grid.add_detail([cell(0, 5, 1), cell(0, 5, 3)])
   expect grid.is_covered(cell(0, 5, 1)) and grid.is_covered(cell(0, 5, 3))

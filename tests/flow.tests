@@ -20,7 +20,7 @@ test "a step moves amounts across levels, and through the grid's edges" {
   expect grid.patches(1) == patches
 }
 
-test "all moves happen at once" {
+test "all of a step's moves happen at once" {
   var grid = row([8, 0, 0])
   expect grid.flow((border, first, _) => walled(border, first)) == 0
   expect grid == row([0, 8, 0])
@@ -45,14 +45,14 @@ test "a rule's failure reaches the caller, and nothing changes" {
   expect asked == 4 and grid == pair_refined_at(cell(0, 1, 0))
 }
 
-test "a covered cell's sum that doesn't fit changes nothing" {
+test "a step changes nothing if a covered cell's sum doesn't fit" {
   var grid = pair_refined_at(cell(0, 1, 0), Int.max_value())
   before = grid
   expect grid.flow((border, _, _) => Int(border.second == cell(1, 2, 0))) fails Overflow {}
   expect grid == before
 }
 
-test "nor does a new amount or a net amount that doesn't fit" {
+test "a step changes nothing if a new amount or the net amount doesn't fit" {
   var grid = row([Int.max_value(), Int.max_value()])
   var floats = row([F64.max_value(), F64.max_value()])
   before = (grid, floats)

@@ -3,7 +3,7 @@ import random
 import /support/cells { cell }
 import ./samples { Shape, all_borders, finest, pair_refined_at, row, walled }
 
-test "what a cell receives can't be passed on in the same step" {
+test "what a cell receives can't be passed on in the same limited step" {
   var grid = row([8, 0, 0])
   expect grid.flow_limited((border, _, _) => walled(border, 10)) == 0
   expect grid == row([0, 8, 0])
@@ -25,14 +25,14 @@ test "outflows are cut in proportion, and the remainder stays" {
   expect grid == row([4, 1, 3])
 }
 
-test "the cut is exact though its products don't fit" {
+test "a limited step cuts outflows exactly, though their products don't fit" {
   scale = 10.pow(17)
   var grid = row([0, 10 * scale, 0])
   expect grid.flow_limited((border, _, _) => from_middle(border, 7, 5, 3) * scale) == 2 * scale
   expect grid == row([466666666666666666, 1, 333333333333333333])
 }
 
-test "nor need the sum of the outflows fit, or the size of one" {
+test "a limited step works though the sum of a cell's outflows, or the size of one, doesn't fit" {
   var grid = row([0, Int.max_value()])
   left = grid.flow_limited((border, _, second) => {
     if second is not none { return Int.min_value() }

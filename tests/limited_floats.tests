@@ -25,7 +25,7 @@ expect drain_middle(1.0, F64.max_value(), F64.max_value()) == [0.5, 0.0, 0.5]
 expect drain_middle(1.0, F64.infinity(), F64.infinity()) == [0.5, 0.0, 0.5]
 expect drain_middle(F64.infinity(), 3.0, 1.0) == [3.0, F64.infinity(), 1.0]
 
-test "the cut is the same though its products or its sum would overflow or vanish" {
+test "outflows of floats are cut the same though their products or sum would overflow or vanish" {
   (held_exponent, asked_exponent) = each((1000, 1022), (1000, 1000), (-1000, -1000), (-1070, 1022))
   (held, unit) = (1.0.ldexp(held_exponent), 1.0.ldexp(asked_exponent))
   expect drain_middle(held, 3.0 * unit, unit) == [0.75 * held, 0.0, 0.25 * held]

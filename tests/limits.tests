@@ -25,7 +25,7 @@ test "a coarse grid that no machine could store runs out of memory at once" {
   }) == :memory
 }
 
-test "so does one flag, if the ratio is as large as it can be" {
+test "one flag at the largest ratio runs out of memory at once" {
   grid = Grid<Int>.new(1, 1, 1, Options { ratio: longest_side })
   expect stop_reason(() => {
     var refined = copy grid

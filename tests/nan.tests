@@ -34,7 +34,7 @@ test "an answer of NaN between two dry cells fails the step" {
   expect left == 0.0 and grid == row([99.0, 1.0, 0.0, 0.0])
 }
 
-test "so does one on an outer border" {
+test "an answer of NaN on an outer border fails the step" {
   var grid = row([8.0, 8.0, 8.0])
   expect step(edit grid, each(false, true), (border, _, _) => {
     if border.first.x == 2 and border.side == :right { F64.nan() } else { 1.0 }
@@ -44,7 +44,7 @@ test "so does one on an outer border" {
   expect grid == row([8.0, 8.0, 8.0])
 }
 
-test "a cell that holds NaN doesn't" {
+test "a cell that holds NaN doesn't fail the step" {
   var grid = row([F64.nan(), 8.0, 8.0])
   expect grid.flow_limited((_, _, second) => if second is none { 0.0 } else { 1.0 }) == 0.0
   expect finest(grid).values() is [left, middle, right]
@@ -52,7 +52,7 @@ test "a cell that holds NaN doesn't" {
     and (middle, right) == (7.0, 9.0)
 }
 
-test "nor does an infinite answer" {
+test "an infinite answer doesn't fail the step" {
   var grid = row([8.0, 8.0])
   expect grid.flow((_, _, second) => if second is none { 0.0 } else { F64.infinity() }) == 0.0
   expect grid == row([-F64.infinity(), F64.infinity()])

@@ -52,7 +52,7 @@ test "beside long patches, a flag adds nothing far away, and makes few patches" 
   }
 }
 
-test "nor does one beside long patches that lie across those of the level below" {
+test "beside long patches that lie across those below, a flag adds nothing far away" {
   set_time_limit(120s)
   (min_side, seed) = (each(2, 3), each(0..20))
   side = 20 * min_side
