@@ -99,7 +99,11 @@ fn extended(
 
   proved require max(bounds.right, bounds.bottom) * ratio <= max_side
 
-  claim is_extension(result, before, below, wanted, ratio, fit)
+  claim is_extension(result, before, below, wanted, ratio, fit) by {
+    prove keeps_cells(result, before)
+    prove every point in wanted { covers_block(result, point, ratio) }
+  }
+
   claim is_nested(result, below, ratio)
   claim has_no_slivers(result, bounds, ratio, fit)
   claim if with_covered(wanted, before, ratio) returns needed {

@@ -48,6 +48,13 @@ pub fn search(draft: Draft, point: Point, site: Site) -> Proposal? {
     }
 
     proposals.sort_by(proposal => proposal.cost)
+
+    // A proposal that disturbs nothing sorts first, and leaves no sliver.
+    proof if site.has_room_for(point.cell(), draft.regions) {
+      prove proposals.size > 0 and proposals[0].cost.disturbs_nothing()
+      prove proposals[0].displaced.is_empty() and proposals[0].remains.is_empty()
+    }
+
     if (try proposals.first()).sliver(site) is none { return proposals[0] }
 
     finished = proposals.first_where(proposal => proposal.sliver(site) is none)
