@@ -14,7 +14,7 @@ import ./frame { Cell, Frame }
 import ./geometry { Point, Ratio, Rect, are_apart, max_side }
 import ./keeping {
   are_covered, are_extensions, finer_levels_stay, is_extension, is_fitted_to_itself, keeps_cells,
-  keeps_patches, lone_flag_changes_no_patch, site_is_ready,
+  keeps_patches, lone_flag_changes_no_patch, site_is_ready, wants_one_with_room,
 }
 import ./layout { Layout }
 import ./nesting { is_nested, layout_above }
@@ -99,11 +99,8 @@ fn extended(
 
   proved require max(bounds.right, bounds.bottom) * ratio <= max_side
 
-  claim is_extension(result, before, below, wanted, ratio, fit) by {
-    prove keeps_cells(result, before)
-    prove every point in wanted { covers_block(result, point, ratio) }
-  }
-
+  claim is_extension(result, before, wanted, ratio)
+  claim if wants_one_with_room(wanted, before, below, ratio, fit) { keeps_patches(result, before) }
   claim is_nested(result, below, ratio)
   claim has_no_slivers(result, bounds, ratio, fit)
   claim if with_covered(wanted, before, ratio) returns needed {

@@ -27,26 +27,26 @@ pub spec fn keeps_patches(layout: Layout, before: Layout) -> Bool {
 }
 
 // A level's new layout has all of its old cells, and covers the wanted ones. It's unchanged if they
-// were covered already, and keeps its old patches if only one cell is wanted, and that has room.
-pub spec fn is_extension(
-  layout: Layout,
-  before: Layout,
-  below: Layout,
-  wanted: Set<Point>,
-  ratio: Ratio,
-  fit: Fit,
-) -> Bool {
+// were covered already.
+pub spec fn is_extension(layout: Layout, before: Layout, wanted: Set<Point>, ratio: Ratio) -> Bool {
   keeps_cells(layout, before)
     and every point in wanted { covers_block(layout, point, ratio) }
     and (layout.patches == before.patches or not are_covered(wanted, before, ratio))
-    and every lone: Point {
-      if has_room(lone, before, below, ratio, fit) and every point in wanted { point == lone } {
-        keeps_patches(layout, before)
-      }
-    }
 }
 
-// The same, for each level that's been laid out so far.
+pub spec fn wants_one_with_room(
+  wanted: Set<Point>,
+  above: Layout,
+  below: Layout,
+  ratio: Ratio,
+  fit: Fit,
+) -> Bool {
+  any lone: Point {
+    has_room(lone, above, below, ratio, fit) and every point in wanted { point == lone }
+  }
+}
+
+// Each level that's been laid out so far extends its old layout, as `extended` claims.
 pub spec fn are_extensions(
   layouts: [Layout],
   before: [Layout],
@@ -55,7 +55,9 @@ pub spec fn are_extensions(
   fit: Fit,
 ) -> Bool {
   layouts.size <= before.size and wanted.size == before.size and every n in 1..layouts.size {
-    is_extension(layouts[n], before[n], layouts[n - 1], wanted[n - 1], ratio, fit)
+    is_extension(layouts[n], before[n], wanted[n - 1], ratio)
+      and (keeps_patches(layouts[n], before[n])
+        or not wants_one_with_room(wanted[n - 1], before[n], layouts[n - 1], ratio, fit))
   }
 }
 
@@ -149,7 +151,6 @@ pub proof fn lone_flag_changes_no_patch(
     }
 
     wants_only_its_own_cell(wanted, frame, flags, before, flag.level)
-    prove layouts[flag.level].patches == before[flag.level].patches
     prove has_room(flag.point(), before[flag.level + 1], layouts[flag.level], frame.ratio, fit)
     prove keeps_patches(layouts[flag.level + 1], before[flag.level + 1])
   }

@@ -151,13 +151,10 @@ pub proof fn Mesh.leaves_no_sliver(self, part: Rect, bites: [Rect], draft: Draft
   claim every region in draft.regions {
     if is_cut_along(part, region, bites) { is_no_sliver(part, region, fit) }
   } by {
-    prove every bite in bites {
-      if bite.overlaps(region) { @is_piece(bite, region) }
-    }
-
+    // A bite that overlaps the region is a piece of it, so all four sides are on its cuts.
     prove is_cut(part.edge(:left), region.span(:top), @x, @min_side)
-    prove is_cut(part.edge(:right), region.span(:top), @x, @min_side)
-    prove is_cut(part.edge(:top), region.span(:left), @y, @min_side)
-    prove is_cut(part.edge(:bottom), region.span(:left), @y, @min_side)
+      and is_cut(part.edge(:right), region.span(:top), @x, @min_side)
+      and is_cut(part.edge(:top), region.span(:left), @y, @min_side)
+      and is_cut(part.edge(:bottom), region.span(:left), @y, @min_side)
   }
 }

@@ -161,9 +161,7 @@ pub proof fn can_build_on_it_too(
   stays_in_bounds(layout, below, frame.bounds[level], frame.ratio)
 
   // Each wanted cell is now in a patch, because the cell under it was wanted too.
-  prove every point in wanted[level] { layout.covers(point) } by {
-    prove wanted[level - 1].has(point.coarsened(frame.ratio))
-  }
+  prove every point in wanted[level] { layout.covers(point) }
 
   prove every patch in layout.patches { is_no_sliver(patch, frame.bounds[level], fit) } by {
     is_no_sliver_when_refined(patch, frame.bounds[level], frame.ratio, fit)

@@ -32,7 +32,6 @@ pub fn search(draft: Draft, point: Point, site: Site) -> Proposal? {
       offer_room(choices, point.cell(), draft, site)
     }
 
-    invariant if finished is some(found) { found.makes_room_for(point, draft, site) }
     invariant every windows in choices { are_windows_for(point, windows) }
 
     var proposals = List<Proposal>()
